@@ -3,23 +3,51 @@
 // Taking the shortest chains one by one isn't enough, since one chain may block two others. So this
 // is a maximum flow in which each member carries one chain, and a new chain may reroute the rest.
 
-// Who vouches for whom. Members are numbered from 0, and the founders come first.
-pub data Web { founder_count: Size, sponsors: List<List<Size>> }
+import ./evidence { Chain, Circle, Web, are_independent_chains }
 
-// A founder and then the intermediate members, each of whom vouches for the next. The last one
-// vouches for the member whom the chain supports.
-pub type Chain = List<Size>
-
-// Returns as many independent chains as `member` has, or `enough` of them if there are more.
+// Returns as many independent chains as `member` has, or `enough` of them if there are more. The
+// search isn't proved, but its answer is checked on every call.
 pub fn find(web: Web, member: Size, enough: Size) -> List<Chain> {
   require web.founder_count <= member < web.sponsors.size
-
-  var flow = Flow { member, supports: List.filled(web.sponsors.size, none) }
-  while flow.starts.size < enough {
-    if not flow.add_chain(web) { break }
+  claim are_independent_chains(web, member, result)
+  claim result.size == enough or every others: List<Chain> {
+    if are_independent_chains(web, member, others) { others.size <= result.size }
   }
 
-  flow.chains()
+  (chains, limit) = search(web, member, enough)
+  if not evidence.confirms_chains(web, member, chains) { panic("the search found a bad chain") }
+  if chains.size == enough { return chains }
+
+  circle = limit else panic("the search stopped early")
+  if circle.supporters.size != chains.size or not evidence.confirms_circle(web, member, circle) {
+    panic("the search may have missed a chain")
+  }
+
+  prove every others: List<Chain> {
+    if are_independent_chains(web, member, others) { others.size <= chains.size }
+  } by {
+    evidence.a_circle_gains_nothing(web, member, circle, others)
+  }
+
+  chains
+}
+
+// If there aren't enough chains, this also returns a circle that shows why.
+fn search(web: Web, member: Size, enough: Size) -> (List<Chain>, Circle?) {
+  var flow = Flow { member, supports: List.filled(web.sponsors.size, none) }
+  while flow.starts.size < enough {
+    if flow.add_chain(web) is :stuck(is_inside) {
+      chains = flow.chains()
+      supporters = chains.map(
+        chain => Size(
+          chain.last_where(link => not is_inside[link]) else panic("a founder is never inside")
+        )
+      )
+      return (chains, Circle { is_inside, supporters })
+    }
+  }
+
+  (flow.chains(), none)
 }
 
 // The chains to `member` that have been found so far.
@@ -38,17 +66,18 @@ data Need { member: Size, cause: Cause? }
 // How meeting a need would meet the `earlier` one: `sponsor` is then free to support someone else.
 data Cause { earlier: Size, sponsor: Size, supports: Size? }
 
-// Searches breadth first from the member toward the founders. Returns false if there's no room for
-// another chain.
-fn Flow.add_chain(edit self, web: Web) -> Bool {
-  var search = Search { is_reached: List.filled(web.sponsors.size, false) }, at = 0
-  search.reach(@member, none)
-  while at < search.needs.size {
-    needy = search.needs[at].member
+type Attempt = added | stuck(is_reached: List<Bool>)
+
+// Searches breadth first from the member toward the founders.
+fn Flow.add_chain(edit self, web: Web) -> Attempt {
+  var queue = Queue { is_reached: List.filled(web.sponsors.size, false) }, at = 0
+  queue.reach(@member, none)
+  while at < queue.needs.size {
+    needy = queue.needs[at].member
     for sponsor in web.sponsors[needy] {
       if sponsor >= web.founder_count {
         // A sponsor who is in a chain leaves it, so whoever came next there needs another.
-        search.reach(@supports[sponsor] else sponsor, Cause {
+        queue.reach(@supports[sponsor] else sponsor, Cause {
           earlier: at,
           sponsor,
           supports: needy,
@@ -60,25 +89,25 @@ fn Flow.add_chain(edit self, web: Web) -> Bool {
       start = Start { founder: sponsor, next: needy }
       if not @starts.has(start) {
         @starts.push(start)
-        @reroute(search.needs, at)
-        return true
+        @reroute(queue.needs, at)
+        return :added
       }
     }
 
     // Someone who has lost their sponsor may also drop out of their chain, and pass the need on.
     if @supports[needy] is some(next) {
-      search.reach(next, Cause { earlier: at, sponsor: needy, supports: none })
+      queue.reach(next, Cause { earlier: at, sponsor: needy, supports: none })
     }
 
     at += 1
   }
 
-  false
+  :stuck(take queue.is_reached)
 }
 
-type Search { needs: List<Need> = [], is_reached: List<Bool> }
+type Queue { needs: List<Need> = [], is_reached: List<Bool> }
 
-inline fn Search.reach(edit self, member: Size, cause: Cause?) {
+inline fn Queue.reach(edit self, member: Size, cause: Cause?) {
   if @is_reached[member] { return }
   @is_reached[member] = true
   @needs.push(Need { member, cause })
