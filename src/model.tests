@@ -32,3 +32,15 @@ fn most_independent(chains: [List<Int>]) -> Int {
 pub fn are_independent(one: List<Int>, other: List<Int>) -> Bool {
   one != other and not one[1..one.size - 1].any(between => other.has(between))
 }
+
+// Those who are in every one of the member's chains, nearest first.
+pub fn Community.bottlenecks(self, member: Int) -> List<Int> {
+  chains = @all_chains(member)
+  first = chains.first() else return []
+  first.reversed().filter(person => person != member and chains.all(chain => chain.has(person)))
+}
+
+pub fn Community.level(self, member: Int) -> Text {
+  if @founders.has(member) { return "founder" }
+  ["newcomer", "vouched", "established", "trusted"][min(@chain_count(member), 3)]
+}
