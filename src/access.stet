@@ -1,15 +1,29 @@
 // Who may do what. Handlers don't test the caller themselves.
+import error
 import server/http
-import ./state { State }
+import server/saved_state { Tx }
+import ./state { State, operator_role }
 
 // Who is asking.
-pub check Viewer { pub readonly name: Text }
+pub check Viewer { pub readonly name: Text, is_operator: Bool }
 
 pub fn viewer_for(state: State, caller: http.SignedIn<Text>) -> Viewer {
-  Viewer { name: name_of(state, caller.id) }
+  viewer(state, caller.id, caller.role)
 }
 
-fn name_of(state: State, id: Str) -> Text {
+// Who a change is for.
+pub fn writer_for(state: State, tx: Tx) -> Viewer { viewer(state, tx.user_id, tx.role) }
+
+fn viewer(state: State, id: Str, role: Int) -> Viewer {
   (name, _) = state.accounts.find(it => it.id, id) else panic("signing up saves an account")
-  name
+  Viewer { name, is_operator: role >= operator_role }
+}
+
+// A member's chains show whom to attack in order to cut them off, so other members can't see them.
+pub fn Viewer.permit_seeing_support(self, member: Str) {
+  claim succeeds == (@name == member or @is_operator)
+
+  if @name != member and not @is_operator {
+    fail error.forbidden("Only that member and the operators may see this.", code: "not_allowed")
+  }
 }

@@ -5,7 +5,7 @@ import server/account { Password }
 import server/http { Anyone, NoLimit, Request, Response, SignedIn }
 import server/members
 import server/verbs { Verbs }
-import ./state { Account, database }
+import ./state { Account, database, operator_role }
 
 pub fn add_routes(edit router: http.Router<Text>) {
   router.write("POST /logout", log_out)
@@ -29,19 +29,36 @@ expect is_login_name("a") and is_login_name("ann_2-b") and is_login_name("a".rep
 expect not ["", "Ann", "2b", "-rf", "a b", "a/b", "änn"].any(name => is_login_name(name))
 expect not is_login_name("a".repeat(33))
 
+fn check_name(name: Str) {
+  if not is_login_name(name) {
+    fail error.bad_request(
+      "A name is 1 to 32 of a-z, 0-9, _ and -, and begins with a letter.",
+      code: "bad_name",
+    )
+  }
+}
+
+// Adds the operator whom the settings name, unless an earlier start has.
+pub fn add_operator() {
+  members.add_admin_from_env_with(
+    "OPERATOR_NAME",
+    "OPERATOR_PASSWORD",
+    database,
+    operator_role,
+    (draft, operator) => {
+      check_name(operator.name)
+      draft.state.accounts.insert(operator.name, Account { id: operator.id })
+    },
+  )
+}
+
 data Credentials is Json { name: Text, password: Password }
 
 // server/members adds the session's token to this.
 data Session is Json { name: Text }
 
 fn join(_: Anyone<NoLimit>, request: Request, given: Credentials) -> Response {
-  if not is_login_name(given.name) {
-    fail error.bad_request(
-      "A name is 1 to 32 of a-z, 0-9, _ and -, and begins with a letter.",
-      code: "bad_name",
-    )
-  }
-
+  check_name(given.name)
   login = members.Login(given.name, given.password)
   members.sign_up_and_log_in(request, login, database, (draft, member) => {
     draft.state.accounts.insert(member.name, Account { id: member.id })

@@ -12,12 +12,16 @@ import server/http
 import server/members
 import server/saved_state
 import ./accounts
+import ./operators
 import ./profiles
-import ./state { database }
+import ./state { database, operator_role }
+import ./vouches
 
 fn add_routes(edit router: http.Router<Text>) {
   accounts.add_routes(edit router)
+  operators.add_routes(edit router)
   profiles.add_routes(edit router)
+  vouches.add_routes(edit router)
   router.health("/healthz", () => true)
 }
 
@@ -29,11 +33,12 @@ fn main() {
   system.private_file_modes()  // so that this machine's other users can't read what it saves
   host = settings.host("HOST") else "127.0.0.1"
   port = settings.port("PORT") else 8080
-  http_config = http.Config { max_body: 65_536, logged_params: ["name"] }
+  http_config = http.Config { max_body: 65_536, logged_params: ["name"], staff_role: operator_role }
 
   // Check the settings first, since opening the data may upgrade it, and that can't be undone.
   http_config.validate(host)
   with saved_state.Store = database.open() {
+    accounts.add_operator()
     cores.each(config.core_count(port), _ => {
       http.serve(
         host,

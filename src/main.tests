@@ -1,8 +1,10 @@
 // These tests run the real server on a simulated network, disk and clock.
 import json
-import server/scenarios { TestClient, anonymous, as_user, kill, start }
+import server/scenarios { TestClient, anonymous, as_user, day, kill, move_clock, start }
 
-fn with_server(scenario: fn()) { scenarios.run(main, scenario) }
+fn with_server(scenario: fn()) {
+  scenarios.run(main, settings: ["OPERATOR_NAME=op", "OPERATOR_PASSWORD=op password"], scenario)
+}
 
 fn credentials(name: Str) -> Text {
   json.object().put("name", name).put("password", "{name} password").finish()
@@ -15,6 +17,37 @@ fn sign_up(name: Str) -> TestClient {
 fn log_in(name: Str) -> TestClient {
   as_user(name).with_login(anonymous().post("/login", credentials(name)))
 }
+
+// The operator and some members, all signed in.
+data People { clients: Map<Text, TestClient> }
+
+// The names are separated by spaces, and "ann>bo" is Ann's vouch for Bo.
+fn community(founders: Str, others: Str, vouches: Str) -> People {
+  var people = People { clients: Map.of_pairs([("op", log_in("op"))]) }
+  for name in "{founders} {others}".words() { people.clients[name] = sign_up(name) }
+  for name in founders.words() {
+    expect people.named("op").put("/founders/{name}", "").status() == 204
+  }
+
+  for vouch in vouches.words() {
+    (sponsor, member) = vouch.cut('>')
+    people.vouch(sponsor, member else panic("a vouch has two names"))
+  }
+
+  people
+}
+
+fn People.named(self, name: Str) -> TestClient { @clients.get(name) else panic("no such person") }
+
+fn People.vouch(self, sponsor: Str, member: Str) {
+  expect @named(sponsor).put("/vouches/{member}", "").status() == 200
+}
+
+fn People.withdraw(self, sponsor: Str, member: Str) {
+  expect @named(sponsor).delete("/vouches/{member}").status() == 204
+}
+
+fn People.level(self, name: Str) -> Text { @named("op").get("/members/{name}").text_at("level") }
 
 test "an account survives a crash, and its name can't be taken" with scenarios {
   with_server(() => {
@@ -37,5 +70,66 @@ test "logging out ends one session, and a new password ends them all" with scena
     reply = second.put("/me/password", `{"old_password":"ann password","password":"a better one"}`)
     expect third.get("/me").status() == 401
     expect as_user("ann").with_login(reply).get("/me").status() == 200
+  })
+}
+
+test "each independent chain raises a member's level, and the third unlocks hosting"
+    with scenarios {
+  with_server(() => {
+    people = community("fay gus", "ann bo", "fay>ann")
+    expect people.level("fay") == "founder" and people.level("bo") == "newcomer"
+    for (sponsor, level) in [("ann", "vouched"), ("gus", "established"), ("fay", "trusted")] {
+      expect not people.named("ann").get("/members/bo").contains("host_services")
+      people.vouch(sponsor, "bo")
+      expect people.level("bo") == level
+    }
+
+    support = people.named("bo").get("/me")
+    expect support.contains("host_services") and support.int_at("chain_count") == 3
+    expect support.json_at("chains") == `[["fay","bo"],["gus","bo"],["fay","ann","bo"]]`
+    expect support.json_at("narrows_to") == "[]"
+
+    people.withdraw("gus", "bo")
+    expect people.level("bo") == "established"
+    expect people.named("bo").get("/me").json_at("narrows_to") == `["fay"]`
+    expect people.named("op").delete("/founders/fay").status() == 204
+    expect people.level("bo") == "newcomer" and people.level("fay") == "newcomer"
+  })
+}
+
+test "a ring can't promote itself, and one fooled member gives it one chain" with scenarios {
+  with_server(() => {
+    people = community("fay gus", "ann x y z", "fay>ann gus>ann x>y x>z y>x y>z z>x z>y x>fay")
+    ring = ["x", "y", "z"]
+    expect ring.all(name => people.level(name) == "newcomer")
+    for name in ring { people.vouch("ann", name) }
+    expect ring.all(name => people.level(name) == "vouched")
+    expect people.named("z").get("/me").json_at("narrows_to") == `["ann"]`
+  })
+}
+
+test "a vouch expires after 180 days unless it's renewed" with scenarios {
+  with_server(() => {
+    _ = community("fay", "ann bo", "fay>ann fay>bo")
+    move_clock(day * 180 - 1m)
+    expect log_in("bo").get("/me").text_at("level") == "vouched"
+    expect log_in("fay").put("/vouches/ann", "").is_time_near("expires_at", day * 180)
+    move_clock(1m)
+    expect log_in("bo").get("/me").text_at("level") == "newcomer"
+    expect log_in("ann").get("/me").int_at("chain_count") == 1
+  })
+}
+
+test "impossible vouches and other people's business are refused" with scenarios {
+  with_server(() => {
+    people = community("fay", "ann", "fay>ann")
+    (fay, operator) = (people.named("fay"), people.named("op"))
+    expect fay.put("/vouches/fay", "").text_at("error") == "own_account"
+    expect fay.put("/vouches/nobody", "").status() == 404
+    expect operator.delete("/vouches/ann").status() == 404
+    expect fay.put("/founders/ann", "").status() == 403
+    expect fay.get("/members/ann/support").status() == 403
+    expect fay.get("/members/nobody").status() == 404
+    expect operator.get("/members/ann/support").body == people.named("ann").get("/me").body
   })
 }

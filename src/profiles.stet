@@ -1,14 +1,68 @@
-// The routes that show members.
+// The routes that show members' levels, and what supports them.
+import error
 import json { Json }
 import server/http { Request, SignedIn }
 import server/verbs { Verbs }
-import ./access
-import ./state { database }
+import ./access { Viewer }
+import ./levels { Feature, Level }
+import ./standing { Standings }
+import ./state { State, database }
 
-pub fn add_routes(edit router: http.Router<Text>) { router.read("GET /me", show_own) }
+pub fn add_routes(edit router: http.Router<Text>) {
+  router.read("GET /members/:name", show)
+  router.read("GET /members/:name/support", show_support)
+  router.read("GET /me", show_own_support)
+}
 
-data Profile is Json { name: Text }
+// What any member may see of another.
+data Profile is Json { name: Text, level: Level, features: List<Feature> }
 
-fn show_own(caller: SignedIn<Text>, request: Request) -> Profile {
-  database.read(request, state => Profile { name: access.viewer_for(state, caller).name })
+fn profile_of(standings: Standings, name: Str) -> Profile {
+  level = standings.level(name)
+  Profile { name, level, features: level.features() }
+}
+
+fn show(_: SignedIn<Text>, request: Request, name: Str) -> Profile {
+  now = Clock.now()
+  database.read(request, state => {
+    _ = error.found(state.accounts.get(name))
+    profile_of(standing.at(state, now), name)
+  })
+}
+
+data Support is Json {
+  name: Text,
+  level: Level,
+  features: List<Feature>,
+  chain_count: Size,
+  chains: List<List<Text>>,
+  narrows_to: List<Text>,
+}
+
+fn support_of(state: State, viewer: Viewer, name: Str, now: Moment) -> Support {
+  viewer.permit_seeing_support(name)
+  _ = error.found(state.accounts.get(name))
+  standings = standing.at(state, now)
+  (level, chains) = (standings.level(name), standings.network.chains(name))
+  Support {
+    name,
+    level,
+    features: level.features(),
+    chain_count: chains.size,
+    chains,
+    narrows_to: standings.network.bottlenecks(name),
+  }
+}
+
+fn show_support(caller: SignedIn<Text>, request: Request, name: Str) -> Support {
+  now = Clock.now()
+  database.read(request, state => support_of(state, access.viewer_for(state, caller), name, now))
+}
+
+fn show_own_support(caller: SignedIn<Text>, request: Request) -> Support {
+  now = Clock.now()
+  database.read(request, state => {
+    viewer = access.viewer_for(state, caller)
+    support_of(state, viewer, viewer.name, now)
+  })
 }

@@ -2,18 +2,33 @@
 import server/saved_state { Tx }
 import server/store
 
-// `id` is the one that sign-in knows the member by.
-pub data Account { id: Text }
+pub const operator_role = 1
+pub const vouch_lifetime = 24h * 180
+pub const max_vouches_given = 100
 
-pub data AccountIndexes { id: store.Index<Text> }
+// `id` is the one that sign-in knows the member by.
+pub data Account { id: Text, is_founder: Bool = false }
+
+pub data AccountIndexes { id: store.Index<Text>, founders: store.Index<Text> }
 
 pub AccountIndexes is store.Indexes<Text, Account> {
-  fn add_keys(edit self, _name: Text, account: Account) { @id.add_unique(account.id) }
+  fn add_keys(edit self, name: Text, account: Account) {
+    @id.add_unique(account.id)
+    if account.is_founder { @founders.add(name) }
+  }
 }
+
+// The sponsor's name, and then the name of the member whom they vouch for.
+pub type VouchKey = (Text, Text)
+
+pub data Vouch { expires_at: Moment }
+
+pub fn Vouch.is_live(self, now: Moment) -> Bool { now < @expires_at }
 
 // Rows refer to members by name. A name never changes, and never passes to someone else.
 pub type State {
   pub accounts: store.Table<Text, Account, store.InMemory, AccountIndexes> = store.Table(),
+  pub vouches: store.Table<VouchKey, Vouch> = store.Table(),
 }
 
 pub State is store.Tables
@@ -24,7 +39,7 @@ pub State is saved_state.Stored {
   keeps_members = true
 
   fn rules(before: State, after: State, edit tx: Tx) {
-    State { accounts } = after
+    State { accounts, vouches } = after
 
     accounts_stay = accounts.all_changes(before.accounts, (_, earlier, later) => {
       earlier is none or later?.id == earlier?.id
@@ -32,5 +47,40 @@ pub State is saved_state.Stored {
 
     kept_accounts_stay = tx.keeps_rule("an account is never deleted or given away", accounts_stay)
     proved require kept_accounts_stay
+
+    by_operator = tx.role >= operator_role
+      or accounts.all_changes(before.accounts, (_, earlier, later) => {
+        earlier is none and later?.is_founder == false
+      })
+
+    kept_by_operator = tx.keeps_rule("only an operator names or retires a founder", by_operator)
+    proved require kept_by_operator
+
+    by_sponsor = vouches.all_changes(before.vouches, ((sponsor, _), _, _) => {
+      accounts.get(sponsor)?.id == tx.user_id
+    })
+
+    kept_by_sponsor =
+      tx.keeps_rule("only its sponsor gives, renews or withdraws a vouch", by_sponsor)
+    proved require kept_by_sponsor
+
+    all_expire = vouches.all_new_values(
+      before.vouches,
+      vouch => vouch.expires_at,
+      time => time == tx.now + vouch_lifetime,
+    )
+    kept_all_expire =
+      tx.keeps_rule("a vouch lasts one term from when it's given or renewed", all_expire)
+    proved require kept_all_expire
+
+    within_quota = vouches.all_changes(before.vouches, ((sponsor, _), earlier, _) => {
+      earlier is not none or vouches.count_under(sponsor) <= max_vouches_given
+    })
+
+    tx.guard_rule(
+      "a member's vouches are within their quota",
+      within_quota,
+      message: "You vouch for too many members. Withdraw a vouch first.",
+    )
   }
 }

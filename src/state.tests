@@ -3,10 +3,11 @@
 
 const today = Moment.epoch()
 
-// Returns whether the rules let `user_id` make this edit to a State that has Ann and Bo.
+// Returns whether the rules let `user_id` make this edit to a State in which Ann vouches for Bo.
 fn is_allowed(user_id: Str, role: Int = 0, make_edit: fn(edit State)) -> Bool {
   var before = State {}
   for name in ["ann", "bo"] { before.accounts.insert(name, Account { id: name }) }
+  before.vouches.insert(("ann", "bo"), Vouch { expires_at: today + 1h })
   var after = copy before, tx = saved_state.fake_tx(user_id, today, role)
   make_edit(edit after)
   saved_state.run_rules(before, after, edit tx)
@@ -18,3 +19,33 @@ test "an account is never deleted or given away" {
   expect not is_allowed("ann", role: 1, state => state.accounts.remove("bo"))
   expect not is_allowed("cy", state => state.accounts.put("bo", Account { id: "cy" }))
 }
+
+test "only an operator names a founder" {
+  name = each("ann", "cy")
+  founder = Account { id: name, is_founder: true }
+  expect is_allowed("bo", role: 1, state => state.accounts.put(name, founder))
+  expect not is_allowed(name, state => state.accounts.put(name, founder))
+}
+
+test "only its sponsor gives, renews or withdraws a vouch" {
+  (user, vouch) = (each("ann", "bo", ""), Vouch { expires_at: today + 24h * 180 })
+  is_sponsor = user == "ann"
+  expect is_allowed(user, role: 1, state => state.vouches.put(("ann", "cy"), vouch)) == is_sponsor
+  expect is_allowed(user, role: 1, state => state.vouches.put(("ann", "bo"), vouch)) == is_sponsor
+  expect is_allowed(user, role: 1, state => state.vouches.remove(("ann", "bo"))) == is_sponsor
+}
+
+test "a vouch can't outlast its term" {
+  vouch = Vouch { expires_at: today + 24h * 181 }
+  expect not is_allowed("ann", state => state.vouches.put(("ann", "bo"), vouch))
+}
+
+test "a member vouches for at most 100 others" {
+  (count, vouch) = (each(100, 101), Vouch { expires_at: today + vouch_lifetime })
+  is_saved =
+    is_allowed("bo", state => for i in 0..count { state.vouches.put(("bo", "m{i}"), vouch) })
+  expect is_saved == (count == 100)
+}
+
+expect Vouch { expires_at: today + 1ms }.is_live(today)
+expect not Vouch { expires_at: today }.is_live(today)
