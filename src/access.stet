@@ -5,7 +5,7 @@ import server/saved_state { Tx }
 import ./state { State, operator_role }
 
 // Who is asking.
-pub check Viewer { pub readonly name: Text, is_operator: Bool }
+pub check Viewer { pub readonly name: Text, is_operator: Bool, is_suspended: Bool }
 
 pub fn viewer_for(state: State, caller: http.SignedIn<Text>) -> Viewer {
   viewer(state, caller.id, caller.role)
@@ -15,15 +15,25 @@ pub fn viewer_for(state: State, caller: http.SignedIn<Text>) -> Viewer {
 pub fn writer_for(state: State, tx: Tx) -> Viewer { viewer(state, tx.user_id, tx.role) }
 
 fn viewer(state: State, id: Str, role: Int) -> Viewer {
-  (name, _) = state.accounts.find(it => it.id, id) else panic("signing up saves an account")
-  Viewer { name, is_operator: role >= operator_role }
+  (name, account) = state.accounts.find(it => it.id, id) else panic("signing up saves an account")
+  Viewer { name, is_operator: role >= operator_role, is_suspended: account.suspension is not none }
+}
+
+// A suspended member may still read, and withdraw their vouches, but may not vouch or use an
+// operator's powers.
+pub fn Viewer.permit_acting(self) {
+  if @is_suspended {
+    fail error.forbidden("Your account is suspended.", code: "suspended")
+  }
 }
 
 // A member's chains show whom to attack in order to cut them off, so other members can't see them.
 pub fn Viewer.permit_seeing_support(self, member: Str) {
-  claim succeeds == (@name == member or @is_operator)
+  claim succeeds == (@name == member or (@is_operator and not @is_suspended))
 
-  if @name != member and not @is_operator {
+  if @name == member { return }
+  @permit_acting()
+  if not @is_operator {
     fail error.forbidden("Only that member and the operators may see this.", code: "not_allowed")
   }
 }

@@ -47,6 +47,14 @@ fn People.withdraw(self, sponsor: Str, member: Str) {
   expect @named(sponsor).delete("/vouches/{member}").status() == 204
 }
 
+fn People.suspend(self, name: Str) {
+  expect @named("op").put("/suspensions/{name}", `{"reason":"spam"}`).status() == 204
+}
+
+fn People.reinstate(self, name: Str) {
+  expect @named("op").delete("/suspensions/{name}").status() == 204
+}
+
 fn People.level(self, name: Str) -> Text { @named("op").get("/members/{name}").text_at("level") }
 
 test "an account survives a crash, and its name can't be taken" with scenarios {
@@ -131,5 +139,48 @@ test "impossible vouches and other people's business are refused" with scenarios
     expect fay.get("/members/ann/support").status() == 403
     expect fay.get("/members/nobody").status() == 404
     expect operator.get("/members/ann/support").body == people.named("ann").get("/me").body
+  })
+}
+
+test "a sponsor's suspension lowers levels but keeps accounts, and can be undone" with scenarios {
+  sponsor = each("fay", "ann")
+  with_server(() => {
+    people = community("fay", "ann bo cy", "fay>ann ann>bo bo>cy")
+    before = people.named("cy").get("/me").body
+    people.suspend(sponsor)
+    expect people.level(sponsor) == "suspended"
+    expect people.named(sponsor).get("/me").json_at("features") == "[]"
+    expect people.level("bo") == "newcomer"
+    expect log_in("cy").get("/me").json_at("features") == `["shell"]`
+
+    people.reinstate(sponsor)
+    expect people.named("cy").get("/me").body == before
+  })
+}
+
+test "a suspended member sees why, and can withdraw a vouch but not give one" with scenarios {
+  with_server(() => {
+    people = community("fay", "ann bo", "fay>ann ann>bo")
+    people.suspend("ann")
+    ann = log_in("ann")
+    expect ann.get("/me").text_at("suspension.reason") == "spam"
+    expect not people.named("bo").get("/members/ann").contains("spam")
+    expect ann.put("/vouches/bo", "").text_at("error") == "suspended"
+    expect ann.delete("/suspensions/ann").status() == 403
+    people.withdraw("ann", "bo")
+  })
+}
+
+test "a new operator can take away an old one's powers" with scenarios {
+  with_server(() => {
+    (first, _) = (log_in("op"), sign_up("ann"))
+    expect first.put("/suspensions/op", `{"reason":"oops"}`).text_at("error") == "own_account"
+    kill()
+    start(["OPERATOR_NAME=second", "OPERATOR_PASSWORD=second password"])
+    expect log_in("second").put("/suspensions/op", `{"reason":"stolen"}`).status() == 204
+    expect first.delete("/suspensions/op").status() == 403
+    expect first.put("/suspensions/second", `{"reason":"revenge"}`).status() == 403
+    expect first.put("/founders/ann", "").status() == 403
+    expect first.get("/members/ann/support").status() == 403
   })
 }

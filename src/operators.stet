@@ -1,26 +1,65 @@
-// The routes by which operators name founders.
+// The routes by which operators name founders and suspend members.
 import error
+import json { Json }
 import server/http { Request, Response, Staff }
+import server/saved_state { Tx }
 import server/verbs { Verbs }
-import ./state { Account, database }
+import ./access
+import ./state { Account, Reason, State, Suspension, database }
 
 pub fn add_routes(edit router: http.Router<Text>) {
   router.write("PUT /founders/:name", name_founder)
   router.write("DELETE /founders/:name", retire_founder)
+  router.write("PUT /suspensions/:name", suspend)
+  router.write("DELETE /suspensions/:name", reinstate)
+}
+
+fn account_to_manage(state: State, tx: Tx, name: Str) -> Account {
+  access.writer_for(state, tx).permit_acting()
+  error.found(state.accounts.get(name))
 }
 
 fn name_founder(caller: Staff<Text>, request: Request, name: Str) -> Response {
-  database.write(request, caller, (state, _) => {
-    account = error.found(state.accounts.get(name))
+  database.write(request, caller, (state, tx) => {
+    account = account_to_manage(state, tx, name)
     state.accounts.put(name, Account { ..account, is_founder: true })
     http.empty(204)
   })
 }
 
 fn retire_founder(caller: Staff<Text>, request: Request, name: Str) -> Response {
-  database.write(request, caller, (state, _) => {
-    account = error.found(state.accounts.get(name))
-    state.accounts.put(name, Account { ..account, is_founder: false })
+  database.write(request, caller, (state, tx) => {
+    account = account_to_manage(state, tx, name)
+    if account.is_founder {
+      state.accounts.put(name, Account { ..account, is_founder: false })
+    }
+
+    http.empty(204)
+  })
+}
+
+data NewSuspension is Json { reason: Reason }
+
+// The member's vouches are kept, and count again if they're reinstated in time.
+fn suspend(caller: Staff<Text>, request: Request, name: Str, new: NewSuspension) -> Response {
+  database.write(request, caller, (state, tx) => {
+    account = account_to_manage(state, tx, name)
+
+    // This always leaves an operator who can undo it.
+    if account.id == tx.user_id {
+      fail error.conflict("You can't suspend yourself.", code: "own_account")
+    }
+
+    suspension = Suspension { reason: new.reason, since: account.suspension?.since else tx.now }
+    state.accounts.put(name, Account { ..account, suspension })
+    http.empty(204)
+  })
+}
+
+fn reinstate(caller: Staff<Text>, request: Request, name: Str) -> Response {
+  database.write(request, caller, (state, tx) => {
+    account = account_to_manage(state, tx, name)
+    state.accounts.put(name, Account { ..account, suspension: none })
     http.empty(204)
   })
 }

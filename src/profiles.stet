@@ -6,7 +6,7 @@ import server/verbs { Verbs }
 import ./access { Viewer }
 import ./levels { Feature, Level }
 import ./standing { Standings }
-import ./state { State, database }
+import ./state { State, Suspension, database }
 
 pub fn add_routes(edit router: http.Router<Text>) {
   router.read("GET /members/:name", show)
@@ -37,11 +37,12 @@ data Support is Json {
   chain_count: Size,
   chains: List<List<Text>>,
   narrows_to: List<Text>,
+  suspension: Suspension?,
 }
 
 fn support_of(state: State, viewer: Viewer, name: Str, now: Moment) -> Support {
   viewer.permit_seeing_support(name)
-  _ = error.found(state.accounts.get(name))
+  account = error.found(state.accounts.get(name))
   standings = standing.at(state, now)
   (level, chains) = (standings.level(name), standings.network.chains(name))
   Support {
@@ -51,6 +52,7 @@ fn support_of(state: State, viewer: Viewer, name: Str, now: Moment) -> Support {
     chain_count: chains.size,
     chains,
     narrows_to: standings.network.bottlenecks(name),
+    suspension: account.suspension,
   }
 }
 

@@ -4,14 +4,24 @@ import ./levels { Level }
 import ./state { State }
 import ./trust { Network }
 
-pub type Standings { pub readonly network: Network }
+pub type Standings { pub readonly network: Network, suspended: Set<Text> }
 
+// A suspended member is left out of the network, so no chain begins at them or passes through them.
 pub fn at(state: State, now: Moment) -> Standings {
-  founders = state.accounts.all_by(it => it.founders).keys()
-  Standings { network: Network(founders, sponsor => vouched_by(state, sponsor, now)) }
+  founders = state.accounts.all_by(it => it.active_founders).keys()
+  suspended = Set.of(state.accounts.all_by(it => it.suspended).keys())
+  network = Network(founders, sponsor => {
+    var members = vouched_by(state, sponsor, now)
+    members.retain(member => not suspended.has(member))
+    members
+  })
+
+  Standings { network, suspended }
 }
 
-pub fn Standings.level(self, name: Str) -> Level { @network.level(name) }
+pub fn Standings.level(self, name: Str) -> Level {
+  if @suspended.has(name) { :suspended } else { @network.level(name) }
+}
 
 // Those for whom the sponsor has a vouch that hasn't expired.
 pub fn vouched_by(state: State, sponsor: Str, now: Moment) -> List<Text> {

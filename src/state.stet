@@ -6,15 +6,26 @@ pub const operator_role = 1
 pub const vouch_lifetime = 24h * 180
 pub const max_vouches_given = 100
 
-// `id` is the one that sign-in knows the member by.
-pub data Account { id: Text, is_founder: Bool = false }
+pub type Reason = Text where 1 <= it.size <= 1_000
+pub data Suspension { reason: Reason, since: Moment }
 
-pub data AccountIndexes { id: store.Index<Text>, founders: store.Index<Text> }
+// `id` is the one that sign-in knows the member by.
+pub data Account { id: Text, is_founder: Bool = false, suspension: Suspension? = none }
+
+pub data AccountIndexes {
+  id: store.Index<Text>,
+  active_founders: store.Index<Text>,
+  suspended: store.Index<Text>,
+}
 
 pub AccountIndexes is store.Indexes<Text, Account> {
   fn add_keys(edit self, name: Text, account: Account) {
     @id.add_unique(account.id)
-    if account.is_founder { @founders.add(name) }
+    if account.suspension is not none {
+      @suspended.add(name)
+    } else if account.is_founder {
+      @active_founders.add(name)
+    }
   }
 }
 
@@ -50,10 +61,11 @@ pub State is saved_state.Stored {
 
     by_operator = tx.role >= operator_role
       or accounts.all_changes(before.accounts, (_, earlier, later) => {
-        earlier is none and later?.is_founder == false
+        earlier is none and later is some(Account { is_founder: false, suspension: none, .. })
       })
 
-    kept_by_operator = tx.keeps_rule("only an operator names or retires a founder", by_operator)
+    kept_by_operator =
+      tx.keeps_rule("only an operator changes who is a founder or is suspended", by_operator)
     proved require kept_by_operator
 
     by_sponsor = vouches.all_changes(before.vouches, ((sponsor, _), _, _) => {

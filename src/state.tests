@@ -27,6 +27,12 @@ test "only an operator names a founder" {
   expect not is_allowed(name, state => state.accounts.put(name, founder))
 }
 
+test "only an operator suspends a member" {
+  suspended = Account { id: "bo", suspension: Suspension { reason: "spam", since: today } }
+  expect is_allowed("ann", role: 1, state => state.accounts.put("bo", suspended))
+  expect not is_allowed("ann", state => state.accounts.put("bo", suspended))
+}
+
 test "only its sponsor gives, renews or withdraws a vouch" {
   (user, vouch) = (each("ann", "bo", ""), Vouch { expires_at: today + 24h * 180 })
   is_sponsor = user == "ann"

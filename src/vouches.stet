@@ -17,6 +17,7 @@ data VouchView is Json { sponsor: Text, member: Text, expires_at: Moment }
 fn give(caller: SignedIn<Text>, request: Request, name: Str) -> Response {
   database.write(request, caller, (state, tx) => {
     sponsor = access.writer_for(state, tx)
+    sponsor.permit_acting()
     _ = error.found(state.accounts.get(name))
     if sponsor.name == name {
       fail error.conflict("You can't vouch for yourself.", code: "own_account")
