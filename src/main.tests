@@ -184,3 +184,20 @@ test "a new operator can take away an old one's powers" with scenarios {
     expect first.get("/members/ann/support").status() == 403
   })
 }
+
+test "members and vouches are listed in pages" with scenarios {
+  with_server(() => {
+    people = community("fay", "ann bo", "fay>ann fay>bo bo>ann")
+    ann = people.named("ann")
+    first = ann.get("/members?limit=3")
+    expect first.int_at("items.size") == 3 and first.text_at("items.0.level") == "established"
+    rest = ann.get("/members?from={first.text_at("next")}")
+    expect rest.body
+      == `{"items":[{"name":"op","level":"newcomer","features":["shell"]}],"next":null}`
+
+    sponsors = ann.get("/me/sponsors")
+    expect sponsors.int_at("items.size") == 2 and sponsors.text_at("items.0.sponsor") == "bo"
+    expect ann.get("/me/vouches").int_at("items.size") == 0
+    expect people.named("bo").get("/me/vouches").json_at("items.0") == sponsors.json_at("items.0")
+  })
+}

@@ -5,10 +5,12 @@ import server/http { Request, SignedIn }
 import server/verbs { Verbs }
 import ./access { Viewer }
 import ./levels { Feature, Level }
+import ./paging { Page, Wanted }
 import ./standing { Standings }
 import ./state { State, Suspension, database }
 
 pub fn add_routes(edit router: http.Router<Text>) {
+  router.read("GET /members", list)
   router.read("GET /members/:name", show)
   router.read("GET /members/:name/support", show_support)
   router.read("GET /me", show_own_support)
@@ -20,6 +22,15 @@ data Profile is Json { name: Text, level: Level, features: List<Feature> }
 fn profile_of(standings: Standings, name: Str) -> Profile {
   level = standings.level(name)
   Profile { name, level, features: level.features() }
+}
+
+fn list(_: SignedIn<Text>, request: Request, wanted: Wanted) -> Page<Profile> {
+  now = Clock.now()
+  database.read(request, state => {
+    standings = standing.at(state, now)
+    rows = state.accounts.all()
+    Page(rows.page(wanted.from, wanted.limit, (name, _) => profile_of(standings, name)))
+  })
 }
 
 fn show(_: SignedIn<Text>, request: Request, name: Str) -> Profile {

@@ -36,10 +36,16 @@ pub data Vouch { expires_at: Moment }
 
 pub fn Vouch.is_live(self, now: Moment) -> Bool { now < @expires_at }
 
+pub data VouchIndexes { member: store.Index<Text> }
+
+pub VouchIndexes is store.Indexes<VouchKey, Vouch> {
+  fn add_keys(edit self, key: VouchKey, _vouch: Vouch) { @member.add(key.1) }
+}
+
 // Rows refer to members by name. A name never changes, and never passes to someone else.
 pub type State {
   pub accounts: store.Table<Text, Account, store.InMemory, AccountIndexes> = store.Table(),
-  pub vouches: store.Table<VouchKey, Vouch> = store.Table(),
+  pub vouches: store.Table<VouchKey, Vouch, store.InMemory, VouchIndexes> = store.Table(),
 }
 
 pub State is store.Tables

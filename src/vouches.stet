@@ -4,14 +4,41 @@ import json { Json }
 import server/http { Request, Response, SignedIn }
 import server/verbs { Verbs }
 import ./access
-import ./state { Vouch, database, vouch_lifetime }
+import ./paging { Page, Wanted }
+import ./state { Vouch, VouchKey, database, vouch_lifetime }
 
 pub fn add_routes(edit router: http.Router<Text>) {
+  router.read("GET /me/vouches", list_given)
+  router.read("GET /me/sponsors", list_received)
   router.write("PUT /vouches/:name", give)
   router.write("DELETE /vouches/:name", withdraw)
 }
 
 data VouchView is Json { sponsor: Text, member: Text, expires_at: Moment }
+
+fn view(key: VouchKey, vouch: Vouch) -> VouchView {
+  VouchView { sponsor: key.0, member: key.1, expires_at: vouch.expires_at }
+}
+
+fn view_if_live(key: VouchKey, vouch: Vouch, now: Moment) -> VouchView? {
+  if vouch.is_live(now) { view(key, vouch) } else { none }
+}
+
+fn list_given(caller: SignedIn<Text>, request: Request, wanted: Wanted) -> Page<VouchView> {
+  now = Clock.now()
+  database.read(request, state => {
+    rows = state.vouches.all().under(access.viewer_for(state, caller).name)
+    Page(rows.page(wanted.from, wanted.limit, (key, vouch) => view_if_live(key, vouch, now)))
+  })
+}
+
+fn list_received(caller: SignedIn<Text>, request: Request, wanted: Wanted) -> Page<VouchView> {
+  now = Clock.now()
+  database.read(request, state => {
+    rows = state.vouches.all_with_key(it => it.member, access.viewer_for(state, caller).name)
+    Page(rows.page(wanted.from, wanted.limit, (key, vouch) => view_if_live(key, vouch, now)))
+  })
+}
 
 // Vouching again renews the vouch.
 fn give(caller: SignedIn<Text>, request: Request, name: Str) -> Response {
@@ -25,11 +52,7 @@ fn give(caller: SignedIn<Text>, request: Request, name: Str) -> Response {
 
     vouch = Vouch { expires_at: tx.now + vouch_lifetime }
     state.vouches.put((sponsor.name, name), vouch)
-    http.json_of(200, VouchView {
-      sponsor: sponsor.name,
-      member: name,
-      expires_at: vouch.expires_at,
-    })
+    http.json_of(200, view((sponsor.name, name), vouch))
   })
 }
 

@@ -1,0 +1,17 @@
+// How lists are asked for and sent.
+import json { Json }
+import server/http
+import server/store
+
+pub type PageSize = Int where 1 <= it <= 100
+
+// `from` is the previous page's `next`.
+pub data Wanted { from: Text = "", limit: PageSize = 50 }
+pub Wanted is http.Query
+
+pub data Page<T> { items: List<T>, next: Text? }
+pub Page<T: Json> is Json { writes_null = true }
+
+pub fn Page.new<T: Owned>(take page: store.Page<T>) -> Page<T> {
+  Page { items: take page.items, next: take page.next }
+}
