@@ -1,22 +1,34 @@
 // Who may do what. Handlers don't test the caller themselves.
 import error
 import server/http
+import server/private_rows { Private, Reader }
 import server/saved_state { Tx }
-import ./state { State, operator_role }
+import ./state { Notice, State, operator_role }
 
 // Who is asking.
-pub check Viewer { pub readonly name: Text, is_operator: Bool, is_suspended: Bool }
+pub check Viewer { pub readonly name: Text, reader: Reader, is_operator: Bool, is_suspended: Bool }
 
 pub fn viewer_for(state: State, caller: http.SignedIn<Text>) -> Viewer {
+  claim result.reader.owner == caller.id
+
   viewer(state, caller.id, caller.role)
 }
 
 // Who a change is for.
-pub fn writer_for(state: State, tx: Tx) -> Viewer { viewer(state, tx.user_id, tx.role) }
+pub fn writer_for(state: State, tx: Tx) -> Viewer {
+  claim result.reader.owner == tx.user_id
+
+  viewer(state, tx.user_id, tx.role)
+}
 
 fn viewer(state: State, id: Str, role: Int) -> Viewer {
   (name, account) = state.accounts.find(it => it.id, id) else panic("signing up saves an account")
-  Viewer { name, is_operator: role >= operator_role, is_suspended: account.suspension is not none }
+  Viewer {
+    name,
+    reader: private_rows.read_as(id),
+    is_operator: role >= operator_role,
+    is_suspended: account.suspension is not none,
+  }
 }
 
 // A suspended member may still read, and withdraw their vouches, but may not vouch or use an
@@ -36,4 +48,10 @@ pub fn Viewer.permit_seeing_support(self, member: Str) {
   if not @is_operator {
     fail error.forbidden("Only that member and the operators may see this.", code: "not_allowed")
   }
+}
+
+pub fn Viewer.read_notice(self, stored: Private<Notice>) -> Notice? {
+  claim (result is not none) == (stored.owner == @reader.owner)
+
+  stored.read(@reader)
 }

@@ -10,15 +10,22 @@ import server/auth
 import server/config
 import server/http
 import server/members
+import server/private_rows
 import server/saved_state
+import ./access
 import ./accounts
+import ./notices
 import ./operators
 import ./profiles
 import ./state { database, operator_role }
 import ./vouches
 
+// With the claims in src/access.stet, this means that a notice is only read for its own member.
+claim never uses private_rows.read_as except [access.viewer_for, access.writer_for]
+
 fn add_routes(edit router: http.Router<Text>) {
   accounts.add_routes(edit router)
+  notices.add_routes(edit router)
   operators.add_routes(edit router)
   profiles.add_routes(edit router)
   vouches.add_routes(edit router)

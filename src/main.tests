@@ -1,6 +1,6 @@
 // These tests run the real server on a simulated network, disk and clock.
 import json
-import server/scenarios { TestClient, anonymous, as_user, day, kill, move_clock, start }
+import server/scenarios { TestClient, anonymous, as_user, day, kill, move_clock, start, wait }
 
 fn with_server(scenario: fn()) {
   scenarios.run(main, settings: ["OPERATOR_NAME=op", "OPERATOR_PASSWORD=op password"], scenario)
@@ -56,6 +56,12 @@ fn People.reinstate(self, name: Str) {
 }
 
 fn People.level(self, name: Str) -> Text { @named("op").get("/members/{name}").text_at("level") }
+
+// The types of the member's notices, oldest first.
+fn notice_types(client: TestClient) -> List<Text> {
+  inbox = client.get("/me/notices")
+  List.filled_by(inbox.int_at("items.size"), at => inbox.text_at("items.{at}.type")).reversed()
+}
 
 test "an account survives a crash, and its name can't be taken" with scenarios {
   with_server(() => {
@@ -199,5 +205,45 @@ test "members and vouches are listed in pages" with scenarios {
     expect sponsors.int_at("items.size") == 2 and sponsors.text_at("items.0.sponsor") == "bo"
     expect ann.get("/me/vouches").int_at("items.size") == 0
     expect people.named("bo").get("/me/vouches").json_at("items.0") == sponsors.json_at("items.0")
+  })
+}
+
+test "a member is told once of each thing that happens to a sponsor's vouch" with scenarios {
+  with_server(() => {
+    people = community("", "ann bo cy", "ann>bo")
+    for _ in 0..2 { people.suspend("ann") }
+    for _ in 0..2 { people.reinstate("ann") }
+    people.withdraw("ann", "bo")
+
+    expect notice_types(people.named("ann")) == ["member_suspended", "member_reinstated"]
+    expect notice_types(people.named("bo"))
+      == ["member_suspended", "member_reinstated", "vouch_withdrawn"]
+    expect notice_types(people.named("cy")).is_empty()
+    inbox = people.named("bo").get("/me/notices")
+    expect inbox.text_at("items.0.sponsor") == "ann" and inbox.text_at("items.2.member") == "ann"
+    expect not inbox.contains("spam")
+  })
+}
+
+test "both sides are warned before each expiry, and told when it comes" with scenarios {
+  with_server(() => {
+    _ = community("", "ann bo", "ann>bo")
+    move_clock(day * 166 - 1m)
+    wait(10s)
+    expect notice_types(log_in("bo")).is_empty()
+    wait(1m)
+    expect notice_types(log_in("bo")) == ["vouch_expiring"]
+
+    expect log_in("ann").put("/vouches/bo", "").status() == 200
+    for days in [166, 14] {
+      move_clock(day * days)
+      wait(10s)
+    }
+
+    for name in ["ann", "bo"] {
+      expect notice_types(log_in(name)) == ["vouch_expiring", "vouch_expiring", "vouch_expired"]
+    }
+
+    expect log_in("ann").get("/me/vouches").int_at("items.size") == 0
   })
 }

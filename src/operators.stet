@@ -5,6 +5,9 @@ import server/http { Request, Response, Staff }
 import server/saved_state { Tx }
 import server/verbs { Verbs }
 import ./access
+import ./news { AboutMember, News }
+import ./notices
+import ./standing
 import ./state { Account, Reason, State, Suspension, database }
 
 pub fn add_routes(edit router: http.Router<Text>) {
@@ -17,6 +20,14 @@ pub fn add_routes(edit router: http.Router<Text>) {
 fn account_to_manage(state: State, tx: Tx, name: Str) -> Account {
   access.writer_for(state, tx).permit_acting()
   error.found(state.accounts.get(name))
+}
+
+// Tells the member, and those whom they vouch for.
+fn announce(edit state: State, edit tx: Tx, name: Str, news: News) {
+  notices.send(edit state, edit tx, name, news)
+  for member in standing.vouched_by(state, name, tx.now) {
+    notices.send(edit state, edit tx, member, news)
+  }
 }
 
 fn name_founder(caller: Staff<Text>, request: Request, name: Str) -> Response {
@@ -32,6 +43,7 @@ fn retire_founder(caller: Staff<Text>, request: Request, name: Str) -> Response 
     account = account_to_manage(state, tx, name)
     if account.is_founder {
       state.accounts.put(name, Account { ..account, is_founder: false })
+      announce(edit state, edit tx, name, :founder_retired(AboutMember { member: name }))
     }
 
     http.empty(204)
@@ -52,6 +64,10 @@ fn suspend(caller: Staff<Text>, request: Request, name: Str, new: NewSuspension)
 
     suspension = Suspension { reason: new.reason, since: account.suspension?.since else tx.now }
     state.accounts.put(name, Account { ..account, suspension })
+    if account.suspension is none {
+      announce(edit state, edit tx, name, :member_suspended(AboutMember { member: name }))
+    }
+
     http.empty(204)
   })
 }
@@ -59,7 +75,11 @@ fn suspend(caller: Staff<Text>, request: Request, name: Str, new: NewSuspension)
 fn reinstate(caller: Staff<Text>, request: Request, name: Str) -> Response {
   database.write(request, caller, (state, tx) => {
     account = account_to_manage(state, tx, name)
-    state.accounts.put(name, Account { ..account, suspension: none })
+    if account.suspension is not none {
+      state.accounts.put(name, Account { ..account, suspension: none })
+      announce(edit state, edit tx, name, :member_reinstated(AboutMember { member: name }))
+    }
+
     http.empty(204)
   })
 }

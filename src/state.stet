@@ -1,9 +1,12 @@
 // The stored data, and the rules that every change to it follows.
+import server/private_rows { Private }
 import server/saved_state { Tx }
 import server/store
+import ./news { News }
 
 pub const operator_role = 1
 pub const vouch_lifetime = 24h * 180
+const expiry_warning = 24h * 14
 pub const max_vouches_given = 100
 
 pub type Reason = Text where 1 <= it.size <= 1_000
@@ -32,20 +35,40 @@ pub AccountIndexes is store.Indexes<Text, Account> {
 // The sponsor's name, and then the name of the member whom they vouch for.
 pub type VouchKey = (Text, Text)
 
-pub data Vouch { expires_at: Moment }
+pub data Vouch { expires_at: Moment, is_reminder_sent: Bool = false }
 
 pub fn Vouch.is_live(self, now: Moment) -> Bool { now < @expires_at }
 
-pub data VouchIndexes { member: store.Index<Text> }
+pub data VouchIndexes { member: store.Index<Text>, due: store.Due }
 
 pub VouchIndexes is store.Indexes<VouchKey, Vouch> {
-  fn add_keys(edit self, key: VouchKey, _vouch: Vouch) { @member.add(key.1) }
+  fn add_keys(edit self, key: VouchKey, vouch: Vouch) {
+    @member.add(key.1)
+    @due.add(
+      if vouch.is_reminder_sent { vouch.expires_at } else { vouch.expires_at - expiry_warning }
+    )
+  }
+}
+
+// The name of the member whom a notice is for, and its id.
+pub type NoticeKey = (Text, Text)
+
+pub data Notice { at: Moment, news: News }
+pub data NoticeIndexes { kind: store.Index<(Text, Text)> }
+
+pub NoticeIndexes is store.Indexes<NoticeKey, Private<Notice>> {
+  fn add_keys(edit self, key: NoticeKey, stored: Private<Notice>) {
+    kind = stored.read_for_index(@kind).news.kind()
+    @kind.add((key.0, kind))
+  }
 }
 
 // Rows refer to members by name. A name never changes, and never passes to someone else.
 pub type State {
   pub accounts: store.Table<Text, Account, store.InMemory, AccountIndexes> = store.Table(),
   pub vouches: store.Table<VouchKey, Vouch, store.InMemory, VouchIndexes> = store.Table(),
+  pub notices: store.Table<NoticeKey, Private<Notice>, store.InMemory, NoticeIndexes> =
+    store.Table(),
 }
 
 pub State is store.Tables
@@ -56,7 +79,7 @@ pub State is saved_state.Stored {
   keeps_members = true
 
   fn rules(before: State, after: State, edit tx: Tx) {
-    State { accounts, vouches } = after
+    State { accounts, vouches, notices: _ } = after
 
     accounts_stay = accounts.all_changes(before.accounts, (_, earlier, later) => {
       earlier is none or later?.id == earlier?.id
@@ -74,8 +97,10 @@ pub State is saved_state.Stored {
       tx.keeps_rule("only an operator changes who is a founder or is suspended", by_operator)
     proved require kept_by_operator
 
-    by_sponsor = vouches.all_changes(before.vouches, ((sponsor, _), _, _) => {
-      accounts.get(sponsor)?.id == tx.user_id
+    by_sponsor = vouches.all_changes(before.vouches, ((sponsor, _), earlier, later) => {
+      has_expired = later is none and earlier is some(vouch) and vouch.expires_at <= tx.now
+      has_same_term = later?.expires_at == earlier?.expires_at
+      accounts.get(sponsor)?.id == tx.user_id or has_expired or has_same_term
     })
 
     kept_by_sponsor =

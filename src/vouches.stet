@@ -1,17 +1,24 @@
-// Giving, renewing and withdrawing vouches.
+// Giving, renewing and withdrawing vouches, and their expiry.
 import error
 import json { Json }
 import server/http { Request, Response, SignedIn }
+import server/jobs
+import server/saved_state { Tx }
 import server/verbs { Verbs }
 import ./access
+import ./news { AboutVouch, News, Reminder }
+import ./notices
 import ./paging { Page, Wanted }
-import ./state { Vouch, VouchKey, database, vouch_lifetime }
+import ./state { State, Vouch, VouchKey, database, vouch_lifetime }
 
 pub fn add_routes(edit router: http.Router<Text>) {
   router.read("GET /me/vouches", list_given)
   router.read("GET /me/sponsors", list_received)
   router.write("PUT /vouches/:name", give)
   router.write("DELETE /vouches/:name", withdraw)
+  router.background(
+    () => jobs.when_due(database, state => state.vouches.times(it => it.due), remind_or_expire)
+  )
 }
 
 data VouchView is Json { sponsor: Text, member: Text, expires_at: Moment }
@@ -62,6 +69,22 @@ fn withdraw(caller: SignedIn<Text>, request: Request, name: Str) -> Response {
     sponsor = access.writer_for(state, tx).name
     _ = error.found(state.vouches.get((sponsor, name)))
     state.vouches.remove((sponsor, name))
+    notices.send(edit state, edit tx, name, :vouch_withdrawn(AboutVouch { sponsor, member: name }))
     http.empty(204)
   })
+}
+
+// A vouch stops counting at its time, however late this runs.
+fn remind_or_expire(edit state: State, edit tx: Tx, key: VouchKey) {
+  (sponsor, member) = key
+  vouch = state.vouches.get(key) else panic("a row that's due is there")
+  if vouch.is_live(tx.now) {
+    state.vouches.put(key, Vouch { ..vouch, is_reminder_sent: true })
+    reminder = News.vouch_expiring(Reminder { sponsor, member, expires_at: vouch.expires_at })
+    for name in [sponsor, member] { notices.send(edit state, edit tx, name, reminder) }
+  } else {
+    state.vouches.remove(key)
+    expiry = News.vouch_expired(AboutVouch { sponsor, member })
+    for name in [sponsor, member] { notices.send(edit state, edit tx, name, expiry) }
+  }
 }
