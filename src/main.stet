@@ -17,6 +17,7 @@ import ./accounts
 import ./notices
 import ./operators
 import ./profiles
+import ./review
 import ./state { database, operator_role }
 import ./vouches
 
@@ -29,6 +30,7 @@ fn add_routes(edit router: http.Router<Text>) {
   operators.add_routes(edit router)
   profiles.add_routes(edit router)
   vouches.add_routes(edit router)
+  review.add_job(edit router)
   router.health("/healthz", () => true)
 }
 

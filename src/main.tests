@@ -1,5 +1,6 @@
 // These tests run the real server on a simulated network, disk and clock.
 import json
+import tasks
 import server/scenarios { TestClient, anonymous, as_user, day, kill, move_clock, start, wait }
 
 fn with_server(scenario: fn()) {
@@ -34,8 +35,11 @@ fn community(founders: Str, others: Str, vouches: Str) -> People {
     people.vouch(sponsor, member else panic("a vouch has two names"))
   }
 
+  let_review_finish()
   people
 }
+
+fn let_review_finish() { wait(2s) }
 
 fn People.named(self, name: Str) -> TestClient { @clients.get(name) else panic("no such person") }
 
@@ -245,5 +249,72 @@ test "both sides are warned before each expiry, and told when it comes" with sce
     }
 
     expect log_in("ann").get("/me/vouches").int_at("items.size") == 0
+  })
+}
+
+// Dee is two vouches downstream of Bo, and has one chain through Ann and one through him.
+fn two_branches() -> People {
+  community("fay gus", "ann bo cy dee", "fay>ann gus>ann gus>bo bo>cy cy>dee ann>dee")
+}
+
+test "a loss upstream brings notice of where support now narrows" with scenarios {
+  (actor, method, path, loss) = each(
+    ("op", "PUT", "/suspensions/bo", `{"type":"member_suspended","member":"bo"}`),
+    ("gus", "DELETE", "/vouches/bo", `{"type":"vouch_withdrawn","sponsor":"gus","member":"bo"}`),
+  )
+
+  with_server(() => {
+    people = two_branches()
+    body = if method == "PUT" { `{"reason":"spam"}` } else { "" }
+    expect people.named(actor).call(method, path, body).status() == 204
+    let_review_finish()
+
+    expect notice_types(people.named("dee")) == ["support_weakened"]
+    inbox = people.named("dee").get("/me/notices")
+    expect inbox.text_at("items.0.previous_level") == "established"
+    expect inbox.text_at("items.0.level") == "vouched"
+    expect inbox.json_at("items.0.narrows_to") == `["ann"]`
+    expect inbox.json_at("items.0.nearest_loss") == loss
+    expect people.named("cy").get("/me/notices").text_at("items.0.level") == "newcomer"
+    expect notice_types(people.named("ann")).is_empty()
+  })
+}
+
+test "whatever fails, a suspension that was saved brings each notice exactly once" with scenarios {
+  set_time_limit(5m)
+  with_server(() => {
+    people = community("fay", "ann bo", "fay>ann ann>bo")
+    reply = simulate(() => {
+      sent = people.named("op").put("/suspensions/fay", `{"reason":"spam"}`)
+      let_review_finish()
+      sent
+    })
+
+    if reply.end is :status(204) { expect people.level("bo") == "newcomer" }
+    if people.level("fay") != "suspended" { people.suspend("fay") }
+    wait(1m)
+    expect notice_types(people.named("ann")) == ["member_suspended", "support_weakened"]
+    expect notice_types(people.named("bo")) == ["support_weakened"]
+  })
+}
+
+test "when several sponsors act at once, the last notice has the final level" with scenarios {
+  set_time_limit(5m)
+  with_server(() => {
+    people = community("fay gus hal", "ann", "fay>ann gus>ann hal>ann")
+    simulate(only: [], () => {
+      _ = tasks.map_index(2, at => if at == 0 {
+        people.withdraw("fay", "ann")
+      } else {
+        people.suspend("gus")
+      })
+
+      let_review_finish()
+    })
+
+    let_review_finish()
+    inbox = people.named("ann").get("/me/notices")
+    expect inbox.text_at("items.0.level") == "vouched"
+    expect inbox.json_at("items.0.narrows_to") == `["hal"]`
   })
 }

@@ -40,7 +40,16 @@ pub fn Community.bottlenecks(self, member: Int) -> List<Int> {
   first.reversed().filter(person => person != member and chains.all(chain => chain.has(person)))
 }
 
+fn Community.rank(self, member: Int) -> Int {
+  if @founders.has(member) { 4 } else { min(@chain_count(member), 3) }
+}
+
 pub fn Community.level(self, member: Int) -> Text {
-  if @founders.has(member) { return "founder" }
-  ["newcomer", "vouched", "established", "trusted"][min(@chain_count(member), 3)]
+  ["newcomer", "vouched", "established", "trusted", "founder"][@rank(member)]
+}
+
+pub fn has_weakened(before: Community, after: Community, member: Int) -> Bool {
+  if before.rank(member) == 0 { return false }  // A first chain is narrow, but it is a gain.
+  after.rank(member) < before.rank(member)
+    or after.bottlenecks(member).any(person => not before.bottlenecks(member).has(person))
 }

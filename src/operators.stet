@@ -43,7 +43,9 @@ fn retire_founder(caller: Staff<Text>, request: Request, name: Str) -> Response 
     account = account_to_manage(state, tx, name)
     if account.is_founder {
       state.accounts.put(name, Account { ..account, is_founder: false })
-      announce(edit state, edit tx, name, :founder_retired(AboutMember { member: name }))
+      about = AboutMember { member: name }
+      state.unreviewed_losses.insert(tx.new_id(), :founder_retired(about))
+      announce(edit state, edit tx, name, :founder_retired(about))
     }
 
     http.empty(204)
@@ -65,7 +67,9 @@ fn suspend(caller: Staff<Text>, request: Request, name: Str, new: NewSuspension)
     suspension = Suspension { reason: new.reason, since: account.suspension?.since else tx.now }
     state.accounts.put(name, Account { ..account, suspension })
     if account.suspension is none {
-      announce(edit state, edit tx, name, :member_suspended(AboutMember { member: name }))
+      about = AboutMember { member: name }
+      state.unreviewed_losses.insert(tx.new_id(), :member_suspended(about))
+      announce(edit state, edit tx, name, :member_suspended(about))
     }
 
     http.empty(204)

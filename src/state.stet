@@ -1,8 +1,10 @@
 // The stored data, and the rules that every change to it follows.
+import server/jobs
 import server/private_rows { Private }
 import server/saved_state { Tx }
 import server/store
-import ./news { News }
+import ./levels { Level }
+import ./news { Loss, News }
 
 pub const operator_role = 1
 pub const vouch_lifetime = 24h * 180
@@ -63,12 +65,22 @@ pub NoticeIndexes is store.Indexes<NoticeKey, Private<Notice>> {
   }
 }
 
+// A member's support as of the last review, for the next one to compare with. It never decides what
+// they may do. `narrows_to` may be only the nearest of their bottlenecks.
+pub data Summary { level: Level, narrows_to: List<Text>, bottleneck_count: Size }
+
+pub data Reviews {}
+pub Reviews is jobs.Queue { name = "reviews" }
+
 // Rows refer to members by name. A name never changes, and never passes to someone else.
 pub type State {
   pub accounts: store.Table<Text, Account, store.InMemory, AccountIndexes> = store.Table(),
   pub vouches: store.Table<VouchKey, Vouch, store.InMemory, VouchIndexes> = store.Table(),
   pub notices: store.Table<NoticeKey, Private<Notice>, store.InMemory, NoticeIndexes> =
     store.Table(),
+  pub summaries: store.Table<Text, Summary> = store.Table(),
+  pub unreviewed_losses: store.Table<Text, Loss> = store.Table(),
+  pub revision: Int = 0,  // This counts the changes that may affect someone's support.
 }
 
 pub State is store.Tables
@@ -77,9 +89,23 @@ pub const database = saved_state.Database<State>.new()
 
 pub State is saved_state.Stored {
   keeps_members = true
+  keeps_jobs = true
+
+  // Asking for a review here means that no route or job can forget to.
+  fn add_to_change(before: State, edit after: State, edit tx: Tx) {
+    has_same_support = after.accounts.all_old_rows(before.accounts, _ => false)
+      and after.vouches.all_changes(
+        before.vouches,
+        (_, earlier, later) => later?.expires_at == earlier?.expires_at,
+      )
+
+    if has_same_support { return }
+    after.revision += 1
+    if Reviews {}.count_for(tx, "") == 0 { Reviews {}.add(edit tx, "", "") }
+  }
 
   fn rules(before: State, after: State, edit tx: Tx) {
-    State { accounts, vouches, notices: _ } = after
+    State { accounts, vouches, notices: _, summaries: _, unreviewed_losses: _, revision: _ } = after
 
     accounts_stay = accounts.all_changes(before.accounts, (_, earlier, later) => {
       earlier is none or later?.id == earlier?.id

@@ -69,7 +69,9 @@ fn withdraw(caller: SignedIn<Text>, request: Request, name: Str) -> Response {
     sponsor = access.writer_for(state, tx).name
     _ = error.found(state.vouches.get((sponsor, name)))
     state.vouches.remove((sponsor, name))
-    notices.send(edit state, edit tx, name, :vouch_withdrawn(AboutVouch { sponsor, member: name }))
+    about = AboutVouch { sponsor, member: name }
+    state.unreviewed_losses.insert(tx.new_id(), :vouch_withdrawn(about))
+    notices.send(edit state, edit tx, name, :vouch_withdrawn(about))
     http.empty(204)
   })
 }
@@ -84,7 +86,10 @@ fn remind_or_expire(edit state: State, edit tx: Tx, key: VouchKey) {
     for name in [sponsor, member] { notices.send(edit state, edit tx, name, reminder) }
   } else {
     state.vouches.remove(key)
-    expiry = News.vouch_expired(AboutVouch { sponsor, member })
-    for name in [sponsor, member] { notices.send(edit state, edit tx, name, expiry) }
+    about = AboutVouch { sponsor, member }
+    state.unreviewed_losses.insert(tx.new_id(), :vouch_expired(about))
+    for name in [sponsor, member] {
+      notices.send(edit state, edit tx, name, :vouch_expired(about))
+    }
   }
 }

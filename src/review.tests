@@ -1,0 +1,109 @@
+import random
+import server/saved_state
+import ./model
+import ./state { Account, Suspension, Vouch }
+
+const today = Moment.epoch()
+const live = Vouch { expires_at: today + 1ms }
+const expired = Vouch { expires_at: today }
+
+// The members are named by their numbers, and 0 is a founder.
+fn state_of(count: Int, vouches: [(Int, Int)]) -> State {
+  var state = State {}
+  for at in 0..count {
+    state.accounts.insert("{at}", Account { id: "{at}", is_founder: at == 0 })
+  }
+
+  for (sponsor, member) in vouches { state.vouches.put(("{sponsor}", "{member}"), live) }
+  state
+}
+
+// Returns what each member was told.
+fn run_review(edit state: State) -> Map<Text, Weakening> {
+  var tx = saved_state.fake_tx("", today), told = Map<Text, Weakening>()
+  state.notices.clear()
+  for finding in find_changes(state, today) {
+    save(edit state, edit tx, finding)
+    if finding.weakening is some(weakening) { told[finding.name] = weakening }
+  }
+
+  told
+}
+
+const size = 7
+
+fn change_at_random(edit state: State, edit rng: random.Rng) {
+  (name, other) = ("{rng.below(size)}", "{rng.below(size)}")
+  suspension = Suspension { reason: "spam", since: today }
+  match rng.below(16) {
+    0 => _ = state.accounts.update(name, account => { account.is_founder = not account.is_founder })
+    1 => _ = state.accounts.update(name, account => { account.suspension = suspension })
+    2..=4 => _ = state.accounts.update(name, account => { account.suspension = none })
+    5..=7 => state.vouches.remove((name, other))
+    8..=9 => state.vouches.put((name, other), expired)
+    else => state.vouches.put((name, other), live)
+  }
+}
+
+fn is_suspended(state: State, member: Int) -> Bool {
+  state.accounts.get("{member}") is some(Account { suspension: some(_), .. })
+}
+
+fn as_model(state: State) -> model.Community {
+  active = List.filled_by(size, at => at).filter(member => not is_suspended(state, member))
+  pairs = active.flat_map(sponsor => active.map(member => (sponsor, member)))
+  model.Community {
+    founders: active.filter(member => state.accounts.get("{member}")?.is_founder == true),
+    vouches: pairs.filter(pair => state.vouches.get(("{pair.0}", "{pair.1}")) == live),
+  }
+}
+
+test "levels match the model, and just those whose support weakened are told" (seed: u64) {
+  var rng = random.new(seed), state = state_of(size, [])
+  _ = run_review(edit state)
+  for _ in 0..20 {
+    before = as_model(state)
+    for _ in 0..=rng.below(8) { change_at_random(edit state, edit rng) }
+    (after, standings) = (as_model(state), standing.at(state, today))
+    told = run_review(edit state)
+
+    for member in 0..size {
+      name = "{member}"
+      if is_suspended(state, member) {
+        expect standings.level(name) == :suspended and not told.has(name)
+        continue
+      }
+
+      expect standings.level(name).name == after.level(member)
+      expect told.has(name) == model.has_weakened(before, after, member)
+      if told.get(name) is some(notice) {
+        expect notice.previous_level.name == before.level(member)
+        expect notice.level.name == after.level(member)
+        expect notice.narrows_to == after.bottlenecks(member).map(person => "{person}")
+      }
+    }
+  }
+}
+
+test "the end of a long line hears of a new bottleneck far away, but not of a gain" {
+  line = List.filled_by(30, at => (at, at + 1))
+  var state = state_of(31, line + [(0, 2)])
+  _ = run_review(edit state)
+  state.vouches.remove(("0", "2"))
+  expect run_review(edit state).get("30")?.narrows_to == List.filled_by(20, at => "{29 - at}")
+  state.vouches.put(("27", "29"), live)
+  expect run_review(edit state).is_empty()
+}
+
+test "an expiry is named before its job has run, and a stranger's withdrawal isn't blamed" {
+  var state = state_of(4, [(0, 1), (1, 2)])
+  _ = run_review(edit state)
+  state.vouches.put(("0", "1"), expired)
+  state.unreviewed_losses.insert("a", :vouch_withdrawn(AboutVouch { sponsor: "3", member: "2" }))
+  expect run_review(edit state).get("2") == Weakening {
+    previous_level: :vouched,
+    level: :newcomer,
+    narrows_to: [],
+    nearest_loss: Loss.vouch_expired(AboutVouch { sponsor: "0", member: "1" }),
+  }
+}
