@@ -1,6 +1,8 @@
 // These tests run the real server on a simulated network, disk and clock.
 import json
 import tasks
+import server/access_test { Customer }
+import server/request_search
 import server/scenarios { TestClient, anonymous, as_user, day, kill, move_clock, start, wait }
 
 fn with_server(scenario: fn()) {
@@ -317,4 +319,42 @@ test "when several sponsors act at once, the last notice has the final level" wi
     expect inbox.text_at("items.0.level") == "vouched"
     expect inbox.json_at("items.0.narrows_to") == `["hal"]`
   })
+}
+
+// A member who has a sponsor, a vouch and some notices. The next two tests find each route by
+// themselves.
+fn set_up_customer(name: Str) -> Customer {
+  friend = "{name}-friend"
+  people = community(friend, name, "{friend}>{name} {name}>{friend}")
+  people.withdraw(name, friend)
+  people.vouch(name, friend)
+  people.suspend(friend)
+  people.reinstate(friend)
+
+  password = "{name} password"
+  change = json.object().put("old_password", password).put("password", password).finish()
+  expect people.named(name).put("/me/password", change).status() == 200
+
+  spare = log_in(name)
+  Customer {
+    people: [log_in(name)],
+    leavers: [(spare, spare.new_request("POST", "/logout", ""))],
+    staff: [people.named("op")],
+    staff_only: ["/founders/*", "/suspensions/*"],
+  }
+}
+
+test "each route keeps members apart" with scenarios {
+  set_time_limit(5m)
+
+  // Any member may see another's level, and vouch for them.
+  access_test.run(with_server, set_up_customer, [
+    :shared_reply("GET /members"),
+    :shared_input("GET /members/:name", "name"),
+    :shared_input("PUT /vouches/:name", "name"),
+  ])
+}
+
+test "no sequence of requests breaks a rule" (seed: request_search.Seed) with scenarios {
+  request_search.run(with_server, seed, set_up_customer)
 }
