@@ -10,10 +10,13 @@ import ./standing { Standings }
 import ./state { State, Suspension, database }
 
 pub fn add_routes(edit router: http.Router<Text>) {
-  router.read("GET /members", list)
-  router.read("GET /members/:name", show)
-  router.read("GET /members/:name/support", show_support)
-  router.read("GET /me", show_own_support)
+  // Each of these goes through the whole network, which in a very large one takes a while.
+  router.with(http.Options { slow: :finish }, group => {
+    group.read("GET /members", list)
+    group.read("GET /members/:name", show)
+    group.read("GET /members/:name/support", show_support)
+    group.read("GET /me", show_own_support)
+  })
 }
 
 // What any member may see of another.
