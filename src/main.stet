@@ -1,7 +1,15 @@
 // A membership service in which trust flows from founders through members' vouches.
 //
 // What must never happen, and what stops it:
-// - An account is deleted. `State.rules` refuses that, whichever route or job tries.
+// - Chains are miscounted, or a ring promotes itself. `chains.find` passes each answer through the
+//   proved checks in evidence.stet.
+// - An expired vouch or a suspended sponsor still counts. Every level comes from `standing.at`,
+//   which leaves them out, and no stored level is ever served as the current one.
+// - An account is deleted, someone changes another's vouch, or a member suspends someone or names a
+//   founder. `State.rules` refuses those, whichever route or job tries.
+// - Support weakens without notice. `State.add_to_change` asks for a review after every change that
+//   could weaken it.
+// - Someone reads another's notices or chains. access.stet refuses that.
 
 import cores
 import settings
@@ -23,6 +31,10 @@ import ./vouches
 
 // With the claims in src/access.stet, this means that a notice is only read for its own member.
 claim never uses private_rows.read_as except [access.viewer_for, access.writer_for]
+
+// `State.rules` keeps an account's row, and this keeps its login.
+claim never uses members.remove_account
+claim never uses members.disable
 
 fn add_routes(edit router: http.Router<Text>) {
   accounts.add_routes(edit router)
