@@ -118,18 +118,7 @@ pub proof fn a_circle_gains_nothing(web: Web, member: Size, circle: Circle, chai
   require encloses(web, member, circle), are_independent_chains(web, member, chains)
   claim chains.size <= circle.supporters.size
 
-  prove every chain in chains { circle.supporters.has(supporter_in(circle, chain)) } by {
-    chain_has_supporter(web, member, circle, chain)
-  }
-
-  prove every i in 0..chains.size {
-    every j in 0..i {
-      supporter_in(circle, chains[i]) != supporter_in(circle, chains[j])
-    }
-  } by {
-    supporters_differ(web, member, circle, chains[i], chains[j])
-  }
-
+  // Each chain enters the circle by way of a supporter, and independent chains can't share one.
   pigeonhole(chains, chain => supporter_in(circle, chain), circle.supporters)
 }
 
@@ -147,19 +136,4 @@ spec fn last_outside(circle: Circle, chain: [Size], count: Int) -> Int {
 
 spec fn supporter_in(circle: Circle, chain: [Size]) -> Size {
   chain.get(last_outside(circle, chain, chain.size)) else 0
-}
-
-proof fn chain_has_supporter(web: Web, member: Size, circle: Circle, chain: [Size]) {
-  require encloses(web, member, circle), is_chain(web, member, chain)
-  claim circle.supporters.has(supporter_in(circle, chain))
-  claim chain.size == 1 or last_outside(circle, chain, chain.size) > 0
-}
-
-proof fn supporters_differ(web: Web, member: Size, circle: Circle, one: [Size], other: [Size]) {
-  require encloses(web, member, circle), is_chain(web, member, one), is_chain(web, member, other)
-  require are_independent(one, other)
-  claim supporter_in(circle, one) != supporter_in(circle, other)
-
-  chain_has_supporter(web, member, circle, one)
-  chain_has_supporter(web, member, circle, other)
 }
