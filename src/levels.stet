@@ -28,7 +28,16 @@ pub fn Level.is_below(self, other: Level) -> Bool { Int(self) < Int(other) }
 
 fn Level.unlocks(self, feature: Feature) -> Bool { not @is_below(feature.needs) }
 
-pub fn Level.features(self) -> List<Feature> { Feature.all.filter(feature => @unlocks(feature)) }
+pub fn Level.features(self) -> List<Feature> {
+  // The routes serve this list, and the shared computer acts on it.
+  claim result.has(:shell) == (self is not :suspended)
+  claim result.has(:web_page) == (self is :vouched | :established | :trusted | :founder)
+  claim result.has(:outbound_network) == (self is :established | :trusted | :founder)
+  claim result.has(:host_services) == (self is :trusted | :founder)
+  claim if self is :suspended { result.is_empty() }
+
+  Feature.all.filter(feature => @unlocks(feature))
+}
 
 claim every count: Size { earned_by(count) == earned_by(min(count, chains_for_trust)) }
 claim every count: Size { earned_by(count).unlocks(:host_services) == (count >= 3) }
