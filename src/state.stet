@@ -114,14 +114,22 @@ pub State is saved_state.Stored {
     kept_accounts_stay = tx.keeps_rule("an account is never deleted or given away", accounts_stay)
     proved require kept_accounts_stay
 
-    by_operator = tx.role >= operator_role
-      or accounts.all_changes(before.accounts, (_, earlier, later) => {
-        earlier is none and later is some(Account { is_founder: false, suspension: none, .. })
-      })
+    only_sign_ups = accounts.all_changes(before.accounts, (_, earlier, later) => {
+      earlier is none and later is some(Account { is_founder: false, suspension: none, .. })
+    })
 
+    by_operator = only_sign_ups or tx.role >= operator_role
     kept_by_operator =
       tx.keeps_rule("only an operator changes who is a founder or is suspended", by_operator)
     proved require kept_by_operator
+
+    // This looks at the account as it was, or a suspended operator could reinstate themselves.
+    in_good_standing = only_sign_ups
+      or before.accounts.find(it => it.id, tx.user_id)
+        is some((_, Account { suspension: none, .. }))
+
+    kept_in_good_standing = tx.keeps_rule("a suspended operator has no powers", in_good_standing)
+    proved require kept_in_good_standing
 
     by_sponsor = vouches.all_changes(before.vouches, ((sponsor, _), earlier, later) => {
       has_expired = later is none and earlier is some(vouch) and vouch.expires_at <= tx.now
@@ -132,6 +140,15 @@ pub State is saved_state.Stored {
     kept_by_sponsor =
       tx.keeps_rule("only its sponsor gives, renews or withdraws a vouch", by_sponsor)
     proved require kept_by_sponsor
+
+    may_vouch = vouches.all_changes(before.vouches, ((sponsor, _), earlier, later) => {
+      later is none
+        or later?.expires_at == earlier?.expires_at
+        or before.accounts.get(sponsor) is some(Account { suspension: none, .. })
+    })
+
+    kept_may_vouch = tx.keeps_rule("a suspended member gives and renews no vouches", may_vouch)
+    proved require kept_may_vouch
 
     all_expire = vouches.all_new_values(
       before.vouches,

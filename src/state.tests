@@ -2,12 +2,18 @@
 // would notice if a rule were weakened or removed.
 
 const today = Moment.epoch()
+const for_spam = Suspension { reason: "spam", since: today }
 
-// Returns whether the rules let `user_id` make this edit to a State in which Ann vouches for Bo.
+// Returns whether the rules let `user_id` make this edit to a State in which Ann vouches for Bo,
+// and so does Sid, who is suspended.
 fn is_allowed(user_id: Str, role: Int = 0, make_edit: fn(edit State)) -> Bool {
   var before = State {}
   for name in ["ann", "bo"] { before.accounts.insert(name, Account { id: name }) }
-  before.vouches.insert(("ann", "bo"), Vouch { expires_at: today + 1h })
+  before.accounts.insert("sid", Account { id: "sid", suspension: for_spam })
+  for name in ["ann", "sid"] {
+    before.vouches.insert((name, "bo"), Vouch { expires_at: today + 1h })
+  }
+
   var after = copy before, tx = saved_state.fake_tx(user_id, today, role)
   make_edit(edit after)
   saved_state.run_rules(before, after, edit tx)
@@ -28,9 +34,30 @@ test "only an operator names a founder" {
 }
 
 test "only an operator suspends a member" {
-  suspended = Account { id: "bo", suspension: Suspension { reason: "spam", since: today } }
+  suspended = Account { id: "bo", suspension: for_spam }
   expect is_allowed("ann", role: 1, state => state.accounts.put("bo", suspended))
   expect not is_allowed("ann", state => state.accounts.put("bo", suspended))
+}
+
+test "a suspended operator has no powers, even over their own account" {
+  account = each(
+    Account { id: "sid" },
+    Account { id: "bo", is_founder: true },
+    Account { id: "bo", suspension: for_spam },
+    Account { id: "cy", is_founder: true },
+  )
+
+  expect is_allowed("ann", role: 1, state => state.accounts.put(account.id, account))
+  expect not is_allowed("sid", role: 1, state => state.accounts.put(account.id, account))
+}
+
+test "a suspended member's vouch can be withdrawn or reminded of, but not given or renewed" {
+  (member, vouch) = (each("ann", "bo"), Vouch { expires_at: today + vouch_lifetime })
+  expect not is_allowed("sid", state => state.vouches.put(("sid", member), vouch))
+  expect is_allowed("sid", state => state.vouches.remove(("sid", "bo")))
+
+  reminded = Vouch { expires_at: today + 1h, is_reminder_sent: true }
+  expect is_allowed("", state => state.vouches.put(("sid", "bo"), reminded))
 }
 
 test "only its sponsor gives, renews or withdraws a vouch" {
