@@ -3,13 +3,33 @@ import error
 import server/http
 import server/private_rows { Private, Reader }
 import server/saved_state { Tx }
-import ./state { Notice, State, operator_role }
+import server/verbs
+import ./state { Account, Notice, State, database, operator_role }
+
+// An operator who isn't suspended. package.stet lets no other module admit a caller by their role,
+// so a route that's for operators has to take one of these.
+pub check Operator { pub readonly staff: http.Staff<Text> }
+
+pub Operator is verbs.Caller<Text> {
+  checks = ["not suspended"]
+  role = operator_role
+
+  fn admit(take by: http.Staff<Text>, _given: (), edit _tx: verbs.NoDatabase) -> Operator {
+    (_, account) = account_of(database.state(), by.id)
+    if account.suspension is not none { fail refusal_of_suspended() }
+    Operator { staff: by }
+  }
+}
 
 // Who is asking.
 pub check Viewer { pub readonly name: Text, reader: Reader, is_operator: Bool, is_suspended: Bool }
 
 pub fn viewer_for(state: State, caller: http.SignedIn<Text>) -> Viewer {
   claim result.reader.owner == caller.id
+  claim result.is_operator == (caller.role >= operator_role)
+  claim state.accounts.row(result.name) is some(account)
+    and account.id == caller.id
+    and result.is_suspended == (account.suspension is not none)
 
   viewer(state, caller.id, caller.role)
 }
@@ -22,7 +42,7 @@ pub fn writer_for(state: State, tx: Tx) -> Viewer {
 }
 
 fn viewer(state: State, id: Str, role: Int) -> Viewer {
-  (name, account) = state.accounts.find(it => it.id, id) else panic("signing up saves an account")
+  (name, account) = account_of(state, id)
   Viewer {
     name,
     reader: private_rows.read_as(id),
@@ -31,12 +51,18 @@ fn viewer(state: State, id: Str, role: Int) -> Viewer {
   }
 }
 
+fn account_of(state: State, id: Str) -> (Text, Account) {
+  state.accounts.find(it => it.id, id) else panic("signing up saves an account")
+}
+
+fn refusal_of_suspended() -> error.Error {
+  error.forbidden("Your account is suspended.", code: "suspended")
+}
+
 // A suspended member may still read, and withdraw their vouches, but may not vouch or use an
 // operator's powers.
 pub fn Viewer.permit_acting(self) {
-  if @is_suspended {
-    fail error.forbidden("Your account is suspended.", code: "suspended")
-  }
+  if @is_suspended { fail refusal_of_suspended() }
 }
 
 // A member's chains show whom to attack in order to cut them off, so other members can't see them.

@@ -183,17 +183,42 @@ test "a suspended member sees why, and can withdraw a vouch but not give one" wi
   })
 }
 
+fn add_second_operator() {
+  kill()
+  start(["OPERATOR_NAME=second", "OPERATOR_PASSWORD=second password"])
+}
+
 test "a new operator can take away an old one's powers" with scenarios {
   with_server(() => {
     (first, _) = (log_in("op"), sign_up("ann"))
     expect first.put("/suspensions/op", `{"reason":"oops"}`).text_at("error") == "own_account"
-    kill()
-    start(["OPERATOR_NAME=second", "OPERATOR_PASSWORD=second password"])
+    add_second_operator()
     expect log_in("second").put("/suspensions/op", `{"reason":"stolen"}`).status() == 204
     expect first.delete("/suspensions/op").status() == 403
     expect first.put("/suspensions/second", `{"reason":"revenge"}`).status() == 403
     expect first.put("/founders/ann", "").status() == 403
     expect first.get("/members/ann/support").status() == 403
+  })
+}
+
+// This finds each route by itself, so it also covers those that are added later.
+test "every route that refuses a member also refuses a suspended operator" with scenarios {
+  with_server(() => {
+    people = community("fay", "ann bo", "fay>ann")
+    add_second_operator()
+    expect log_in("second").put("/suspensions/op", `{"reason":"stolen"}`).status() == 204
+
+    var refusals = 0
+    for (method, pattern) in scenarios.served_routes() {
+      if pattern == "/logout" { continue }
+      for path in scenarios.fill_in_path(pattern, ["fay", "ann"]) {
+        if people.named("bo").call(method, path, "").status() != 403 { continue }
+        expect people.named("op").call(method, path, "").text_at("error") == "suspended"
+        refusals += 1
+      }
+    }
+
+    expect refusals >= 10
   })
 }
 
@@ -297,6 +322,20 @@ test "whatever fails, a suspension that was saved brings each notice exactly onc
     wait(1m)
     expect notice_types(people.named("ann")) == ["member_suspended", "support_weakened"]
     expect notice_types(people.named("bo")) == ["support_weakened"]
+  })
+}
+
+test "when two operators suspend each other at once, one of them keeps their powers"
+    with scenarios {
+  set_time_limit(5m)
+  with_server(() => {
+    add_second_operator()
+    requests = [(log_in("op"), "/suspensions/second"), (log_in("second"), "/suspensions/op")]
+    statuses = simulate(only: [], () => tasks.map(requests, ((operator, path)) => {
+      operator.put(path, `{"reason":"stolen"}`).status()
+    }))
+
+    expect statuses.sorted() == [204, 403]
   })
 }
 

@@ -1,10 +1,10 @@
 // The routes by which operators name founders and suspend members.
 import error
 import json { Json }
-import server/http { Request, Response, Staff }
+import server/http { Request, Response }
 import server/saved_state { Tx }
 import server/verbs { Verbs }
-import ./access
+import ./access { Operator }
 import ./news { AboutMember, News }
 import ./notices
 import ./standing
@@ -17,6 +17,7 @@ pub fn add_routes(edit router: http.Router<Text>) {
   router.write("DELETE /suspensions/:name", reinstate)
 }
 
+// The operator may have been suspended since they were admitted.
 fn account_to_manage(state: State, tx: Tx, name: Str) -> Account {
   access.writer_for(state, tx).permit_acting()
   error.found(state.accounts.get(name))
@@ -30,16 +31,16 @@ fn announce(edit state: State, edit tx: Tx, name: Str, news: News) {
   }
 }
 
-fn name_founder(caller: Staff<Text>, request: Request, name: Str) -> Response {
-  database.write(request, caller, (state, tx) => {
+fn name_founder(caller: Operator, request: Request, name: Str) -> Response {
+  database.write(request, caller.staff, (state, tx) => {
     account = account_to_manage(state, tx, name)
     state.accounts.put(name, Account { ..account, is_founder: true })
     http.empty(204)
   })
 }
 
-fn retire_founder(caller: Staff<Text>, request: Request, name: Str) -> Response {
-  database.write(request, caller, (state, tx) => {
+fn retire_founder(caller: Operator, request: Request, name: Str) -> Response {
+  database.write(request, caller.staff, (state, tx) => {
     account = account_to_manage(state, tx, name)
     if account.is_founder {
       state.accounts.put(name, Account { ..account, is_founder: false })
@@ -55,8 +56,8 @@ fn retire_founder(caller: Staff<Text>, request: Request, name: Str) -> Response 
 data NewSuspension is Json { reason: Reason }
 
 // The member's vouches are kept, and count again if they're reinstated in time.
-fn suspend(caller: Staff<Text>, request: Request, name: Str, new: NewSuspension) -> Response {
-  database.write(request, caller, (state, tx) => {
+fn suspend(caller: Operator, request: Request, name: Str, new: NewSuspension) -> Response {
+  database.write(request, caller.staff, (state, tx) => {
     account = account_to_manage(state, tx, name)
 
     // This always leaves an operator who can undo it.
@@ -76,8 +77,8 @@ fn suspend(caller: Staff<Text>, request: Request, name: Str, new: NewSuspension)
   })
 }
 
-fn reinstate(caller: Staff<Text>, request: Request, name: Str) -> Response {
-  database.write(request, caller, (state, tx) => {
+fn reinstate(caller: Operator, request: Request, name: Str) -> Response {
+  database.write(request, caller.staff, (state, tx) => {
     account = account_to_manage(state, tx, name)
     if account.suspension is not none {
       state.accounts.put(name, Account { ..account, suspension: none })
