@@ -307,6 +307,59 @@ test "a loss upstream brings notice of where support now narrows" with scenarios
   })
 }
 
+test "a founder's retirement is announced once, and weakens those downstream" with scenarios {
+  with_server(() => {
+    people = two_branches()
+    for name in ["gus", "gus", "cy"] {
+      expect people.named("op").delete("/founders/{name}").status() == 204
+    }
+
+    let_review_finish()
+    for name in ["gus", "ann", "bo"] {
+      expect notice_types(people.named(name)) == ["founder_retired", "support_weakened"]
+      expect people.named(name).get("/me/notices").text_at("items.1.member") == "gus"
+    }
+
+    for name in ["cy", "dee"] {
+      expect notice_types(people.named(name)) == ["support_weakened"]
+    }
+
+    expect notice_types(people.named("fay")).is_empty()
+    inbox = people.named("dee").get("/me/notices")
+    expect inbox.json_at("items.0.narrows_to") == `["ann","fay"]`
+    expect inbox.json_at("items.0.nearest_loss") == `{"type":"founder_retired","member":"gus"}`
+  })
+}
+
+test "an expiry upstream brings notice, even if the server was down when it came" with scenarios {
+  is_down = each(false, true)
+  with_server(() => {
+    _ = two_branches()
+    move_clock(day * 100)
+    renewals = [("fay", "ann"), ("gus", "ann"), ("bo", "cy"), ("cy", "dee"), ("ann", "dee")]
+    for (sponsor, member) in renewals {
+      expect log_in(sponsor).put("/vouches/{member}", "").status() == 200
+    }
+
+    move_clock(day * 80 - 1m)
+    wait(10s)
+    expect notice_types(log_in("dee")).is_empty()
+    if is_down { kill() }
+    wait(1m)
+    if is_down { start([]) }
+    wait(10s)
+
+    dee = log_in("dee")
+    expect notice_types(dee) == ["support_weakened"] and notice_types(log_in("ann")).is_empty()
+    inbox = dee.get("/me/notices")
+    expect inbox.text_at("items.0.previous_level") == "established"
+    expect inbox.text_at("items.0.level") == "vouched"
+    expect inbox.json_at("items.0.narrows_to") == `["ann"]`
+    expect inbox.json_at("items.0.nearest_loss")
+      == `{"type":"vouch_expired","sponsor":"gus","member":"bo"}`
+  })
+}
+
 test "whatever fails, a suspension that was saved brings each notice exactly once" with scenarios {
   set_time_limit(5m)
   with_server(() => {
