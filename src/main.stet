@@ -36,13 +36,13 @@ claim never uses private_rows.read_as except [access.viewer_for, access.writer_f
 claim never uses members.remove_account
 claim never uses members.disable
 
-fn add_routes(edit router: http.Router<Text>) {
+fn add_routes(edit router: http.Router<Text>, review_batch_size: Int) {
   accounts.add_routes(edit router)
   notices.add_routes(edit router)
   operators.add_routes(edit router)
   profiles.add_routes(edit router)
   vouches.add_routes(edit router)
-  review.add_job(edit router)
+  review.add_job(edit router, review_batch_size)
   router.health("/healthz", () => true)
 }
 
@@ -54,6 +54,7 @@ fn main() {
   system.private_file_modes()  // so that this machine's other users can't read what it saves
   host = settings.host("HOST") else "127.0.0.1"
   port = settings.port("PORT") else 8080
+  review_batch_size = settings.int("REVIEW_BATCH_SIZE", 1, 10_000) else review.usual_batch_size
   http_config = http.Config { max_body: 65_536, logged_params: ["name"], staff_role: operator_role }
 
   // Check the settings first, since opening the data may upgrade it, and that can't be undone.
@@ -67,7 +68,7 @@ fn main() {
         http_config,
         sign_in,
         http.coded_errors,
-        add_routes,
+        router => add_routes(edit router, review_batch_size),
         store: database.upkeep(),
       )
     })

@@ -5,9 +5,9 @@ import server/access_test { Customer }
 import server/request_search
 import server/scenarios { TestClient, anonymous, as_user, day, kill, move_clock, start, wait }
 
-fn with_server(scenario: fn()) {
-  scenarios.run(main, settings: ["OPERATOR_NAME=op", "OPERATOR_PASSWORD=op password"], scenario)
-}
+const operator_settings: [Str] = ["OPERATOR_NAME=op", "OPERATOR_PASSWORD=op password"]
+
+fn with_server(scenario: fn()) { scenarios.run(main, settings: operator_settings, scenario) }
 
 fn credentials(name: Str) -> Text {
   json.object().put("name", name).put("password", "{name} password").finish()
@@ -375,6 +375,27 @@ test "whatever fails, a suspension that was saved brings each notice exactly onc
     wait(1m)
     expect notice_types(people.named("ann")) == ["member_suspended", "support_weakened"]
     expect notice_types(people.named("bo")) == ["support_weakened"]
+  })
+}
+
+test "a review that's cut off between batches still tells each member once, and why"
+    with scenarios {
+  set_time_limit(5m)
+  scenarios.run(main, settings: operator_settings + ["REVIEW_BATCH_SIZE=1"], () => {
+    people = community("fay", "ann bo", "fay>ann ann>bo")
+    simulate(only: [:crash, :power_loss], () => {
+      _ = people.named("op").put("/suspensions/fay", `{"reason":"spam"}`)
+      let_review_finish()
+    })
+
+    people.suspend("fay")  // in case that request was the one to be cut off
+    wait(1m)
+    expect notice_types(people.named("ann")) == ["member_suspended", "support_weakened"]
+    expect notice_types(people.named("bo")) == ["support_weakened"]
+    for name in ["ann", "bo"] {
+      expect people.named(name).get("/me/notices").json_at("items.0.nearest_loss")
+        == `{"type":"member_suspended","member":"fay"}`
+    }
   })
 }
 

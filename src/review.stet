@@ -14,12 +14,13 @@ import ./notices
 import ./standing { Standings }
 import ./state { Reviews, State, Summary, database }
 
-const batch_size = 1_000
+// How many of a review's steps one change saves. Other writers wait while it does.
+pub const usual_batch_size = 1_000
 
 // A member at the end of a long line depends on everyone in it, and a notice names the nearest.
 const max_named_bottlenecks = 20
 
-pub fn add_job(edit router: http.Router<Text>) {
+pub fn add_job(edit router: http.Router<Text>, batch_size: Int) {
   router.background(() => {
     options = jobs.Options {
       give_up: :not_ever,
@@ -27,25 +28,17 @@ pub fn add_job(edit router: http.Router<Text>) {
       limits: tasks.Limits { cpu: :total(1h) },
     }
 
-    Reviews {}.run(database, :exact, _ => review(), finish, options)
+    Reviews {}.run(database, :exact, _ => review(batch_size), finish, options)
   })
 }
 
-// Returns the revision that it reviewed. A member's notice and their new summary are saved
-// together, so a review that's cut off and run again tells nobody twice.
-fn review() -> Int {
+// Returns the revision that it reviewed.
+fn review(batch_size: Int) -> Int {
   (snapshot, now) = (database.state(), Clock.now())
-  findings = cores.compute(() => find_changes(snapshot, now)) else fail error.unavailable()
-  for batch in findings.chunks(batch_size) {
+  steps = cores.compute(() => plan(snapshot, now)) else fail error.unavailable()
+  for batch in steps.chunks(batch_size) {
     database.change(rules.no_caller(), (state, tx) => {
-      for finding in batch { save(edit state, edit tx, finding) }
-    })
-  }
-
-  loss_ids = snapshot.unreviewed_losses.all().keys()
-  for batch in loss_ids.chunks(batch_size) {
-    database.change(rules.no_caller(), (state, _) => {
-      for id in batch { state.unreviewed_losses.remove(id) }
+      for step in batch { save(edit state, edit tx, step) }
     })
   }
 
@@ -56,26 +49,21 @@ fn finish(edit state: State, edit tx: Tx, _job: Text, reviewed: Int) {
   if state.revision != reviewed { Reviews {}.add(edit tx, "", "") }
 }
 
-// `summary` is none for a member who no longer has any support.
-data Finding { name: Text, summary: Summary?, weakening: Weakening? }
+// A member's notice and their new summary are saved together, so a review that's cut off and run
+// again tells nobody twice.
+data Finding { name: Text, summary: Summary, weakening: Weakening? }
 
-fn save(edit state: State, edit tx: Tx, finding: Finding) {
-  match finding.summary {
-    some(summary) => state.summaries.put(finding.name, summary)
-    none => state.summaries.remove(finding.name)
-  }
+type Step = report(Finding) | forget_loss(id: Text) | forget_summary(name: Text)
 
-  if finding.weakening is some(weakening) {
-    notices.send(edit state, edit tx, finding.name, :support_weakened(weakening))
-  }
-}
-
-fn find_changes(state: State, now: Moment) -> List<Finding> {
+// A loss is traced downstream through the members who have summaries. So nothing is forgotten until
+// everyone has been told, or a review that was cut off couldn't tell the rest what they had lost.
+fn plan(state: State, now: Moment) -> List<Step> {
   (standings, causes) = (standing.at(state, now), nearest_losses(state, now))
-  names = Set.of(state.summaries.all().keys() + standings.network.names)
-  names.filter_map(name => {
+  var reports = List<Step>(), unsupported = List<Step>()
+  for name in Set.of(state.summaries.all().keys() + standings.network.names) {
     (earlier, summary) = (state.summaries.get(name), summarize(standings, name))
-    if earlier == summary { return none }
+    if not summary.has_support() { unsupported.push(:forget_summary(name)) }
+    if earlier == summary { continue }
 
     weakening = if earlier is some(previous) and has_weakened(previous, summary) {
       some(Weakening {
@@ -88,9 +76,23 @@ fn find_changes(state: State, now: Moment) -> List<Finding> {
       none
     }
 
-    has_support = not summary.level.is_below(:vouched)
-    Finding { name, summary: if has_support { summary } else { none }, weakening }
-  })
+    reports.push(:report(Finding { name, summary, weakening }))
+  }
+
+  reports + state.unreviewed_losses.all().keys().map(id => Step.forget_loss(id)) + unsupported
+}
+
+fn save(edit state: State, edit tx: Tx, step: Step) {
+  match step {
+    :report(finding) => {
+      state.summaries.put(finding.name, finding.summary)
+      if finding.weakening is some(weakening) {
+        notices.send(edit state, edit tx, finding.name, :support_weakened(weakening))
+      }
+    }
+    :forget_loss(id) => state.unreviewed_losses.remove(id)
+    :forget_summary(name) => state.summaries.remove(name)
+  }
 }
 
 fn summarize(standings: Standings, name: Str) -> Summary {
@@ -103,8 +105,8 @@ fn summarize(standings: Standings, name: Str) -> Summary {
 }
 
 fn has_weakened(before: Summary, after: Summary) -> Bool {
-  // A suspended member has already been told of that.
-  if after.level is :suspended { return false }
+  // A first chain is narrow, but it's a gain. A suspended member has already been told of that.
+  if not before.has_support() or after.level is :suspended { return false }
 
   names_all = before.narrows_to.size == before.bottleneck_count
   after.level.is_below(before.level)

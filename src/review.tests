@@ -18,13 +18,14 @@ fn state_of(count: Int, vouches: [(Int, Int)]) -> State {
   state
 }
 
-// Returns what each member was told.
-fn run_review(edit state: State) -> Map<Text, Weakening> {
+// Returns what each member was told before the review ended or was cut off.
+fn run_review(edit state: State, max_steps: Size = 1_000) -> Map<Text, Weakening> {
   var tx = saved_state.fake_tx("", today), told = Map<Text, Weakening>()
   state.notices.clear()
-  for finding in find_changes(state, today) {
-    save(edit state, edit tx, finding)
-    if finding.weakening is some(weakening) { told[finding.name] = weakening }
+  steps = plan(state, today)
+  for step in steps.first_items(max_steps) {
+    save(edit state, edit tx, step)
+    if step is :report(Finding { name, weakening: some(weakening), .. }) { told[name] = weakening }
   }
 
   told
@@ -106,4 +107,32 @@ test "an expiry is named before its job has run, and a stranger's withdrawal isn
     narrows_to: [],
     nearest_loss: Loss.vouch_expired(AboutVouch { sponsor: "0", member: "1" }),
   }
+}
+
+// The founder's withdrawal leaves a line of three with no support.
+fn after_a_withdrawal() -> State {
+  var state = state_of(4, [(0, 1), (1, 2), (2, 3)])
+  _ = run_review(edit state)
+  state.vouches.remove(("0", "1"))
+  state.unreviewed_losses.insert("a", :vouch_withdrawn(AboutVouch { sponsor: "0", member: "1" }))
+  state
+}
+
+test "wherever a review is cut off, the next one tells the rest the same, and tidies up" {
+  var uncut = after_a_withdrawal(), state = after_a_withdrawal()
+  first = run_review(edit state, max_steps: each(0..=7))
+  rest = run_review(edit state)
+  expect first.size + rest.size == 3
+  for name, notice in run_review(edit uncut) {
+    expect (first.get(name) else rest.get(name)) == notice
+  }
+
+  expect state.summaries.all().keys() == ["0"] and state.unreviewed_losses.size() == 0
+}
+
+test "support that returns before a cut-off review is run again isn't a weakening" {
+  var state = after_a_withdrawal()
+  _ = run_review(edit state, max_steps: each(0..=7))
+  state.vouches.put(("0", "1"), live)
+  expect run_review(edit state).is_empty()
 }

@@ -69,6 +69,8 @@ pub NoticeIndexes is store.Indexes<NoticeKey, Private<Notice>> {
 // they may do. `narrows_to` may be only the nearest of their bottlenecks.
 pub data Summary { level: Level, narrows_to: List<Text>, bottleneck_count: Size }
 
+pub fn Summary.has_support(self) -> Bool { not @level.is_below(:vouched) }
+
 pub data Reviews {}
 pub Reviews is jobs.Queue { name = "reviews" }
 
