@@ -4,6 +4,7 @@ import tasks
 import server/access_test { Customer }
 import server/request_search
 import server/scenarios { TestClient, anonymous, as_user, day, kill, move_clock, start, wait }
+import server/two_worlds
 
 const operator_settings: [Str] = ["OPERATOR_NAME=op", "OPERATOR_PASSWORD=op password"]
 
@@ -431,6 +432,40 @@ test "when several sponsors act at once, the last notice has the final level" wi
     inbox = people.named("ann").get("/me/notices")
     expect inbox.text_at("items.0.level") == "vouched"
     expect inbox.json_at("items.0.narrows_to") == `["hal"]`
+  })
+}
+
+test "another member can't tell that Ann has a notice" with scenarios {
+  set_time_limit(5m)
+  two_worlds.run(with_server, worlds => {
+    people = community("fay", "ann bo cy", "fay>ann fay>bo cy>bo")
+    outsiders = [people.named("bo"), people.named("fay"), people.named("op"), anonymous()]
+    _ = worlds.secretly(people.named("ann"), outsiders, () => {
+      people.vouch("cy", "ann")
+      people.withdraw("cy", "ann")
+      people.named("cy").put("/vouches/ann", "")
+    })
+
+    // This tells Bo just after Ann, in the same change, so the id of his notice might count hers.
+    people.suspend("cy")
+    people.withdraw("cy", "bo")
+    let_review_finish()
+    worlds.also_get(["/me/notices?limit=1"])
+  })
+}
+
+test "another member can't tell why Ann is suspended" with scenarios {
+  set_time_limit(5m)
+  two_worlds.run(with_server, worlds => {
+    people = community("fay", "ann bo", "fay>ann ann>bo")
+    _ = worlds.secretly_either(
+      owner: people.named("ann"),
+      outsiders: [people.named("bo"), people.named("fay"), anonymous()],
+      () => people.named("op").put("/suspensions/ann", `{"reason":"spam"}`),
+      () => people.named("op").put("/suspensions/ann", `{"reason":"mined coins all night"}`),
+    )
+
+    let_review_finish()
   })
 }
 

@@ -18,13 +18,24 @@ pub fn add_routes(edit router: http.Router<Text>) { router.read("GET /me/notices
 
 pub fn send(edit state: State, edit tx: Tx, name: Str, news: News) {
   account = state.accounts.get(name) else panic("accounts are never deleted")
-  state.notices.insert((name, tx.new_id()), Private(account.id, Notice { at: tx.now, news }))
+  id = next_id(state, name)
+  state.notices.insert((name, id), Private(account.id, Notice { at: tx.now, news }))
 
   kind: (Text, Text) = (name, news.kind())
   if state.notices.count_by(it => it.kind, kind) > kept_of_each_kind {
     oldest = state.notices.all_with_key(it => it.kind, kind).limit(1).keys()[0]
     state.notices.remove(oldest)
   }
+}
+
+// Each inbox counts its own notices, since an id from `tx.new_id` would show how many other members
+// were told just before. The count goes on from an older id of that kind, which has more digits.
+fn next_id(state: State, name: Str) -> Text {
+  digits = 14
+  newest = state.notices.all().under(name).reversed().limit(1).keys()
+  (_, id) = newest.first() else return 1.hex(digits)
+  count = id.first_bytes(digits).parse_digits(16) else panic("an id is in hex")
+  (count + 1).hex(digits)
 }
 
 data NoticeView is Json { id: Text, at: Moment, news: format.Flat<News> }
