@@ -107,7 +107,7 @@ pub State is saved_state.Stored {
   }
 
   fn rules(before: State, after: State, edit tx: Tx) {
-    State { accounts, vouches, notices: _, summaries: _, unreviewed_losses: _, revision: _ } = after
+    State { accounts, vouches, notices, summaries: _, unreviewed_losses: _, revision: _ } = after
 
     accounts_stay = accounts.all_changes(before.accounts, (_, earlier, later) => {
       earlier is none or later?.id == earlier?.id
@@ -160,6 +160,14 @@ pub State is saved_state.Stored {
     kept_all_expire =
       tx.keeps_rule("a vouch lasts one term from when it's given or renewed", all_expire)
     proved require kept_all_expire
+
+    in_own_inbox = notices.all_changes(before.notices, ((name, _), _, later) => {
+      later is none or later?.owner == accounts.get(name)?.id
+    })
+
+    kept_in_own_inbox =
+      tx.keeps_rule("a notice belongs to the member whose inbox it's in", in_own_inbox)
+    proved require kept_in_own_inbox
 
     within_quota = vouches.all_changes(before.vouches, ((sponsor, _), earlier, _) => {
       earlier is not none or vouches.count_under(sponsor) <= max_vouches_given

@@ -80,5 +80,12 @@ test "a member vouches for at most 100 others" {
   expect is_saved == (count == 100)
 }
 
+test "a notice belongs to the member whose inbox it's in" {
+  (inbox, owner) = (each("ann", "nobody"), each("ann", "bo"))
+  notice = Notice { at: today, news: :member_suspended(news.AboutMember { member: "sid" }) }
+  is_saved = is_allowed("", state => state.notices.insert((inbox, "1"), Private(owner, notice)))
+  expect is_saved == (inbox == owner)
+}
+
 expect Vouch { expires_at: today + 1ms }.is_live(today)
 expect not Vouch { expires_at: today }.is_live(today)
