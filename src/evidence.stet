@@ -7,7 +7,7 @@ pub data Web { founder_count: Size, sponsors: List<List<Size>> }
 // vouches for the member whom the chain supports.
 pub type Chain = List<Size>
 
-spec fn Web.has_vouch(self, sponsor: Int, member: Int) -> Bool {
+pub spec fn Web.has_vouch(self, sponsor: Int, member: Int) -> Bool {
   0 <= member < @sponsors.size and any each in @sponsors[member] { each == sponsor }
 }
 

@@ -3,7 +3,7 @@
 // What must never happen, and what stops it:
 // - Chains are miscounted, or a ring promotes itself. `chains.find` passes each answer through the
 //   proved checks in evidence.stet.
-// - An expired vouch or a suspended sponsor still counts. Every level comes from `standing.at`,
+// - An expired vouch or a suspended sponsor still counts. Every level comes from a `Network`,
 //   which leaves them out, and no stored level is ever served as the current one.
 // - An account is deleted, someone changes another's vouch, or a member suspends someone or names a
 //   founder. `State.rules` refuses those, whichever route or job tries.

@@ -6,8 +6,8 @@ import server/verbs { Verbs }
 import ./access { Viewer }
 import ./levels { Feature, Level }
 import ./paging { Page, Wanted }
-import ./standing { Standings }
 import ./state { State, Suspension, database }
+import ./trust { Network }
 
 pub fn add_routes(edit router: http.Router<Text>) {
   // Each of these goes through the whole network, which in a very large one takes a while.
@@ -22,17 +22,17 @@ pub fn add_routes(edit router: http.Router<Text>) {
 // What any member may see of another.
 data Profile is Json { name: Text, level: Level, features: List<Feature> }
 
-fn profile_of(standings: Standings, name: Str) -> Profile {
-  level = standings.level(name)
+fn profile_of(network: Network, name: Str) -> Profile {
+  level = network.level(name)
   Profile { name, level, features: level.features() }
 }
 
 fn list(_: SignedIn<Text>, request: Request, wanted: Wanted) -> Page<Profile> {
   now = Clock.now()
   database.read(request, state => {
-    standings = standing.at(state, now)
+    network = Network(state, now)
     rows = state.accounts.all()
-    Page(rows.page(wanted.from, wanted.limit, (name, _) => profile_of(standings, name)))
+    Page(rows.page(wanted.from, wanted.limit, (name, _) => profile_of(network, name)))
   })
 }
 
@@ -40,7 +40,7 @@ fn show(_: SignedIn<Text>, request: Request, name: Str) -> Profile {
   now = Clock.now()
   database.read(request, state => {
     _ = error.found(state.accounts.get(name))
-    profile_of(standing.at(state, now), name)
+    profile_of(Network(state, now), name)
   })
 }
 
@@ -57,15 +57,15 @@ data Support is Json {
 fn support_of(state: State, viewer: Viewer, name: Str, now: Moment) -> Support {
   viewer.permit_seeing_support(name)
   account = error.found(state.accounts.get(name))
-  standings = standing.at(state, now)
-  (level, chains) = (standings.level(name), standings.network.chains(name))
+  network = Network(state, now)
+  (level, chains) = (network.level(name), network.chains(name))
   Support {
     name,
     level,
     features: level.features(),
     chain_count: chains.size,
     chains,
-    narrows_to: standings.network.bottlenecks(name),
+    narrows_to: network.bottlenecks(name),
     suspension: account.suspension,
   }
 }

@@ -11,8 +11,9 @@ import server/saved_state { Tx }
 import ./levels
 import ./news { AboutVouch, Loss, Weakening }
 import ./notices
-import ./standing { Standings }
+import ./standing
 import ./state { Reviews, State, Summary, database }
+import ./trust { Network }
 
 // How many of a review's steps one change saves. Other writers wait while it does.
 pub const usual_batch_size = 1_000
@@ -58,10 +59,10 @@ type Step = report(Finding) | forget_loss(id: Text) | forget_summary(name: Text)
 // A loss is traced downstream through the members who have summaries. So nothing is forgotten until
 // everyone has been told, or a review that was cut off couldn't tell the rest what they had lost.
 fn plan(state: State, now: Moment) -> List<Step> {
-  (standings, causes) = (standing.at(state, now), nearest_losses(state, now))
+  (network, causes) = (Network(state, now), nearest_losses(state, now))
   var reports = List<Step>(), unsupported = List<Step>()
-  for name in Set.of(state.summaries.all().keys() + standings.network.names) {
-    (earlier, summary) = (state.summaries.get(name), summarize(standings, name))
+  for name in Set.of(state.summaries.all().keys() + network.roster.names) {
+    (earlier, summary) = (state.summaries.get(name), summarize(network, name))
     if not summary.has_support() { unsupported.push(:forget_summary(name)) }
     if earlier == summary { continue }
 
@@ -95,10 +96,10 @@ fn save(edit state: State, edit tx: Tx, step: Step) {
   }
 }
 
-fn summarize(standings: Standings, name: Str) -> Summary {
-  bottlenecks = standings.network.bottlenecks(name)
+fn summarize(network: Network, name: Str) -> Summary {
+  bottlenecks = network.bottlenecks(name)
   Summary {
-    level: standings.level(name),
+    level: network.level(name),
     narrows_to: bottlenecks.first_items(max_named_bottlenecks),
     bottleneck_count: bottlenecks.size,
   }

@@ -65,17 +65,17 @@ test "levels match the model, and just those whose support weakened are told" (s
   for _ in 0..20 {
     before = as_model(state)
     for _ in 0..=rng.below(8) { change_at_random(edit state, edit rng) }
-    (after, standings) = (as_model(state), standing.at(state, today))
+    (after, network) = (as_model(state), Network(state, today))
     told = run_review(edit state)
 
     for member in 0..size {
       name = "{member}"
       if is_suspended(state, member) {
-        expect standings.level(name) == :suspended and not told.has(name)
+        expect network.level(name) == :suspended and not told.has(name)
         continue
       }
 
-      expect standings.level(name).name == after.level(member)
+      expect network.level(name).name == after.level(member)
       expect told.has(name) == model.has_weakened(before, after, member)
       if told.get(name) is some(notice) {
         expect notice.previous_level.name == before.level(member)

@@ -1,27 +1,6 @@
-// Where members stand at one moment. Levels are worked out from the stored rows whenever they're
-// asked for, so no job has to run for one to be right.
+// Reads who is a founder, who is suspended and whose vouches are live from the stored rows.
 import ./community
-import ./levels { Level }
 import ./state { State }
-import ./trust { Network }
-
-pub type Standings { pub readonly network: Network, suspended: Set<Text> }
-
-// A suspended member is left out of the network, so no chain begins at them or passes through them.
-pub fn at(state: State, now: Moment) -> Standings {
-  suspended = suspended_members(state)
-  network = Network(founders(state), sponsor => {
-    var members = vouched_by(state, sponsor, now)
-    members.retain(member => not suspended.has(member))
-    members
-  })
-
-  Standings { network, suspended }
-}
-
-pub fn Standings.level(self, name: Str) -> Level {
-  if @suspended.has(name) { :suspended } else { @network.level(name) }
-}
 
 pub fn founders(state: State) -> List<Text> {
   claim every name: Text { result.has(name) == community.is_founder(state, name) }

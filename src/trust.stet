@@ -1,69 +1,140 @@
-// The members whom trust reaches from the founders, and what supports each of them.
+// The members whom trust reaches from the founders at one moment, and what supports each of them.
+// Levels are worked out from the stored rows whenever they're asked for, so no job has to run for
+// one to be right.
 import graph
 import ./chains
+import ./community
 import ./evidence { Web }
 import ./levels { Level }
+import ./roster { Roster }
+import ./standing
+import ./state { State }
 
 // Accounts that no founder's trust reaches are left out, so a ring of any size costs nothing.
 pub type Network {
-  pub readonly names: List<Text>,
-  numbers: Map<Text, Size>,
+  pub readonly state: ProofOnly<State>,
+  pub readonly now: ProofOnly<Moment>,
+  pub readonly roster: Roster,
+  suspended: Set<Text>,
   web: Web,
   dominators: graph.Dominators,
 }
+  claim every name: Text { @suspended.has(name) == community.is_suspended(@state, name) }
+  claim has_just_the_founders(@state, @roster, @web.founder_count)
+  claim has_only_support(@state, @now, @roster, @web)
+  claim every sponsor in 0..@roster.names.size {
+    has_all_support(@state, @now, @roster, @web, sponsor)
+  }
 
-// Follows vouches outward from the founders, who have to be distinct.
-pub fn Network.new(founders: [Text], vouched_by: fn(Str) -> List<Text>) -> Network {
-  var names = copy founders, numbers = Map<Text, Size>(), vouches = graph.Graph()
-  var web = Web { founder_count: founders.size, sponsors: List.filled(founders.size, []) }
-  for number, founder in founders { numbers[founder] = number }
+// The founders come first, and nobody is suspended.
+spec fn has_just_the_founders(state: State, roster: Roster, founder_count: Int) -> Bool {
+  founder_count <= roster.names.size
+    and (every name: Text {
+      not community.is_founder(state, name) or roster.numbers.has(name)
+    })
+    and every number, name in roster.names {
+      community.is_founder(state, name) == (number < founder_count)
+        and not community.is_suspended(state, name)
+    }
+}
 
-  while vouches.node_count < names.size {
-    sponsor = vouches.node_count
-    for name in vouched_by(names[sponsor]) {
-      member = numbers.get_or_insert(name, names.size)
-      if member == names.size {
-        names.push(name)
-        web.sponsors.push([])
+// A vouch that has expired or been withdrawn, or whose sponsor is suspended, isn't in the web.
+spec fn has_only_support(state: State, now: Moment, roster: Roster, web: Web) -> Bool {
+  web.sponsors.size == roster.names.size and every member, sponsors in web.sponsors {
+    every sponsor in sponsors {
+      sponsor < roster.names.size
+        and community.supports(state, now, roster.names[sponsor], roster.names[member])
+    }
+  }
+}
+
+// Each of this sponsor's other vouches is in the web.
+spec fn has_all_support(state: State, now: Moment, roster: Roster, web: Web, sponsor: Int) -> Bool {
+  0 <= sponsor < roster.names.size and every name: Text {
+    if community.supports(state, now, roster.names[sponsor], name) {
+      roster.numbers.get(name) is some(member) and web.has_vouch(sponsor, member)
+    }
+  }
+}
+
+// Follows vouches outward from the founders. A suspended member is left out, so no chain begins at
+// them or passes through them.
+pub fn Network.new(state: State, now: Moment) -> Network {
+  claim identical(result.state, state) and result.now == now
+
+  suspended = standing.suspended_members(state)
+  var roster = Roster(), vouches = graph.Graph()
+  founders = standing.founders(state)
+  for done, founder in founders {
+    invariant every name in roster.names { community.is_founder(state, name) }
+    invariant every at in 0..done { roster.numbers.has(founders[at]) }
+
+    _ = roster.add(founder)
+  }
+
+  var web = Web { founder_count: roster.names.size, sponsors: List.filled(roster.names.size, []) }
+
+  var sponsor: Size = 0
+  while sponsor < roster.names.size {
+    invariant has_just_the_founders(state, roster, web.founder_count)
+    invariant has_only_support(state, now, roster, web)
+    invariant sponsor <= roster.names.size
+    invariant every earlier in 0..sponsor { has_all_support(state, now, roster, web, earlier) }
+
+    spec sponsor_name = roster.names[sponsor]
+    names = standing.vouched_by(state, roster.names[sponsor], now)
+    for done, name in names {
+      invariant has_just_the_founders(state, roster, web.founder_count)
+      invariant has_only_support(state, now, roster, web)
+      invariant sponsor < roster.names.size and roster.names[sponsor] == sponsor_name
+      invariant every earlier in 0..sponsor { has_all_support(state, now, roster, web, earlier) }
+      invariant every at in 0..done {
+        suspended.has(names[at])
+          or (roster.numbers.get(names[at]) is some(member) and web.has_vouch(sponsor, member))
       }
 
+      if suspended.has(name) { continue }
+      member = roster.add(name)
+      if member == web.sponsors.size { web.sponsors.push([]) }
       web.sponsors[member].push(sponsor)
       vouches.add(member)
     }
 
     vouches.end_node()
+    sponsor += 1
   }
 
   // One last node, which is nobody, leads to every founder.
-  for founder in 0..founders.size { vouches.add(founder) }
+  for founder in 0..web.founder_count { vouches.add(founder) }
   vouches.end_node()
-  dominators = vouches.dominators(names.size)
-  Network { names, numbers, web, dominators }
+  dominators = vouches.dominators(roster.names.size)
+  Network { state: proof_only(state), now: proof_only(now), roster, suspended, web, dominators }
 }
 
 pub fn Network.level(self, name: Str) -> Level {
-  member = @numbers.get(name) else return levels.earned_by(0)
+  if @suspended.has(name) { return :suspended }
+  member = @roster.numbers.get(name) else return levels.earned_by(0)
   if member < @web.founder_count { return :founder }
   levels.earned_by(chains.find(@web, member, levels.chains_for_trust).size)
 }
 
 // A largest set of independent chains, each from a founder to the member. A founder has none.
 pub fn Network.chains(self, name: Str) -> List<List<Text>> {
-  member = @numbers.get(name) else return []
+  member = @roster.numbers.get(name) else return []
   if member < @web.founder_count { return [] }
-  found = chains.find(@web, member, enough: @names.size)
-  found.map(chain => (chain + [member]).map(link => @names[link]))
+  found = chains.find(@web, member, enough: @roster.names.size)
+  found.map(chain => (chain + [member]).map(link => @roster.names[link]))
 }
 
 // Each person without whom the member would have no chain at all, nearest first.
 pub fn Network.bottlenecks(self, name: Str) -> List<Text> {
-  member = @numbers.get(name) else return []
-  @bottlenecks_of(member).map(person => @names[person])
+  member = @roster.numbers.get(name) else return []
+  @bottlenecks_of(member).map(person => @roster.names[person])
 }
 
 fn Network.bottlenecks_of(self, member: Size) -> List<Size> {
   var found = List<Size>(), at = member
-  while @dominators.immediate_dominator(at) is some(person) and person < @names.size {
+  while @dominators.immediate_dominator(at) is some(person) and person < @roster.names.size {
     found.push(person)
     at = person
   }

@@ -1,11 +1,23 @@
 import random
 import ./model
+import ./state { Account, Vouch }
+
+const today = Moment.epoch()
+
+fn network_with(founders: [Text], vouches: [(Text, Text)]) -> Network {
+  var state = State {}
+  for name in founders {
+    state.accounts.insert(name, Account { id: name, is_founder: true })
+  }
+
+  for key in vouches { state.vouches.put(key, Vouch { expires_at: today + 1ms }) }
+  Network(state, today)
+}
 
 // Each member is a letter, and "ab" is a's vouch for b.
 fn network_of(founders: Str, vouches: Str) -> Network {
-  Network(founders.words().map(name => copy name), sponsor => {
-    vouches.words().filter_map(vouch => copy try vouch.strip_prefix(sponsor))
-  })
+  pairs = vouches.words().map(vouch => (copy vouch[..1], copy vouch[1..]))
+  network_with(founders.words().map(name => copy name), pairs)
 }
 
 test "support narrows at each person whom every chain needs" {
@@ -31,10 +43,10 @@ test "levels, counts and bottlenecks match the model" (seed: u64) {
   (founders, size) = (List.filled_by(1 + rng.below(3), at => at), 4 + rng.below(7))
   vouches = List.filled_by(rng.below(size * 3), _ => (Int(rng.below(size)), Int(rng.below(size))))
   community = model.Community { founders, vouches }
-  network = Network(founders.map(founder => "{founder}"), name => {
-    vouches.filter(vouch => "{vouch.0}" == name).map(vouch => "{vouch.1}")
-  })
-
+  network = network_with(
+    founders.map(founder => "{founder}"),
+    vouches.map(vouch => ("{vouch.0}", "{vouch.1}")),
+  )
   for member in 0..size {
     expect network.level("{member}").name == community.level(member)
     expect network.bottlenecks("{member}") == community.bottlenecks(member).map(each => "{each}")
