@@ -1,5 +1,6 @@
 // What the stored rows mean, in the spec's words. Only claims use this, and it calls none of the
 // code that they judge.
+import ./levels { Level }
 import ./state { State }
 
 pub spec fn is_suspended(state: State, name: Str) -> Bool {
@@ -20,4 +21,49 @@ pub spec fn supports(state: State, now: Moment, sponsor: Str, member: Str) -> Bo
   has_live_vouch(state, now, sponsor, member)
     and not is_suspended(state, sponsor)
     and not is_suspended(state, member)
+}
+
+// A founder, any intermediate members and then the member, each of whom vouches for the next.
+pub spec fn is_chain(state: State, now: Moment, member: Str, chain: [Text]) -> Bool {
+  chain.size >= 2
+    and is_founder(state, chain[0])
+    and chain[chain.size - 1] == member
+    and (every at in 1..chain.size - 1 { chain[at] != member })
+    and every at in 1..chain.size {
+      not is_founder(state, chain[at]) and supports(state, now, chain[at - 1], chain[at])
+    }
+}
+
+// They share no intermediate member, and aren't one founder's vouch counted twice.
+pub spec fn are_independent(one: [Text], other: [Text]) -> Bool {
+  one != other and every i in 1..one.size - 1 {
+    every j in 1..other.size - 1 { one[i] != other[j] }
+  }
+}
+
+pub spec fn are_independent_chains(
+  state: State,
+  now: Moment,
+  member: Str,
+  chains: [List<Text>],
+) -> Bool {
+  (every chain in chains { is_chain(state, now, member, chain) }) and every i in 0..chains.size {
+    every j in 0..i { are_independent(chains[i], chains[j]) }
+  }
+}
+
+// Whether the member has this many independent chains, or more.
+pub spec fn has_chains(state: State, now: Moment, member: Str, count: Int) -> Bool {
+  any chains: List<List<Text>> {
+    chains.size >= count and are_independent_chains(state, now, member, chains)
+  }
+}
+
+// The table in README.md.
+pub spec fn level(state: State, now: Moment, name: Str) -> Level {
+  if is_suspended(state, name) { return :suspended }
+  if is_founder(state, name) { return :founder }
+  if has_chains(state, now, name, 3) { return :trusted }
+  if has_chains(state, now, name, 2) { return :established }
+  if has_chains(state, now, name, 1) { :vouched } else { :newcomer }
 }

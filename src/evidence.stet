@@ -11,7 +11,7 @@ pub spec fn Web.has_vouch(self, sponsor: Int, member: Int) -> Bool {
   0 <= member < @sponsors.size and any each in @sponsors[member] { each == sponsor }
 }
 
-spec fn is_chain(web: Web, member: Int, chain: [Size]) -> Bool {
+pub spec fn is_chain(web: Web, member: Int, chain: [Size]) -> Bool {
   chain.size > 0
     and chain[0] < web.founder_count
     and web.has_vouch(chain[chain.size - 1], member)
@@ -23,7 +23,7 @@ spec fn is_chain(web: Web, member: Int, chain: [Size]) -> Bool {
 }
 
 // They share no intermediate member, and aren't one founder's vouch counted twice.
-spec fn are_independent(one: [Size], other: [Size]) -> Bool {
+pub spec fn are_independent(one: [Size], other: [Size]) -> Bool {
   one != other and every i in 1..one.size {
     every j in 1..other.size { one[i] != other[j] }
   }

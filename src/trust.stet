@@ -1,14 +1,19 @@
 // The members whom trust reaches from the founders at one moment, and what supports each of them.
 // Levels are worked out from the stored rows whenever they're asked for, so no job has to run for
 // one to be right.
+part proofs/trust
+
 import graph
 import ./chains
 import ./community
-import ./evidence { Web }
+import ./evidence { Chain, Web }
 import ./levels { Level }
 import ./roster { Roster }
 import ./standing
 import ./state { State }
+
+// More chains than any list could hold.
+const unlimited = 1 << 56
 
 // Accounts that no founder's trust reaches are left out, so a ring of any size costs nothing.
 pub type Network {
@@ -112,18 +117,42 @@ pub fn Network.new(state: State, now: Moment) -> Network {
 }
 
 pub fn Network.level(self, name: Str) -> Level {
+  claim result == community.level(@state, @now, name)
+
   if @suspended.has(name) { return :suspended }
-  member = @roster.numbers.get(name) else return levels.earned_by(0)
-  if member < @web.founder_count { return :founder }
-  levels.earned_by(chains.find(@web, member, levels.chains_for_trust).size)
+  if @roster.numbers.get(name) is some(member) and member < @web.founder_count { return :founder }
+  levels.earned_by(@chains(name, enough: levels.chains_for_trust).size)
 }
 
-// A largest set of independent chains, each from a founder to the member. A founder has none.
-pub fn Network.chains(self, name: Str) -> List<List<Text>> {
+// A largest set of independent chains, each from a founder to the member, or `enough` of them if
+// there are more. A founder has none.
+pub fn Network.chains(self, name: Str, enough: Size = unlimited) -> List<List<Text>> {
+  claim community.are_independent_chains(@state, @now, name, result)
+  claim result.size == enough or not community.has_chains(@state, @now, name, result.size + 1)
+
+  prove every others: List<List<Text>> {
+    if others.size > 0 and community.are_independent_chains(@state, @now, name, others) {
+      @roster.numbers.get(name) is some(number) and number >= @web.founder_count
+    }
+  } by {
+    reaches_member(self, name, others[0])
+  }
+
   member = @roster.numbers.get(name) else return []
   if member < @web.founder_count { return [] }
-  found = chains.find(@web, member, enough: @roster.names.size)
-  found.map(chain => (chain + [member]).map(link => @roster.names[link]))
+  found = chains.find(@web, member, enough)
+  named = found.map(chain => (chain + [member]).map(link => @roster.names[link]))
+  prove @spells_all(member, found, named)
+  proof chains_are_in_rows(self, name, member, found, named)
+  prove every others: List<List<Text>> {
+    if found.size != enough and community.are_independent_chains(@state, @now, name, others) {
+      others.size <= found.size
+    }
+  } by {
+    no_more_in_rows(self, name, member, found.size, others)
+  }
+
+  named
 }
 
 // Each person without whom the member would have no chain at all, nearest first.

@@ -42,14 +42,14 @@ test "levels, counts and bottlenecks match the model" (seed: u64) {
   var rng = random.new(seed)
   (founders, size) = (List.filled_by(1 + rng.below(3), at => at), 4 + rng.below(7))
   vouches = List.filled_by(rng.below(size * 3), _ => (Int(rng.below(size)), Int(rng.below(size))))
-  community = model.Community { founders, vouches }
+  expected = model.Community { founders, vouches }
   network = network_with(
     founders.map(founder => "{founder}"),
     vouches.map(vouch => ("{vouch.0}", "{vouch.1}")),
   )
   for member in 0..size {
-    expect network.level("{member}").name == community.level(member)
-    expect network.bottlenecks("{member}") == community.bottlenecks(member).map(each => "{each}")
-    expect founders.has(member) or network.chains("{member}").size == community.chain_count(member)
+    expect network.level("{member}").name == expected.level(member)
+    expect network.bottlenecks("{member}") == expected.bottlenecks(member).map(each => "{each}")
+    expect founders.has(member) or network.chains("{member}").size == expected.chain_count(member)
   }
 }
