@@ -24,9 +24,12 @@ pub Operator is verbs.Caller<Text> {
 // Who is asking.
 pub check Viewer { pub readonly name: Text, reader: Reader, is_operator: Bool, is_suspended: Bool }
 
+pub spec fn Viewer.stands_for(self, caller: http.SignedIn<Text>) -> Bool {
+  @reader.owner == caller.id and @is_operator == (caller.role >= operator_role)
+}
+
 pub fn viewer_for(state: State, caller: http.SignedIn<Text>) -> Viewer {
-  claim result.reader.owner == caller.id
-  claim result.is_operator == (caller.role >= operator_role)
+  claim result.stands_for(caller)
   claim state.accounts.row(result.name) is some(account)
     and account.id == caller.id
     and result.is_suspended == (account.suspension is not none)
@@ -66,8 +69,12 @@ pub fn Viewer.permit_acting(self) {
 }
 
 // A member's chains show whom to attack in order to cut them off, so other members can't see them.
+pub spec fn Viewer.may_see_support(self, member: Str) -> Bool {
+  @name == member or (@is_operator and not @is_suspended)
+}
+
 pub fn Viewer.permit_seeing_support(self, member: Str) {
-  claim succeeds == (@name == member or (@is_operator and not @is_suspended))
+  claim succeeds == @may_see_support(member)
 
   if @name == member { return }
   @permit_acting()

@@ -27,10 +27,16 @@ import ./operators
 import ./profiles
 import ./review
 import ./state { database, operator_role }
+import ./trust
 import ./vouches
 
 // With the claims in src/access.stet, this means that a notice is only read for its own member.
 claim never uses private_rows.read_as except [access.viewer_for, access.writer_for]
+
+// `support_of` refuses everyone but the member and the operators, and a review tells just the
+// member.
+claim never uses trust.Network.chains except [trust.Network.level, profiles.support_of]
+claim never uses trust.Network.bottlenecks except [profiles.support_of, review.plan]
 
 // `State.rules` keeps an account's row, and this keeps its login.
 claim never uses members.remove_account

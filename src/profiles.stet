@@ -4,6 +4,7 @@ import json { Json }
 import server/http { Request, SignedIn }
 import server/verbs { Verbs }
 import ./access { Viewer }
+import ./community
 import ./levels { Feature, Level }
 import ./paging { Page, Wanted }
 import ./state { State, Suspension, database }
@@ -22,26 +23,53 @@ pub fn add_routes(edit router: http.Router<Text>) {
 // What any member may see of another.
 data Profile is Json { name: Text, level: Level, features: List<Feature> }
 
-fn profile_of(network: Network, name: Str) -> Profile {
+spec fn Profile.is_earned(self, state: State, now: Moment) -> Bool {
+  @level == community.level(state, now, @name) and @features == @level.features()
+}
+
+fn profile_in(network: Network, name: Str) -> Profile {
+  claim result.name == name and result.is_earned(network.state, network.now)
+
   level = network.level(name)
   Profile { name, level, features: level.features() }
 }
 
+fn page_of_profiles(state: State, wanted: Wanted, now: Moment) -> Page<Profile> {
+  claim every profile in result.items { profile.is_earned(state, now) }
+
+  network = Network(state, now)
+  names = state.accounts.all().page(wanted.from, wanted.limit, (name, _) => name)
+  Page { items: names.items.map(name => profile_in(network, name)), next: names.next }
+}
+
 fn list(_: SignedIn<Text>, request: Request, wanted: Wanted) -> Page<Profile> {
+  claim if succeeds {
+    any page_of_profiles(_, _, moment) returned page {
+      page == result and Clock.now returned moment
+    }
+  }
+
   now = Clock.now()
-  database.read(request, state => {
-    network = Network(state, now)
-    rows = state.accounts.all()
-    Page(rows.page(wanted.from, wanted.limit, (name, _) => profile_of(network, name)))
-  })
+  database.read(request, state => page_of_profiles(state, wanted, now))
+}
+
+fn profile_of(state: State, name: Str, now: Moment) -> Profile {
+  claim succeeds == (state.accounts.row(name) is not none)
+  claim if succeeds { result.name == name and result.is_earned(state, now) }
+
+  _ = error.found(state.accounts.get(name))
+  profile_in(Network(state, now), name)
 }
 
 fn show(_: SignedIn<Text>, request: Request, name: Str) -> Profile {
+  claim if succeeds {
+    any profile_of(_, member, moment) returned profile {
+      profile == result and member == name and Clock.now returned moment
+    }
+  }
+
   now = Clock.now()
-  database.read(request, state => {
-    _ = error.found(state.accounts.get(name))
-    profile_of(Network(state, now), name)
-  })
+  database.read(request, state => profile_of(state, name, now))
 }
 
 data Support is Json {
@@ -55,6 +83,20 @@ data Support is Json {
 }
 
 fn support_of(state: State, viewer: Viewer, name: Str, now: Moment) -> Support {
+  claim succeeds == (viewer.may_see_support(name) and state.accounts.row(name) is not none)
+  claim if succeeds {
+    result.name == name
+      and result.level == community.level(state, now, name)
+      and result.features == result.level.features()
+  }
+
+  // The chains are real and independent, and there's no larger set.
+  claim if succeeds {
+    community.are_independent_chains(state, now, name, result.chains)
+      and result.chain_count == result.chains.size
+      and not community.has_chains(state, now, name, result.chain_count + 1)
+  }
+
   viewer.permit_seeing_support(name)
   account = error.found(state.accounts.get(name))
   network = Network(state, now)
@@ -71,11 +113,29 @@ fn support_of(state: State, viewer: Viewer, name: Str, now: Moment) -> Support {
 }
 
 fn show_support(caller: SignedIn<Text>, request: Request, name: Str) -> Support {
+  claim if succeeds {
+    any support_of(_, viewer, member, moment) returned support {
+      support == result
+        and viewer.stands_for(caller)
+        and member == name
+        and Clock.now returned moment
+    }
+  }
+
   now = Clock.now()
   database.read(request, state => support_of(state, access.viewer_for(state, caller), name, now))
 }
 
 fn show_own_support(caller: SignedIn<Text>, request: Request) -> Support {
+  claim if succeeds {
+    any support_of(_, viewer, member, moment) returned support {
+      support == result
+        and viewer.stands_for(caller)
+        and member == viewer.name
+        and Clock.now returned moment
+    }
+  }
+
   now = Clock.now()
   database.read(request, state => {
     viewer = access.viewer_for(state, caller)

@@ -1,7 +1,6 @@
 // Why the chains of numbers in a Network's web are just the chains of names in the stored rows.
 part of trust
 
-spec fn Network.name_of(self, number: Int) -> Text { @roster.names.get(number) else "" }
 spec fn Network.number_of(self, name: Str) -> Size { @roster.numbers.get(name) else 0 }
 
 // `names` is the same chain as `numbers`, which leaves out the member at its end.
