@@ -59,6 +59,17 @@ pub spec fn has_chains(state: State, now: Moment, member: Str, count: Int) -> Bo
   }
 }
 
+// Any name that a program could hold, and a list of them with no limit on its length.
+pub type Name = Text where it.size <= 1 << 48
+pub spec data AnyChain { names: List<Name> }
+
+// The member has a chain, and would have none without this other person.
+pub spec fn narrows_to(state: State, now: Moment, member: Str, person: Text) -> Bool {
+  has_chains(state, now, member, 1) and person != member and every chain: AnyChain {
+    if is_chain(state, now, member, chain.names) { chain.names.has(person) }
+  }
+}
+
 // The table in README.md.
 pub spec fn level(state: State, now: Moment, name: Str) -> Level {
   if is_suspended(state, name) { return :suspended }

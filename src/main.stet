@@ -35,8 +35,14 @@ claim never uses private_rows.read_as except [access.viewer_for, access.writer_f
 
 // `support_of` refuses everyone but the member and the operators, and a review tells just the
 // member.
-claim never uses trust.Network.chains except [trust.Network.level, profiles.support_of]
+claim never uses trust.Network.chains except [
+  trust.Network.level,
+  trust.Network.bottlenecks,
+  profiles.support_of,
+]
+
 claim never uses trust.Network.bottlenecks except [profiles.support_of, review.plan]
+claim never uses trust.Network.dominators except [review.plan]
 
 // `State.rules` keeps an account's row, and this keeps its login.
 claim never uses members.remove_account

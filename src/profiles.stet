@@ -97,6 +97,12 @@ fn support_of(state: State, viewer: Viewer, name: Str, now: Moment) -> Support {
       and not community.has_chains(state, now, name, result.chain_count + 1)
   }
 
+  claim if succeeds {
+    every person: Text {
+      result.narrows_to.has(person) == community.narrows_to(state, now, name, person)
+    }
+  }
+
   viewer.permit_seeing_support(name)
   account = error.found(state.accounts.get(name))
   network = Network(state, now)

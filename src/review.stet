@@ -3,6 +3,7 @@
 // the change that caused it, a large or tangled network could make a suspension fail.
 import cores
 import error
+import graph
 import tasks
 import server/http
 import server/jobs { Queue }
@@ -60,9 +61,10 @@ type Step = report(Finding) | forget_loss(id: Text) | forget_summary(name: Text)
 // everyone has been told, or a review that was cut off couldn't tell the rest what they had lost.
 fn plan(state: State, now: Moment) -> List<Step> {
   (network, causes) = (Network(state, now), nearest_losses(state, now))
+  dominators = network.dominators()
   var reports = List<Step>(), unsupported = List<Step>()
   for name in Set.of(state.summaries.all().keys() + network.roster.names) {
-    (earlier, summary) = (state.summaries.get(name), summarize(network, name))
+    (earlier, summary) = (state.summaries.get(name), summarize(network, dominators, name))
     if not summary.has_support() { unsupported.push(:forget_summary(name)) }
     if earlier == summary { continue }
 
@@ -70,7 +72,7 @@ fn plan(state: State, now: Moment) -> List<Step> {
       some(Weakening {
         previous_level: previous.level,
         level: summary.level,
-        narrows_to: summary.narrows_to,
+        narrows_to: network.bottlenecks(name).first_items(max_named_bottlenecks),
         nearest_loss: causes.get(name),
       })
     } else {
@@ -96,8 +98,8 @@ fn save(edit state: State, edit tx: Tx, step: Step) {
   }
 }
 
-fn summarize(network: Network, name: Str) -> Summary {
-  bottlenecks = network.bottlenecks(name)
+fn summarize(network: Network, dominators: graph.Dominators, name: Str) -> Summary {
+  bottlenecks = network.bottlenecks_by(dominators, name)
   Summary {
     level: network.level(name),
     narrows_to: bottlenecks.first_items(max_named_bottlenecks),

@@ -4,6 +4,7 @@
 part proofs/trust
 
 import graph
+import ./bottlenecks
 import ./chains
 import ./community
 import ./evidence { Chain, Web }
@@ -22,7 +23,6 @@ pub type Network {
   pub readonly roster: Roster,
   suspended: Set<Text>,
   web: Web,
-  dominators: graph.Dominators,
 }
   claim every name: Text { @suspended.has(name) == community.is_suspended(@state, name) }
   claim has_just_the_founders(@state, @roster, @web.founder_count)
@@ -68,7 +68,7 @@ pub fn Network.new(state: State, now: Moment) -> Network {
   claim identical(result.state, state) and result.now == now
 
   suspended = standing.suspended_members(state)
-  var roster = Roster(), vouches = graph.Graph()
+  var roster = Roster()
   founders = standing.founders(state)
   for done, founder in founders {
     invariant every name in roster.names { community.is_founder(state, name) }
@@ -102,18 +102,12 @@ pub fn Network.new(state: State, now: Moment) -> Network {
       member = roster.add(name)
       if member == web.sponsors.size { web.sponsors.push([]) }
       web.sponsors[member].push(sponsor)
-      vouches.add(member)
     }
 
-    vouches.end_node()
     sponsor += 1
   }
 
-  // One last node, which is nobody, leads to every founder.
-  for founder in 0..web.founder_count { vouches.add(founder) }
-  vouches.end_node()
-  dominators = vouches.dominators(roster.names.size)
-  Network { state: proof_only(state), now: proof_only(now), roster, suspended, web, dominators }
+  Network { state: proof_only(state), now: proof_only(now), roster, suspended, web }
 }
 
 pub fn Network.level(self, name: Str) -> Level {
@@ -157,14 +151,60 @@ pub fn Network.chains(self, name: Str, enough: Size = unlimited) -> List<List<Te
 
 // Each person without whom the member would have no chain at all, nearest first.
 pub fn Network.bottlenecks(self, name: Str) -> List<Text> {
-  member = @roster.numbers.get(name) else return []
-  @bottlenecks_of(member).map(person => @roster.names[person])
+  claim every person: Text {
+    result.has(person) == community.narrows_to(@state, @now, name, person)
+  }
+
+  some_chains = @chains(name, enough: 1)
+  chain = some_chains.first() else return []
+  proof reaches_member(self, name, chain)
+  numbers = chain[..chain.size - 1].map(link => @roster.numbers[link])
+  member = @roster.numbers[name]
+  proof chain_is_in_web(self, name, member, numbers, chain)
+  found = bottlenecks.find(@web, member, numbers)
+  named = found.map(person => @roster.names[person])
+
+  prove community.has_chains(@state, @now, name, 1) by { one_chain(self, name, chain) }
+  prove every person in found {
+    community.narrows_to(@state, @now, name, @roster.names[person])
+  } by {
+    prove numbers.has(person)
+    narrows_in_rows(self, name, member, person)
+  }
+
+  prove every person: Text {
+    if community.narrows_to(@state, @now, name, person) { named.has(person) }
+  } by {
+    prove community.is_chain(@state, @now, name, community.AnyChain { names: chain }.names)
+    prove chain.has(person)
+    narrows_in_web(self, name, member, @number_of(person))
+    prove found.has(@number_of(person))
+  }
+
+  named
 }
 
-fn Network.bottlenecks_of(self, member: Size) -> List<Size> {
-  var found = List<Size>(), at = member
-  while @dominators.immediate_dominator(at) is some(person) and person < @roster.names.size {
-    found.push(person)
+// Everyone's bottlenecks at once, which is far quicker than a search for each. This isn't proved,
+// so it's only used to see whose have changed, and never shown.
+pub fn Network.dominators(self) -> graph.Dominators {
+  var sponsors = graph.Graph()
+  for member, each_sponsor in @web.sponsors {
+    for sponsor in each_sponsor { sponsors.add(sponsor) }
+
+    // One last node, which is nobody, leads to every founder.
+    if member < @web.founder_count { sponsors.add(@web.sponsors.size) }
+    sponsors.end_node()
+  }
+
+  sponsors.end_node()
+  sponsors.reversed().dominators(@web.sponsors.size)
+}
+
+// The same list as `bottlenecks`, read from this network's `dominators`.
+pub fn Network.bottlenecks_by(self, dominators: graph.Dominators, name: Str) -> List<Text> {
+  var found = List<Text>(), at = @roster.numbers.get(name) else return []
+  while dominators.immediate_dominator(at) is some(person) and person < @roster.names.size {
+    found.push(@roster.names[person])
     at = person
   }
 

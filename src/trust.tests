@@ -50,6 +50,8 @@ test "levels, counts and bottlenecks match the model" (seed: u64) {
   for member in 0..size {
     expect network.level("{member}").name == expected.level(member)
     expect network.bottlenecks("{member}") == expected.bottlenecks(member).map(each => "{each}")
+    expect network.bottlenecks_by(network.dominators(), "{member}")
+      == network.bottlenecks("{member}")
     expect founders.has(member) or network.chains("{member}").size == expected.chain_count(member)
   }
 }

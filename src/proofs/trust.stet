@@ -152,3 +152,54 @@ proof fn no_more_in_rows(
 
   prove evidence.are_independent_chains(network.web, member, numbers)
 }
+
+proof fn one_chain(network: Network, name: Str, chain: List<Text>) {
+  require community.is_chain(network.state, network.now, name, chain)
+  claim community.has_chains(network.state, network.now, name, 1)
+
+  chains: List<List<Text>> = [chain]
+  prove community.are_independent_chains(network.state, network.now, name, chains)
+}
+
+proof fn narrows_in_rows(network: Network, name: Str, member: Size, person: Size) {
+  require network.roster.numbers.get(name) == member,
+    person < network.roster.names.size,
+    person != member
+  require community.has_chains(network.state, network.now, name, 1)
+  require bottlenecks.is_in_every_chain(network.web, member, person)
+  claim community.narrows_to(network.state, network.now, name, network.roster.names[person])
+
+  prove every chain: community.AnyChain {
+    if community.is_chain(network.state, network.now, name, chain.names) {
+      chain.names.has(network.roster.names[person])
+    }
+  } by {
+    numbers = bottlenecks.AnyChain { links: network.numbered(chain.names) }
+    reaches_member(network, name, chain.names)
+    chain_is_in_web(network, name, member, numbers.links, chain.names)
+    prove numbers.links.has(person)
+  }
+}
+
+proof fn narrows_in_web(network: Network, name: Str, member: Size, person: Size) {
+  require network.roster.numbers.get(name) == member and member >= network.web.founder_count
+  require person < network.roster.names.size
+  require community.narrows_to(network.state, network.now, name, network.roster.names[person])
+  claim bottlenecks.is_in_every_chain(network.web, member, person)
+
+  prove every chain: bottlenecks.AnyChain {
+    if evidence.is_chain(network.web, member, chain.links) { chain.links.has(person) }
+  } by {
+    prove every at in 0..chain.links.size { chain.links[at] < network.roster.names.size } by {
+      prove network.web.has_vouch(chain.links[at], chain.links.get(at + 1) else member)
+    }
+
+    named = community.AnyChain {
+      names: (chain.links + [member]).map(link => network.roster.names.get(link) else ""),
+    }
+
+    prove network.spells(member, chain.links, named.names)
+    chain_is_in_rows(network, name, member, chain.links, named.names)
+    prove named.names.has(network.roster.names[person])
+  }
+}
