@@ -78,3 +78,59 @@ pub spec fn level(state: State, now: Moment, name: Str) -> Level {
   if has_chains(state, now, name, 2) { return :established }
   if has_chains(state, now, name, 1) { :vouched } else { :newcomer }
 }
+
+// Accounts that get no support from outside their circle have no more than a newcomer has, however
+// they vouch for one another. A circle may be one member whose sponsors have all fallen away.
+pub proof fn a_ring_stays_at_the_bottom(state: State, now: Moment, ring: Set<Text>, member: Text) {
+  require is_cut_off(state, now, ring), ring.has(member)
+  claim level(state, now, member) is :newcomer | :suspended
+
+  prove every chains: List<List<Text>> {
+    not (chains.size > 0 and are_independent_chains(state, now, member, chains))
+  } by {
+    if chains.size > 0 and are_independent_chains(state, now, member, chains) {
+      stays_out_of_ring(state, now, ring, member, chains[0], chains[0].size - 1)
+    }
+  }
+}
+
+spec fn is_cut_off(state: State, now: Moment, ring: Set<Text>) -> Bool {
+  every member in ring {
+    not is_founder(state, member) and every sponsor: Text {
+      ring.has(sponsor)
+        or is_suspended(state, sponsor)
+        or not has_live_vouch(state, now, sponsor, member)
+    }
+  }
+}
+
+proof fn stays_out_of_ring(
+  state: State,
+  now: Moment,
+  ring: Set<Text>,
+  member: Text,
+  chain: List<Text>,
+  at: Int,
+) {
+  require is_cut_off(state, now, ring), is_chain(state, now, member, chain), 0 <= at < chain.size
+  claim not ring.has(chain[at])
+  decreases at
+
+  if at > 0 { stays_out_of_ring(state, now, ring, member, chain, at - 1) }
+}
+
+// Fooling one ordinary member gets nobody past the first level, however many accounts they make.
+pub proof fn one_member_passes_on_one_chain(state: State, now: Moment, member: Text, fooled: Text) {
+  require narrows_to(state, now, member, fooled), not is_founder(state, fooled)
+  claim level(state, now, member) is :vouched
+
+  prove every chains: List<List<Text>> {
+    if chains.size > 1 and are_independent_chains(state, now, member, chains) { false }
+  } by {
+    prove is_chain(state, now, member, AnyChain { names: chains[0] }.names)
+      and chains[0].has(fooled)
+    prove is_chain(state, now, member, AnyChain { names: chains[1] }.names)
+      and chains[1].has(fooled)
+    prove are_independent(chains[1], chains[0])
+  }
+}

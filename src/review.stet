@@ -9,6 +9,7 @@ import server/http
 import server/jobs { Queue }
 import server/rules
 import server/saved_state { Tx }
+import ./community
 import ./levels
 import ./news { AboutVouch, Loss, Weakening }
 import ./notices
@@ -68,17 +69,7 @@ fn plan(state: State, now: Moment) -> List<Step> {
     if not summary.has_support() { unsupported.push(:forget_summary(name)) }
     if earlier == summary { continue }
 
-    weakening = if earlier is some(previous) and has_weakened(previous, summary) {
-      some(Weakening {
-        previous_level: previous.level,
-        level: summary.level,
-        narrows_to: network.bottlenecks(name).first_items(max_named_bottlenecks),
-        nearest_loss: causes.get(name),
-      })
-    } else {
-      none
-    }
-
+    weakening = weakening_of(network, name, earlier, summary, causes.get(name))
     reports.push(:report(Finding { name, summary, weakening }))
   }
 
@@ -104,6 +95,40 @@ fn summarize(network: Network, dominators: graph.Dominators, name: Str) -> Summa
     level: network.level(name),
     narrows_to: bottlenecks.first_items(max_named_bottlenecks),
     bottleneck_count: bottlenecks.size,
+  }
+}
+
+fn weakening_of(
+  network: Network,
+  name: Str,
+  earlier: Summary?,
+  summary: Summary,
+  cause: Loss?,
+) -> Weakening? {
+  proved require summary.level == community.level(network.state, network.now, name)
+  spec level = community.level(network.state, network.now, name)
+
+  // A fall in level always makes a notice, unless it's the member's own suspension.
+  claim if earlier is some(previous)
+      and Int(level) < Int(previous.level)
+      and level is not :suspended {
+    result is not none
+  }
+
+  // What a notice says is true.
+  claim if result is some(notice) {
+    notice.level == level and every person in notice.narrows_to {
+      community.narrows_to(network.state, network.now, name, person)
+    }
+  }
+
+  previous = try earlier
+  if not has_weakened(previous, summary) { return none }
+  Weakening {
+    previous_level: previous.level,
+    level: summary.level,
+    narrows_to: network.bottlenecks(name).first_items(max_named_bottlenecks),
+    nearest_loss: cause,
   }
 }
 
