@@ -5,6 +5,7 @@ import server/access_test { Customer }
 import server/request_search
 import server/scenarios { TestClient, anonymous, as_user, day, kill, move_clock, start, wait }
 import server/two_worlds
+import ./model
 
 const operator_settings: [Str] = ["OPERATOR_NAME=op", "OPERATOR_PASSWORD=op password"]
 
@@ -432,6 +433,107 @@ test "when several sponsors act at once, the last notice has the final level" wi
     inbox = people.named("ann").get("/me/notices")
     expect inbox.text_at("items.0.level") == "vouched"
     expect inbox.json_at("items.0.narrows_to") == `["hal"]`
+  })
+}
+
+type Person = ann | bo | cy | dee
+
+type Action =
+  | vouch(Person, Person)
+  | withdraw(Person, Person)
+  | set_founder(Person, Bool)
+  | set_suspended(Person, Bool)
+  | pass_90_days
+  | crash
+
+type Actions = List<Action> where it.size <= 10
+
+// What the server should hold. Each vouch has the number of days that are left of it.
+data Ledger { founders: Set<Person>, suspended: Set<Person>, vouches: Map<(Person, Person), Int> }
+
+fn Ledger.as_model(self) -> model.Community {
+  model.Community {
+    founders: @founders.difference(@suspended).keys().map(person => Int(person)),
+    vouches: @vouches.keys()
+      .filter(((sponsor, member)) => not @suspended.has(sponsor) and not @suspended.has(member))
+      .map(((sponsor, member)) => (Int(sponsor), Int(member))),
+  }
+}
+
+// Takes the action in both, and expects the server to accept it just when it's valid.
+fn act(edit people: People, edit ledger: Ledger, action: Action) {
+  operator = people.named("op")
+  match action {
+    :vouch(sponsor, member) => {
+      status = people.named(sponsor.name).put("/vouches/{member}", "").status()
+      expect status
+        == if ledger.suspended.has(sponsor) { 403 } else if sponsor == member { 409 } else { 200 }
+      if status == 200 { ledger.vouches[(sponsor, member)] = 180 }
+    }
+    :withdraw(sponsor, member) => {
+      status = people.named(sponsor.name).delete("/vouches/{member}").status()
+      expect status == if ledger.vouches.swap_remove((sponsor, member)) is none { 404 } else { 204 }
+    }
+    :set_founder(person, is_on) => {
+      expect operator.call(if is_on { "PUT" } else { "DELETE" }, "/founders/{person}", "").status()
+        == 204
+      if is_on { ledger.founders.add(person) } else { _ = ledger.founders.swap_remove(person) }
+    }
+    :set_suspended(person, true) => {
+      people.suspend(person.name)
+      ledger.suspended.add(person)
+    }
+    :set_suspended(person, false) => {
+      people.reinstate(person.name)
+      _ = ledger.suspended.swap_remove(person)
+    }
+    :pass_90_days => {
+      move_clock(day * 90)
+      for key in ledger.vouches.keys() { ledger.vouches[key] -= 90 }
+      ledger.vouches.retain((_, days) => days > 0)
+      for name in people.clients.keys() { people.clients[name] = log_in(name) }
+    }
+    :crash => {
+      kill()
+      start([])
+    }
+  }
+}
+
+test "the server's levels, bottlenecks and notices agree with the model" (actions: Actions)
+    with scenarios {
+  set_time_limit(5m)
+  with_server(() => {
+    var people = community("", "ann bo cy dee", ""), told = List.filled(Person.all.size, 0)
+    var ledger = Ledger { founders: Set(), suspended: Set(), vouches: Map() }
+
+    // Dee begins with three chains, one of which is halfway to its expiry.
+    opening: List<Action> = [
+      :set_founder(:ann, true),
+      :vouch(:ann, :bo),
+      :pass_90_days,
+      :vouch(:ann, :cy),
+      :vouch(:ann, :dee),
+      :vouch(:bo, :dee),
+      :vouch(:cy, :dee),
+    ]
+
+    for action in opening + actions {
+      before = ledger.as_model()
+      act(edit people, edit ledger, action)
+      wait(5s)
+      after = ledger.as_model()
+      for at, person in Person.all {
+        (client, is_suspended) = (people.named(person.name), ledger.suspended.has(person))
+        level = if is_suspended { "suspended" } else { after.level(at) }
+        support = client.get("/me")
+        expect support.text_at("level") == level and people.level(person.name) == level
+        expect support.json_at("narrows_to")
+          == json.encode(after.bottlenecks(at).map(each => Person.all[each].name))
+        if not is_suspended and model.has_weakened(before, after, at) { told[at] += 1 }
+        expect notice_types(client).count(kind => kind == "support_weakened") == told[at]
+      }
+    }
   })
 }
 
