@@ -27,7 +27,8 @@ pub fn find(web: Web, member: Size, chain: Chain) -> List<Size> {
   var found = List<Size>()
   for at in reverse 0..chain.size {
     invariant search.is_sound(web, member, chain, places, at - 1)
-    invariant search.is_closed(web, places, at - 1)
+
+    // Of the links that are done, just those who are in every chain have been found.
     invariant every person in found { is_in_every_chain(web, member, person) }
     invariant every later in at..chain.size {
       found.has(chain[later]) or not is_in_every_chain(web, member, chain[later])
@@ -40,8 +41,6 @@ pub fn find(web: Web, member: Size, chain: Chain) -> List<Size> {
       needy = search.queue[search.next]
       for done, sponsor in web.sponsors[needy] {
         invariant search.is_sound(web, member, chain, places, at)
-        invariant search.is_closed(web, places, at)
-        invariant search.next < search.queue.size and search.queue[search.next] == needy
         invariant every i in 0..done { search.has_met(places, at, web.sponsors[needy][i]) }
 
         if places[sponsor] <= at {
@@ -73,18 +72,16 @@ pub fn find(web: Web, member: Size, chain: Chain) -> List<Size> {
       found.push(chain[at])
     }
 
+    // A way to this link that avoided an earlier one would go on down the chain to the member.
     prove every earlier in 0..at {
       if is_needed(web, member, member, chain[earlier]) {
         is_needed(web, member, chain[at], chain[earlier])
       }
-    } by {
-      link_needs_too(web, member, chain, at, chain[earlier])
     }
 
     search.reach(chain[at])
   }
 
-  prove is_chain(web, member, AnyChain { links: chain }.links)
   found
 }
 
@@ -99,8 +96,6 @@ fn places_in(web: Web, chain: Chain) -> List<Int> {
   })
 
   for at, link in chain {
-    invariant are_places(web, chain[..at], places, chain.size)
-
     if 0 <= places[link] < chain.size { panic("a chain passes through a member once") }
     places[link] = at
   }

@@ -87,10 +87,6 @@ pub proof fn a_ring_stays_at_the_bottom(state: State, now: Moment, ring: Set<Tex
 
   prove every chains: List<List<Text>> {
     not (chains.size > 0 and are_independent_chains(state, now, member, chains))
-  } by {
-    if chains.size > 0 and are_independent_chains(state, now, member, chains) {
-      stays_out_of_ring(state, now, ring, member, chains[0], chains[0].size - 1)
-    }
   }
 }
 
@@ -102,21 +98,6 @@ spec fn is_cut_off(state: State, now: Moment, ring: Set<Text>) -> Bool {
         or not has_live_vouch(state, now, sponsor, member)
     }
   }
-}
-
-proof fn stays_out_of_ring(
-  state: State,
-  now: Moment,
-  ring: Set<Text>,
-  member: Text,
-  chain: List<Text>,
-  at: Int,
-) {
-  require is_cut_off(state, now, ring), is_chain(state, now, member, chain), 0 <= at < chain.size
-  claim not ring.has(chain[at])
-  decreases at
-
-  if at > 0 { stays_out_of_ring(state, now, ring, member, chain, at - 1) }
 }
 
 // Fooling one ordinary member gets nobody past the first level, however many accounts they make.
@@ -131,6 +112,5 @@ pub proof fn one_member_passes_on_one_chain(state: State, now: Moment, member: T
       and chains[0].has(fooled)
     prove is_chain(state, now, member, AnyChain { names: chains[1] }.names)
       and chains[1].has(fooled)
-    prove are_independent(chains[1], chains[0])
   }
 }

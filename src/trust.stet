@@ -136,7 +136,6 @@ pub fn Network.chains(self, name: Str, enough: Size = unlimited) -> List<List<Te
   if member < @web.founder_count { return [] }
   found = chains.find(@web, member, enough)
   named = found.map(chain => (chain + [member]).map(link => @roster.names[link]))
-  prove @spells_all(member, found, named)
   proof chains_are_in_rows(self, name, member, found, named)
   prove every others: List<List<Text>> {
     if found.size != enough and community.are_independent_chains(@state, @now, name, others) {

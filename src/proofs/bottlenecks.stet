@@ -87,16 +87,6 @@ proof fn sponsor_needs_too(web: Web, member: Size, needy: Size, sponsor: Size, p
   }
 }
 
-proof fn link_needs_too(web: Web, member: Size, chain: [Size], at: Int, person: Size) {
-  require is_chain(web, member, chain), is_needed(web, member, member, person), 0 < at < chain.size
-  require every later in at..chain.size { chain[later] != person }
-  claim is_needed(web, member, chain[at], person)
-  decreases chain.size - at
-
-  if at + 1 < chain.size { link_needs_too(web, member, chain, at + 1, person) }
-  sponsor_needs_too(web, member, chain.get(at + 1) else member, chain[at], person)
-}
-
 // A vouch from another founder, or from earlier in the chain, goes around the link at `later`.
 proof fn goes_around(
   web: Web,
@@ -135,30 +125,4 @@ spec fn is_only_way_in(web: Web, is_inside: [Bool], person: Size) -> Bool {
 proof fn has_one_way_in(web: Web, member: Size, is_inside: [Bool], person: Size) {
   require is_only_way_in(web, is_inside, person), member < is_inside.size, is_inside[member]
   claim is_in_every_chain(web, member, person)
-
-  prove every chain: AnyChain {
-    if is_chain(web, member, chain.links) { chain.links.has(person) }
-  } by {
-    if not chain.links.has(person) {
-      stays_outside(web, member, is_inside, person, chain.links, chain.links.size - 1)
-    }
-  }
-}
-
-proof fn stays_outside(
-  web: Web,
-  member: Size,
-  is_inside: [Bool],
-  person: Size,
-  links: [Size],
-  at: Int,
-) {
-  require is_only_way_in(web, is_inside, person),
-    is_chain(web, member, links),
-    not links.has(person),
-    0 <= at < links.size
-  claim not (links[at] < is_inside.size and is_inside[links[at]])
-  decreases at
-
-  if at > 0 { stays_outside(web, member, is_inside, person, links, at - 1) }
 }

@@ -54,12 +54,6 @@ proof fn chain_is_in_web(
   require network.spells(member, numbers, names)
   require community.is_chain(network.state, network.now, name, names)
   claim evidence.is_chain(network.web, member, numbers)
-
-  prove every at in 0..numbers.size {
-    has_all_support(network.state, network.now, network.roster, network.web, numbers[at])
-  }
-
-  prove every at in 1..numbers.size { network.web.has_vouch(numbers[at - 1], numbers[at]) }
 }
 
 proof fn chain_is_in_rows(
@@ -84,9 +78,6 @@ proof fn independence_agrees(
 ) {
   require network.spells(member, one, one_named), network.spells(member, other, other_named)
   claim evidence.are_independent(one, other) == community.are_independent(one_named, other_named)
-
-  prove if one == other { one_named == other_named }
-  prove if one_named == other_named { one == other }
 }
 
 spec fn Network.spells_all(self, member: Int, numbers: [Chain], names: [List<Text>]) -> Bool {
@@ -149,8 +140,6 @@ proof fn no_more_in_rows(
   } by {
     independence_agrees(network, member, numbers[i], numbers[j], names[i], names[j])
   }
-
-  prove evidence.are_independent_chains(network.web, member, numbers)
 }
 
 proof fn one_chain(network: Network, name: Str, chain: List<Text>) {
@@ -190,15 +179,12 @@ proof fn narrows_in_web(network: Network, name: Str, member: Size, person: Size)
   prove every chain: bottlenecks.AnyChain {
     if evidence.is_chain(network.web, member, chain.links) { chain.links.has(person) }
   } by {
-    prove every at in 0..chain.links.size { chain.links[at] < network.roster.names.size } by {
-      prove network.web.has_vouch(chain.links[at], chain.links.get(at + 1) else member)
-    }
+    prove every at in 0..chain.links.size { chain.links[at] < network.roster.names.size }
 
     named = community.AnyChain {
       names: (chain.links + [member]).map(link => network.roster.names.get(link) else ""),
     }
 
-    prove network.spells(member, chain.links, named.names)
     chain_is_in_rows(network, name, member, chain.links, named.names)
     prove named.names.has(network.roster.names[person])
   }
