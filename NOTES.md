@@ -13,15 +13,17 @@
 4. Whatever happens to my sponsors, my account is never deleted.
 5. When my level falls, or my support newly narrows to one person, I'm told, and shown who that is.
 6. Nobody else gives, renews or withdraws my vouches, and only an operator suspends someone or names a founder.
-7. Only I read my notices, and only I and the operators are shown my chains.
+7. Only I read my notices, and only I and the operators are shown my chains or why I'm suspended. No reply to another member depends on my notices or on that reason.
+8. While I'm suspended, I can't give or renew a vouch, or use an operator's powers.
 
 ## Other rules
 - A chain begins at the last founder in it, so founders who vouch for one another add no chains.
 - Anyone who isn't suspended may vouch for anyone else. A vouch that carries no support today is kept, and counts once its sponsor has some.
 - A suspended member can still sign in, read and withdraw vouches. Their vouches go on ageing, and those that are left count again when they're reinstated. A suspended founder begins no chains.
-- Suspending someone again changes the reason, keeps the date and sends no more notices. Only that member and the operators see the reason.
+- Suspending someone again changes the reason, keeps the date and sends no more notices.
 - An operator can suspend another operator, who then loses their powers, but not themselves.
 - A loss upstream that leaves a member's level as it was, and adds nobody to where their support narrows, brings them no notice, as when four chains become three. Nor does a gain.
 - Changes that come faster than the reviews are reviewed together. They bring one `support_weakened` notice, or none if they cancel out, and its `nearest_loss` is then the closest of the losses and not always the one that mattered.
 - For a member with over 20 bottlenecks, "newly narrows" means that they have more than before.
+- A notice's id is unique only within its inbox.
 - Nobody can delete or rename an account, even their own, so a name never passes to another person.

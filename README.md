@@ -71,16 +71,33 @@ Levels change at once. `support_weakened` follows from a background review, whic
 
 ## What's proved and what's tested
 
-**Proved,** trusting the server library's sign-in and store:
-- No route or job deletes an account or disables its login.
-- Only its sponsor gives, renews or withdraws a vouch, and its expiry is always set 180 days ahead.
-- Only an operator changes who is a founder or is suspended.
-- A count of chains unlocks hosting just when it's three or more, and always leaves a shell. The suspended level unlocks nothing.
-- A stored notice is shown only to the member whom it was saved for. Saving it for the right member is only tested.
+The proofs trust the server library's sign-in and store, and the clock. They stop at the value that a handler returns, so its path and its JSON are only tested. src/community.stet says what a chain, a level and a bottleneck are, in terms of the stored rows.
 
-**Checked on every call,** by a check that's proved: in the network that the search is given, the chains that it finds are real and independent, and no larger set exists, unless it stopped at the three that the top level needs. That proof includes the rule about rings: a circle with no outside supporter has no chains. If the check ever failed, the request would get a 500 and not a wrong count.
+**Proved of every route and job:**
+- None deletes an account or disables its login.
+- Only its sponsor gives, renews or withdraws a vouch, and its expiry is always set 180 days ahead. A suspended member gives and renews none.
+- Only an operator who isn't suspended changes who is a founder or is suspended.
+- A notice belongs to the member whose inbox it's in, and is read only for them. That it goes to the right inbox is only tested.
+
+**Proved of each answer** from `GET /members`, `/members/:name`, `/members/:name/support` and `/me`, as of the time of the request:
+- The level is exactly what the member's independent chains earn. An expired or withdrawn vouch, or a suspended sponsor, is in no chain, and no other vouch is overlooked.
+- The features are the ones in the table above for that level.
+- The chains that are shown are real and independent, and no larger set exists.
+- `narrows_to` has everyone who is in all of the member's chains, and nobody else. Its order is only tested.
+- Chains and `narrows_to` go only to that member and to operators who aren't suspended.
+- Accounts with no support from outside their circle are newcomers at most. A member whose support narrows to someone who isn't a founder is only `vouched`.
+
+Which members are on a page of `GET /members` is only tested.
+
+**Proved of `support_weakened`:** when a review looks at a member whose level is below the one that it last saved, it makes a notice, unless they're suspended. The notice's `level` is their true one, and everyone in its `narrows_to` is in all of their chains. That a review runs, looks at everyone and saves the notice is only tested.
+
+**Checked on every call:**
+- The search for chains isn't proved. The proofs above rest on a proved check of each of its answers, so if it ever went wrong, a request would get a 500 and not a wrong count, and a review would be tried again. That it never does is only tested.
+- The limit of 100 vouches.
+- A route can admit callers by their role only through `access.Operator`, which refuses a suspended operator. The compiler enforces the first part, and a test tries every route for the second.
 
 **Only tested:**
-- Against a slow model that tries every chain: building that network from the live vouches and unsuspended members, the level that a member ends up with, where support narrows, and who is told that it has weakened.
-- On a simulated server: the other notices, who may see chains, what a suspended member may do, and that a suspension's notices arrive exactly once despite crashes and disk faults.
-- On the built server, by test/large.py. Each read of a level goes through the whole network. With 10,000 members who each vouch for 100, one member's level took 0.1 s, their 100 chains 0.4 s, a page of 100 members 1 s, and a suspension 2 ms.
+- Against a slow model that tries every chain, both directly and on a simulated server with expiries and crashes: who is told that their support has weakened. A review sees new bottlenecks by an unproved dominator tree.
+- On a simulated server: the other notices, `nearest_loss`, and that a suspension's notices arrive exactly once despite crashes and disk faults, even between a review's batches.
+- By running a scene with and without the secret: that another member's replies don't depend on someone's notices, or on the reason for their suspension. That doesn't compare how long a reply takes.
+- On the built server, by test/large.py. Each read of a level goes through the whole network. Run by hand with 10,000 members who each vouch for 100, one member's level took 0.15 s, their 100 chains 0.3 s, a page of 100 members 0.5 s, and a review 24 s.

@@ -1,15 +1,16 @@
 // A membership service in which trust flows from founders through members' vouches.
 //
 // What must never happen, and what stops it:
-// - Chains are miscounted, or a ring promotes itself. `chains.find` passes each answer through the
-//   proved checks in evidence.stet.
-// - An expired vouch or a suspended sponsor still counts. Every level comes from a `Network`,
-//   which leaves them out, and no stored level is ever served as the current one.
-// - An account is deleted, someone changes another's vouch, or a member suspends someone or names a
-//   founder. `State.rules` refuses those, whichever route or job tries.
+// - A level, a chain or a bottleneck is wrong, a ring promotes itself, or an expired vouch or a
+//   suspended sponsor still counts. The claims in profiles.stet and trust.stet tie each answer to
+//   what community.stet says the rows mean. They rest on evidence.stet's check of each search.
+// - An account is deleted, someone changes another's vouch, a member suspends someone or names a
+//   founder, or a suspended member vouches or uses an operator's powers. `State.rules` refuses
+//   those, whichever route or job tries.
 // - Support weakens without notice. `State.add_to_change` asks for a review after every change that
 //   could weaken it.
-// - Someone reads another's notices or chains. access.stet refuses that.
+// - Someone reads another's notices or chains. access.stet refuses that, and the claims below leave
+//   no other way to them.
 
 import cores
 import settings

@@ -187,8 +187,8 @@ pub fn Network.bottlenecks(self, name: Str) -> List<Text> {
 // so it's only used to see whose have changed, and never shown.
 pub fn Network.dominators(self) -> graph.Dominators {
   var sponsors = graph.Graph()
-  for member, each_sponsor in @web.sponsors {
-    for sponsor in each_sponsor { sponsors.add(sponsor) }
+  for member, vouchers in @web.sponsors {
+    for sponsor in vouchers { sponsors.add(sponsor) }
 
     // One last node, which is nobody, leads to every founder.
     if member < @web.founder_count { sponsors.add(@web.sponsors.size) }
