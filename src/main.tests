@@ -309,6 +309,25 @@ test "a loss upstream brings notice of where support now narrows" with scenarios
   })
 }
 
+test "a member whose support weakened during their suspension is told when it ends" with scenarios {
+  with_server(() => {
+    people = two_branches()
+    people.suspend("dee")
+    let_review_finish()
+    people.withdraw("gus", "bo")
+    let_review_finish()
+    people.reinstate("dee")
+    let_review_finish()
+
+    expect notice_types(people.named("dee"))
+      == ["member_suspended", "member_reinstated", "support_weakened"]
+    inbox = people.named("dee").get("/me/notices")
+    expect inbox.text_at("items.0.previous_level") == "established"
+    expect inbox.text_at("items.0.level") == "vouched"
+    expect inbox.json_at("items.0.narrows_to") == `["ann"]`
+  })
+}
+
 test "a founder's retirement is announced once, and weakens those downstream" with scenarios {
   with_server(() => {
     people = two_branches()
