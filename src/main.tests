@@ -537,8 +537,9 @@ test "the server's levels, bottlenecks and notices agree with the model" (action
       :vouch(:cy, :dee),
     ]
 
+    // The community as it was when each member last had a place in it.
+    var known = List.filled(Person.all.size, ledger.as_model())
     for action in opening + actions {
-      before = ledger.as_model()
       act(edit people, edit ledger, action)
       wait(5s)
       after = ledger.as_model()
@@ -549,7 +550,11 @@ test "the server's levels, bottlenecks and notices agree with the model" (action
         expect support.text_at("level") == level and people.level(person.name) == level
         expect support.json_at("narrows_to")
           == json.encode(after.bottlenecks(at).map(each => Person.all[each].name))
-        if not is_suspended and model.has_weakened(before, after, at) { told[at] += 1 }
+        if not is_suspended {
+          if model.has_weakened(known[at], after, at) { told[at] += 1 }
+          known[at] = after
+        }
+
         expect notice_types(client).count(kind => kind == "support_weakened") == told[at]
       }
     }

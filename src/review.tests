@@ -62,8 +62,10 @@ fn as_model(state: State) -> model.Community {
 test "levels match the model, and just those whose support weakened are told" (seed: u64) {
   var rng = random.new(seed), state = state_of(size, [])
   _ = run_review(edit state)
+
+  // The community as it was when each member last had a place in it.
+  var known = List.filled(size, as_model(state))
   for _ in 0..20 {
-    before = as_model(state)
     for _ in 0..=rng.below(8) { change_at_random(edit state, edit rng) }
     (after, network) = (as_model(state), Network(state, today))
     told = run_review(edit state)
@@ -75,6 +77,7 @@ test "levels match the model, and just those whose support weakened are told" (s
         continue
       }
 
+      before = replace(edit known[member], after)
       expect network.level(name).name == after.level(member)
       expect told.has(name) == model.has_weakened(before, after, member)
       if told.get(name) is some(notice) {
