@@ -20,6 +20,7 @@
 - A chain begins at the last founder in it, so founders who vouch for one another add no chains.
 - Anyone who isn't suspended may vouch for anyone else. A vouch that carries no support today is kept, and counts once its sponsor has some.
 - A suspended member can still sign in, read and withdraw vouches. Their vouches go on ageing, and those that are left count again when they're reinstated. A suspended founder begins no chains.
+- A suspended member gets no `support_weakened` notice until they're reinstated. It then compares with what they had before the suspension, and doesn't name a loss that came during it.
 - Suspending someone again changes the reason, keeps the date and sends no more notices.
 - An operator can suspend another operator, who then loses their powers, but not themselves.
 - A loss upstream that leaves a member's level as it was, and adds nobody to where their support narrows, brings them no notice, as when four chains become three. Nor does a gain.

@@ -56,24 +56,33 @@ fn finish(edit state: State, edit tx: Tx, _job: Text, reviewed: Int) {
 // again tells nobody twice.
 data Finding { name: Text, summary: Summary, weakening: Weakening? }
 
-type Step = report(Finding) | forget_loss(id: Text) | forget_summary(name: Text)
+type Step =
+  | report(Finding)
+  | forget_loss(id: Text)
+  | forget_summary(name: Text)
+  | set_aside(name: Text)
 
-// A loss is traced downstream through the members who have summaries. So nothing is forgotten until
+// A loss is traced downstream by the members' summaries. So nothing is forgotten or set aside until
 // everyone has been told, or a review that was cut off couldn't tell the rest what they had lost.
 fn plan(state: State, now: Moment) -> List<Step> {
   (network, causes) = (Network(state, now), nearest_losses(state, now))
   dominators = network.dominators()
-  var reports = List<Step>(), unsupported = List<Step>()
+  var reports = List<Step>(), tidying = List<Step>()
   for name in Set.of(state.summaries.all().keys() + network.roster.names) {
     (earlier, summary) = (state.summaries.get(name), summarize(network, dominators, name))
-    if not summary.has_support() { unsupported.push(:forget_summary(name)) }
+    if summary.level is :suspended {
+      if had_support(state, name) { tidying.push(:set_aside(name)) }
+      continue
+    }
+
+    if not summary.has_support() { tidying.push(:forget_summary(name)) }
     if earlier == summary { continue }
 
     weakening = weakening_of(network, name, earlier, summary, causes.get(name))
     reports.push(:report(Finding { name, summary, weakening }))
   }
 
-  reports + state.unreviewed_losses.all().keys().map(id => Step.forget_loss(id)) + unsupported
+  reports + state.unreviewed_losses.all().keys().map(id => Step.forget_loss(id)) + tidying
 }
 
 fn save(edit state: State, edit tx: Tx, step: Step) {
@@ -86,6 +95,7 @@ fn save(edit state: State, edit tx: Tx, step: Step) {
     }
     :forget_loss(id) => state.unreviewed_losses.remove(id)
     :forget_summary(name) => state.summaries.remove(name)
+    :set_aside(name) => _ = state.summaries.update(name, summary => { summary.is_set_aside = true })
   }
 }
 
@@ -106,14 +116,11 @@ fn weakening_of(
   cause: Loss?,
 ) -> Weakening? {
   proved require summary.level == community.level(network.state, network.now, name)
+  proved require summary.level is not :suspended
   spec level = community.level(network.state, network.now, name)
 
-  // A fall in level always makes a notice, unless it's the member's own suspension.
-  claim if earlier is some(previous)
-      and Int(level) < Int(previous.level)
-      and level is not :suspended {
-    result is not none
-  }
+  // A fall in level always makes a notice.
+  claim if earlier is some(previous) and Int(level) < Int(previous.level) { result is not none }
 
   // What a notice says is true.
   claim if result is some(notice) {
@@ -133,8 +140,8 @@ fn weakening_of(
 }
 
 fn has_weakened(before: Summary, after: Summary) -> Bool {
-  // A first chain is narrow, but it's a gain. A suspended member has already been told of that.
-  if not before.has_support() or after.level is :suspended { return false }
+  // A first chain is narrow, but it's a gain.
+  if not before.has_support() { return false }
 
   names_all = before.narrows_to.size == before.bottleneck_count
   after.level.is_below(before.level)
@@ -142,12 +149,17 @@ fn has_weakened(before: Summary, after: Summary) -> Bool {
     or (names_all and after.narrows_to.any(person => not before.narrows_to.has(person)))
 }
 
+// Whether trust reached this member when a review last finished, or in one that was cut off since.
+fn had_support(state: State, name: Str) -> Bool {
+  state.summaries.get(name) is some(summary) and not summary.is_set_aside
+}
+
 // For each member who had support, the recent loss that is the fewest vouches upstream of them.
 fn nearest_losses(state: State, now: Moment) -> Map<Text, Loss> {
   var nearest = Map<Text, Loss>(), queue = Deque<(Text, Loss)>()
   for loss in recent_losses(state, now) {
     (giver, receiver) = loss.ends()
-    if state.summaries.has(giver) and not nearest.has(receiver) {
+    if had_support(state, giver) and not nearest.has(receiver) {
       nearest[receiver] = loss
       queue.push_back((receiver, loss))
     }
@@ -155,7 +167,7 @@ fn nearest_losses(state: State, now: Moment) -> Map<Text, Loss> {
 
   while queue.pop_front() is some((sponsor, loss)) {
     for member in standing.vouched_by(state, sponsor, now) {
-      if not nearest.has(member) and state.summaries.has(member) {
+      if not nearest.has(member) and had_support(state, member) {
         nearest[member] = loss
         queue.push_back((member, loss))
       }

@@ -18,6 +18,17 @@ fn state_of(count: Int, vouches: [(Int, Int)]) -> State {
   state
 }
 
+fn record(edit state: State, loss: Loss) {
+  state.unreviewed_losses.insert(state.revision.zero_pad(9), loss)
+  state.revision += 1
+}
+
+fn withdraw(edit state: State, sponsor: Str, member: Str) {
+  if not state.vouches.has((sponsor, member)) { return }
+  state.vouches.remove((sponsor, member))
+  record(edit state, :vouch_withdrawn(AboutVouch { sponsor, member }))
+}
+
 // Returns what each member was told before the review ended or was cut off.
 fn run_review(edit state: State, max_steps: Size = 1_000) -> Map<Text, Weakening> {
   var tx = saved_state.fake_tx("", today), told = Map<Text, Weakening>()
@@ -112,12 +123,26 @@ test "an expiry is named before its job has run, and a stranger's withdrawal isn
   }
 }
 
+test "a withdrawal by someone who was already suspended isn't blamed" {
+  var state = state_of(4, [(0, 1), (1, 2), (0, 3), (3, 2)])
+  _ = run_review(edit state)
+  state.accounts.put("3", Account {
+    id: "3",
+    suspension: Suspension { reason: "spam", since: today },
+  })
+
+  _ = run_review(edit state)
+  withdraw(edit state, "3", "2")
+  withdraw(edit state, "0", "1")
+  expect run_review(edit state)["2"].nearest_loss
+    == Loss.vouch_withdrawn(AboutVouch { sponsor: "0", member: "1" })
+}
+
 // The founder's withdrawal leaves a line of three with no support.
 fn after_a_withdrawal() -> State {
   var state = state_of(4, [(0, 1), (1, 2), (2, 3)])
   _ = run_review(edit state)
-  state.vouches.remove(("0", "1"))
-  state.unreviewed_losses.insert("a", :vouch_withdrawn(AboutVouch { sponsor: "0", member: "1" }))
+  withdraw(edit state, "0", "1")
   state
 }
 

@@ -67,7 +67,12 @@ pub NoticeIndexes is store.Indexes<NoticeKey, Private<Notice>> {
 
 // A member's support as of the last review, for the next one to compare with. It never decides what
 // they may do. `narrows_to` may be only the nearest of their bottlenecks.
-pub data Summary { level: Level, narrows_to: List<Text>, bottleneck_count: Size }
+pub data Summary {
+  level: Level,
+  narrows_to: List<Text>,
+  bottleneck_count: Size,
+  is_set_aside: Bool = false,  // They're suspended, and this is what they had before.
+}
 
 pub fn Summary.has_support(self) -> Bool { not @level.is_below(:vouched) }
 
