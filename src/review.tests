@@ -138,6 +138,15 @@ test "a withdrawal by someone who was already suspended isn't blamed" {
     == Loss.vouch_withdrawn(AboutVouch { sponsor: "0", member: "1" })
 }
 
+test "the withdrawal of a vouch for a founder isn't blamed" {
+  var state = state_of(5, [(0, 1), (1, 2), (2, 3), (0, 3), (0, 4), (4, 0)])
+  _ = run_review(edit state)
+  withdraw(edit state, "4", "0")
+  withdraw(edit state, "0", "1")
+  expect run_review(edit state)["3"].nearest_loss
+    == Loss.vouch_withdrawn(AboutVouch { sponsor: "0", member: "1" })
+}
+
 // The founder's withdrawal leaves a line of three with no support.
 fn after_a_withdrawal() -> State {
   var state = state_of(4, [(0, 1), (1, 2), (2, 3)])
