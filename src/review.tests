@@ -1,6 +1,7 @@
 import random
 import server/saved_state
 import ./model
+import ./news { AboutMember }
 import ./state { Account, Suspension, Vouch }
 
 const today = Moment.epoch()
@@ -47,11 +48,23 @@ const size = 7
 fn change_at_random(edit state: State, edit rng: random.Rng) {
   (name, other) = ("{rng.below(size)}", "{rng.below(size)}")
   suspension = Suspension { reason: "spam", since: today }
+  about = AboutMember { member: name }
   match rng.below(16) {
-    0 => _ = state.accounts.update(name, account => { account.is_founder = not account.is_founder })
-    1 => _ = state.accounts.update(name, account => { account.suspension = suspension })
+    0 => {
+      _ = state.accounts.update(name, account => { account.is_founder = not account.is_founder })
+      if state.accounts.get(name)?.is_founder == false {
+        record(edit state, :founder_retired(about))
+      }
+    }
+    1 => {
+      if state.accounts.get(name) is some(Account { suspension: none, .. }) {
+        record(edit state, :member_suspended(about))
+      }
+
+      _ = state.accounts.update(name, account => { account.suspension = suspension })
+    }
     2..=4 => _ = state.accounts.update(name, account => { account.suspension = none })
-    5..=7 => state.vouches.remove((name, other))
+    5..=7 => withdraw(edit state, name, other)
     8..=9 => state.vouches.put((name, other), expired)
     else => state.vouches.put((name, other), live)
   }
@@ -95,6 +108,42 @@ test "levels match the model, and just those whose support weakened are told" (s
         expect notice.previous_level.name == before.level(member)
         expect notice.level.name == after.level(member)
         expect notice.narrows_to == after.bottlenecks(member).map(person => "{person}")
+      }
+    }
+  }
+}
+
+// Whether a vouch between these two would be in no chain, whatever other vouches the member had.
+fn is_idle(state: State, sponsor: Int, member: Int) -> Bool {
+  expected = as_model(state)
+  expected.level(sponsor) == "newcomer"
+    or expected.founders.has(member)
+    or is_suspended(state, member)
+}
+
+test "each notice names a loss, and never a vouch that supported nobody" (seed: u64) {
+  var rng = random.new(seed), state = state_of(size, [])
+  _ = run_review(edit state)
+  for _ in 0..20 {
+    before = copy state
+    for _ in 0..=rng.below(8) { change_at_random(edit state, edit rng) }
+
+    var noisy = copy state
+    for _ in 0..size {
+      (sponsor, member) = (rng.below(size), rng.below(size))
+      if is_idle(before, sponsor, member) and is_idle(state, sponsor, member) {
+        record(edit noisy, :vouch_withdrawn(AboutVouch {
+          sponsor: "{sponsor}",
+          member: "{member}",
+        }))
+      }
+    }
+
+    told = run_review(edit state)
+    expect run_review(edit noisy) == told
+    for member in 0..size {
+      if told.get("{member}") is some(notice) and not is_suspended(before, member) {
+        expect notice.nearest_loss is not none
       }
     }
   }
