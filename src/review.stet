@@ -14,7 +14,7 @@ import ./levels
 import ./news { AboutVouch, Loss, Weakening }
 import ./notices
 import ./standing
-import ./state { Reviews, State, Summary, database }
+import ./state { Account, Reviews, State, Summary, database }
 import ./trust { Network }
 
 // How many of a review's steps one change saves. Other writers wait while it does.
@@ -154,12 +154,20 @@ fn had_support(state: State, name: Str) -> Bool {
   state.summaries.get(name) is some(summary) and not summary.is_set_aside
 }
 
+// A loss only spreads through such members. A founder has nobody upstream.
+fn relied_on_vouches(state: State, name: Str) -> Bool {
+  had_support(state, name)
+    and state.accounts.get(name) is not some(Account { is_founder: true, suspension: none, .. })
+}
+
 // For each member who had support, the recent loss that is the fewest vouches upstream of them.
 fn nearest_losses(state: State, now: Moment) -> Map<Text, Loss> {
   var nearest = Map<Text, Loss>(), queue = Deque<(Text, Loss)>()
   for loss in recent_losses(state, now) {
     (giver, receiver) = loss.ends()
-    if had_support(state, giver) and not nearest.has(receiver) {
+    if had_support(state, giver)
+        and relied_on_vouches(state, receiver)
+        and not nearest.has(receiver) {
       nearest[receiver] = loss
       queue.push_back((receiver, loss))
     }
@@ -167,7 +175,7 @@ fn nearest_losses(state: State, now: Moment) -> Map<Text, Loss> {
 
   while queue.pop_front() is some((sponsor, loss)) {
     for member in standing.vouched_by(state, sponsor, now) {
-      if not nearest.has(member) and had_support(state, member) {
+      if not nearest.has(member) and relied_on_vouches(state, member) {
         nearest[member] = loss
         queue.push_back((member, loss))
       }
