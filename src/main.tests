@@ -258,6 +258,21 @@ test "a member is told once of each thing that happens to a sponsor's vouch" wit
   })
 }
 
+test "a stranger can't erase the notice of a real sponsor's withdrawal" with scenarios {
+  with_server(() => {
+    people = community("fay", "ann pest", "fay>ann")
+    people.withdraw("fay", "ann")
+    for _ in 0..100 {
+      people.vouch("pest", "ann")
+      people.withdraw("pest", "ann")
+    }
+
+    next = people.named("ann").get("/me/notices?limit=100").text_at("next")
+    rest = people.named("ann").get("/me/notices?from={next}")
+    expect rest.int_at("items.size") == 2 and rest.text_at("items.1.sponsor") == "fay"
+  })
+}
+
 test "both sides are warned before each expiry, and told when it comes" with scenarios {
   with_server(() => {
     _ = community("", "ann bo", "ann>bo")
