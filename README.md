@@ -67,7 +67,9 @@ A list is `{"items": […], "next": …}`. Pass `next` as `?from=` for the follo
 | `member_suspended`, `member_reinstated`, `founder_retired` | That member, and those whom they vouch for |
 | `support_weakened` | Everyone, however far downstream, whose level has fallen or whose support newly narrows to someone. It has `previous_level`, `level`, the nearest 20 of `narrows_to`, and the `nearest_loss` upstream |
 
-Levels change at once. `support_weakened` follows from a background review, which survives a restart. It saves `REVIEW_BATCH_SIZE` (1,000) steps in each change, and other writers wait for a change, so lower that if they wait too long. An inbox keeps the latest 100 notices of each type.
+Levels change at once. `support_weakened` follows from a background review, which survives a restart. It saves `REVIEW_BATCH_SIZE` (1,000) steps in each change, and other writers wait for a change, so lower that if they wait too long.
+
+Of each type, an inbox keeps 100 notices about the member and the vouches that they gave, 100 about sponsors who had support, and 100 about sponsors who had none. When one of those is full, the oldest makes room, but the latest notice about each person goes last.
 
 ## What's proved and what's tested
 

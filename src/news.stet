@@ -56,3 +56,13 @@ pub fn News.kind(self) -> Text {
     :support_weakened(_) => "support_weakened"
   }
 }
+
+// The sponsor whose vouch or account this is about. A weakening is about its reader.
+pub fn News.subject(self) -> Text? {
+  match self {
+    :vouch_expiring(reminder) => reminder.sponsor
+    :vouch_expired(vouch) | :vouch_withdrawn(vouch) => vouch.sponsor
+    :member_suspended(about) | :member_reinstated(about) | :founder_retired(about) => about.member
+    :support_weakened(_) => none
+  }
+}

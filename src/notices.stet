@@ -8,24 +8,35 @@ import server/verbs { Verbs }
 import ./access
 import ./news { News }
 import ./paging { Page, Wanted }
-import ./state { Notice, State, database }
+import ./state { Notice, NoticeKey, Shelf, State, database }
 
-// A withdrawal can't be refused because an inbox is full, so old notices make room. The limit is
-// for each kind, so that a stranger who keeps vouching and withdrawing can't push out other news.
-const kept_of_each_kind = 100
+// A withdrawal can't be refused because an inbox is full, so old notices make room.
+const shelf_size = 100
 
 pub fn add_routes(edit router: http.Router<Text>) { router.read("GET /me/notices", list) }
 
 pub fn send(edit state: State, edit tx: Tx, name: Str, news: News) {
   account = state.accounts.get(name) else panic("accounts are never deleted")
   id = next_id(state, name)
-  state.notices.insert((name, id), Private(account.id, Notice { at: tx.now, news }))
+  is_about_stranger = news.subject() is some(subject) and not state.summaries.has(subject)
+  notice = Notice { at: tx.now, news, is_about_stranger }
+  shelf = notice.shelf(name)
+  state.notices.insert((name, id), Private(account.id, notice))
+  if surplus(state, shelf) is some(key) { state.notices.remove(key) }
+}
 
-  kind: (Text, Text) = (name, news.kind())
-  if state.notices.count_by(it => it.kind, kind) > kept_of_each_kind {
-    oldest = state.notices.all_with_key(it => it.kind, kind).limit(1).keys()[0]
-    state.notices.remove(oldest)
+// The notice to drop if the shelf has too many. That's the oldest that has a later one about the
+// same person, so a flood can't push out the latest news of anyone. Otherwise it's just the oldest.
+fn surplus(state: State, shelf: Shelf) -> NoticeKey? {
+  if state.notices.all_by(it => it.shelf).under(shelf).count() <= shelf_size { return none }
+  var latest = Map<Text, NoticeKey>(), outdated = List<NoticeKey>()
+  for row in state.notices.all_by(it => it.shelf).under(shelf) {
+    (_, _, _, subject) = row.walk_key()
+    if latest.get(subject) is some(earlier) { outdated.push(earlier) }
+    latest[subject] = row.key()
   }
+
+  outdated.min() else latest.values().min()
 }
 
 // Each inbox counts its own notices, since an id from `tx.new_id` would show how many other members

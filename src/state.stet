@@ -55,13 +55,30 @@ pub VouchIndexes is store.Indexes<VouchKey, Vouch> {
 // The name of the member whom a notice is for, and its id.
 pub type NoticeKey = (Text, Text)
 
-pub data Notice { at: Moment, news: News }
-pub data NoticeIndexes { kind: store.Index<(Text, Text)> }
+// A stranger is someone whom no founder's trust reached, as of the review before the notice.
+pub data Notice { at: Moment, news: News, is_about_stranger: Bool = false }
+
+// Notices only compete for room with those on the same shelf. That's the inbox's name, the kind of
+// news, and what sort of person it's about.
+pub type Shelf = (Text, Text, Text)
+
+pub fn Notice.shelf(self, inbox: Str) -> Shelf {
+  is_own = (@news.subject() else inbox) == inbox
+  (
+    inbox,
+    @news.kind(),
+    if is_own { "own" } else if @is_about_stranger { "stranger" } else { "sponsor" },
+  )
+}
+
+// This finds a notice by its shelf and then its subject.
+pub data NoticeIndexes { shelf: store.Index<(Text, Text, Text, Text)> }
 
 pub NoticeIndexes is store.Indexes<NoticeKey, Private<Notice>> {
   fn add_keys(edit self, key: NoticeKey, stored: Private<Notice>) {
-    kind = stored.read_for_index(@kind).news.kind()
-    @kind.add((key.0, kind))
+    notice = stored.read_for_index(@shelf)
+    (inbox, kind, source) = notice.shelf(key.0)
+    @shelf.add((inbox, kind, source, notice.news.subject() else inbox))
   }
 }
 
