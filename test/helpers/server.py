@@ -26,6 +26,13 @@ def restart():
     server = start()
 
 
+def cpu_ticks():
+    """The CPU time that the server has used, by Linux's count."""
+    with open(f"/proc/{server.pid}/stat") as stat:
+        user, system = stat.read().rsplit(")", 1)[1].split()[11:13]
+    return int(user) + int(system)
+
+
 def connect():
     return http.client.HTTPConnection("127.0.0.1", int(os.environ["PORT"]), timeout=60)
 
