@@ -149,6 +149,33 @@ test "each notice names a loss, and never a vouch that supported nobody" (seed: 
   }
 }
 
+test "after changes that alter nobody's support, a review looks at nobody" (seed: u64) {
+  var rng = random.new(seed), state = state_of(size, [])
+  for _ in 0..rng.below(40) { change_at_random(edit state, edit rng) }
+  _ = run_review(edit state)
+
+  expected = as_model(state)
+  state.accounts.insert("new", Account { id: "new" })
+  for _ in 0..size {
+    (sponsor, member) = (rng.below(size), rng.below(size))
+    key = ("{sponsor}", "{member}")
+    if expected.level(sponsor) == "newcomer" or is_suspended(state, member) {
+      if state.vouches.has(key) {
+        withdraw(edit state, key.0, key.1)
+      } else {
+        state.vouches.put(key, live)
+      }
+    } else if state.vouches.get(key) == live {
+      state.vouches.put(key, Vouch { expires_at: today + 1h })
+    }
+  }
+
+  // A review that looked at a member who has support would put their summary back.
+  state.summaries.clear()
+  _ = run_review(edit state)
+  expect state.summaries.size() == 0 and state.unreviewed_losses.size() == 0
+}
+
 test "the end of a long line hears of a new bottleneck far away, but not of a gain" {
   line = List.filled_by(30, at => (at, at + 1))
   var state = state_of(31, line + [(0, 2)])
