@@ -61,11 +61,23 @@ type Step =
   | forget_loss(id: Text)
   | forget_summary(name: Text)
   | set_aside(name: Text)
+  | mark_reviewed(fingerprint: [u8; 32]?)
+
+// Many changes leave the network as it was, such as a renewal or a stranger's vouch. Anyone can
+// make those, so they mustn't cost a search for each member's chains.
+fn plan(state: State, now: Moment) -> List<Step> {
+  network = Network(state, now)
+  fingerprint = network.fingerprint()
+  losses = state.unreviewed_losses.all().keys().map(id => Step.forget_loss(id))
+  if state.reviewed_network == fingerprint { return losses }
+
+  findings = look_at_everyone(state, network, nearest_losses(state, now))
+  [Step.mark_reviewed(none)] + findings + losses + [Step.mark_reviewed(fingerprint)]
+}
 
 // A loss is traced downstream by the members' summaries. So nothing is forgotten or set aside until
 // everyone has been told, or a review that was cut off couldn't tell the rest what they had lost.
-fn plan(state: State, now: Moment) -> List<Step> {
-  (network, causes) = (Network(state, now), nearest_losses(state, now))
+fn look_at_everyone(state: State, network: Network, causes: Map<Text, Loss>) -> List<Step> {
   dominators = network.dominators()
   var reports = List<Step>(), tidying = List<Step>()
   for name in Set.of(state.summaries.all().keys() + network.roster.names) {
@@ -82,7 +94,7 @@ fn plan(state: State, now: Moment) -> List<Step> {
     reports.push(:report(Finding { name, summary, weakening }))
   }
 
-  reports + state.unreviewed_losses.all().keys().map(id => Step.forget_loss(id)) + tidying
+  reports + tidying
 }
 
 fn save(edit state: State, edit tx: Tx, step: Step) {
@@ -96,6 +108,7 @@ fn save(edit state: State, edit tx: Tx, step: Step) {
     :forget_loss(id) => state.unreviewed_losses.remove(id)
     :forget_summary(name) => state.summaries.remove(name)
     :set_aside(name) => _ = state.summaries.update(name, summary => { summary.is_set_aside = true })
+    :mark_reviewed(fingerprint) => state.reviewed_network = fingerprint
   }
 }
 

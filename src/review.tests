@@ -233,7 +233,7 @@ fn after_a_withdrawal() -> State {
 
 test "wherever a review is cut off, the next one tells the rest the same, and tidies up" {
   var uncut = after_a_withdrawal(), state = after_a_withdrawal()
-  first = run_review(edit state, max_steps: each(0..=7))
+  first = run_review(edit state, max_steps: each(0..=9))
   rest = run_review(edit state)
   expect first.size + rest.size == 3
   for name, notice in run_review(edit uncut) {
@@ -245,7 +245,11 @@ test "wherever a review is cut off, the next one tells the rest the same, and ti
 
 test "support that returns before a cut-off review is run again isn't a weakening" {
   var state = after_a_withdrawal()
-  _ = run_review(edit state, max_steps: each(0..=7))
+  _ = run_review(edit state, max_steps: each(0..=9))
   state.vouches.put(("0", "1"), live)
   expect run_review(edit state).is_empty()
+
+  // The network is as it was at first, but that review still had to mend the summaries.
+  withdraw(edit state, "0", "1")
+  expect run_review(edit state).size == 3
 }

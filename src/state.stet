@@ -105,6 +105,9 @@ pub type State {
   pub summaries: store.Table<Text, Summary> = store.Table(),
   pub unreviewed_losses: store.Table<Text, Loss> = store.Table(),
   pub revision: Int = 0,  // This counts the changes that may affect someone's support.
+
+  // The fingerprint of the network that `summaries` describes, or none if a review is half saved.
+  pub reviewed_network: [u8; 32]? = none,
 }
 
 pub State is store.Tables
@@ -129,7 +132,15 @@ pub State is saved_state.Stored {
   }
 
   fn rules(before: State, after: State, edit tx: Tx) {
-    State { accounts, vouches, notices, summaries: _, unreviewed_losses: _, revision: _ } = after
+    State {
+      accounts,
+      vouches,
+      notices,
+      summaries: _,
+      unreviewed_losses: _,
+      revision: _,
+      reviewed_network: _,
+    } = after
 
     accounts_stay = accounts.all_changes(before.accounts, (_, earlier, later) => {
       earlier is none or later?.id == earlier?.id

@@ -3,7 +3,9 @@
 // one to be right.
 part proofs/trust
 
+import bytes
 import graph
+import sha256
 import ./bottlenecks
 import ./chains
 import ./community
@@ -181,6 +183,12 @@ pub fn Network.bottlenecks(self, name: Str) -> List<Text> {
   }
 
   named
+}
+
+// Two networks with the same fingerprint give everyone the same level, chains and bottlenecks.
+pub fn Network.fingerprint(self) -> [u8; 32] {
+  Network { state: _, now: _, roster, suspended, web } = self
+  sha256.sha256(bytes.encode((roster.names, suspended, web.founder_count, web.sponsors)))
 }
 
 // Everyone's bottlenecks at once, which is far quicker than a search for each. This isn't proved,
