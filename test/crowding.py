@@ -6,8 +6,9 @@ Each check compares two measurements of the same server, so the machine's speed 
 import os
 import sys
 import time
+from concurrent.futures import ThreadPoolExecutor
 
-from helpers.server import OPERATOR, call, cpu_ticks, join_all, name, run
+from helpers.server import OPERATOR, call, connect, cpu_ticks, join_all, name, run
 
 LINE = 1500  # Each of these members vouches for the next, which makes a review costly.
 
@@ -38,6 +39,26 @@ def check_needless_reviews(founder, pest):
     assert needless * 3 < real
 
 
+def check_flood_of_reads(member, pest):
+    """The pest asks for a costly page on 64 connections, and the member on one. Nobody is refused."""
+    cursor = ""
+    for _ in range(LINE // 100 - 1):
+        cursor = call("GET", f"/members?limit=100&from={cursor}", member)["next"]
+    end = time.monotonic() + 5
+
+    def count_pages(token):
+        count, connection = 0, connect()
+        while time.monotonic() < end:
+            call("GET", f"/members?limit=100&from={cursor}", token, connection=connection)
+            count += time.monotonic() < end
+        return count
+
+    with ThreadPoolExecutor(65) as pool:
+        served, *flood = pool.map(count_pages, [member] + [pest] * 64)
+    print(f"pages for the member: {served}, and for the pest: {sum(flood)}")
+    assert sum(flood) < served * 5
+
+
 def check():
     operator = call("POST", "/login", body=OPERATOR)["token"]
     *line, pest = join_all(LINE + 1)
@@ -45,6 +66,8 @@ def check():
         call("PUT", f"/vouches/{name(number + 1)}", token)
     call("PUT", f"/founders/{name(0)}", operator, status=204)
     check_needless_reviews(line[0], pest)
+    call("PUT", f"/suspensions/{name(LINE)}", operator, {"reason": "floods"}, status=204)
+    check_flood_of_reads(line[0], pest)
 
 
 if not os.path.exists("/proc/self/stat"):
