@@ -58,6 +58,8 @@ Here the operator makes Fay a founder, and Fay vouches for Ann and then withdraw
 
 A list is `{"items": […], "next": …}`. Pass `next` as `?from=` for the following page, and `?limit=` for up to 100 items. An error is `{"error": CODE, "message": …}`.
 
+The four routes that show a level serve two of an account's requests at a time. Its others wait their turn, and get 429 after 20 s.
+
 ## Notices
 
 | `type` | Goes to |

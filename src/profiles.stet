@@ -2,6 +2,7 @@
 import error
 import json { Json }
 import server/http { Request, SignedIn }
+import server/slots
 import server/verbs { Verbs }
 import ./access { Viewer }
 import ./community
@@ -18,6 +19,22 @@ pub fn add_routes(edit router: http.Router<Text>) {
     group.read("GET /members/:name/support", show_support)
     group.read("GET /me", show_own_support)
   })
+}
+
+const max_reads_per_caller = 2
+
+// Without a limit, one account could take every core by asking on many connections.
+inline fn read_in_turn<T: Copy + Owned>(
+  caller: SignedIn<Text>,
+  request: Request,
+  answer: pure fn(State) -> T fails error.Error,
+) -> T {
+  slots.run_when_free(
+    caller.id,
+    () => max_reads_per_caller,
+    20s,
+    () => database.read(request, answer),
+  ) else fail error.new(429, "You have too many requests waiting.", code: "too_many")
 }
 
 // What any member may see of another.
@@ -42,7 +59,7 @@ fn page_of_profiles(state: State, wanted: Wanted, now: Moment) -> Page<Profile> 
   Page { items: names.items.map(name => profile_in(network, name)), next: names.next }
 }
 
-fn list(_: SignedIn<Text>, request: Request, wanted: Wanted) -> Page<Profile> {
+fn list(caller: SignedIn<Text>, request: Request, wanted: Wanted) -> Page<Profile> {
   claim if succeeds {
     any page_of_profiles(_, _, moment) returned page {
       page == result and Clock.now returned moment
@@ -50,7 +67,7 @@ fn list(_: SignedIn<Text>, request: Request, wanted: Wanted) -> Page<Profile> {
   }
 
   now = Clock.now()
-  database.read(request, state => page_of_profiles(state, wanted, now))
+  read_in_turn(caller, request, state => page_of_profiles(state, wanted, now))
 }
 
 fn profile_of(state: State, name: Str, now: Moment) -> Profile {
@@ -61,7 +78,7 @@ fn profile_of(state: State, name: Str, now: Moment) -> Profile {
   profile_in(Network(state, now), name)
 }
 
-fn show(_: SignedIn<Text>, request: Request, name: Str) -> Profile {
+fn show(caller: SignedIn<Text>, request: Request, name: Str) -> Profile {
   claim if succeeds {
     any profile_of(_, member, moment) returned profile {
       profile == result and member == name and Clock.now returned moment
@@ -69,7 +86,7 @@ fn show(_: SignedIn<Text>, request: Request, name: Str) -> Profile {
   }
 
   now = Clock.now()
-  database.read(request, state => profile_of(state, name, now))
+  read_in_turn(caller, request, state => profile_of(state, name, now))
 }
 
 data Support is Json {
@@ -129,7 +146,11 @@ fn show_support(caller: SignedIn<Text>, request: Request, name: Str) -> Support 
   }
 
   now = Clock.now()
-  database.read(request, state => support_of(state, access.viewer_for(state, caller), name, now))
+  read_in_turn(
+    caller,
+    request,
+    state => support_of(state, access.viewer_for(state, caller), name, now),
+  )
 }
 
 fn show_own_support(caller: SignedIn<Text>, request: Request) -> Support {
@@ -143,7 +164,7 @@ fn show_own_support(caller: SignedIn<Text>, request: Request) -> Support {
   }
 
   now = Clock.now()
-  database.read(request, state => {
+  read_in_turn(caller, request, state => {
     viewer = access.viewer_for(state, caller)
     support_of(state, viewer, viewer.name, now)
   })
