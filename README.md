@@ -78,7 +78,8 @@ Of each type, an inbox keeps 100 notices about the member and the vouches that t
 The proofs trust the server library's sign-in and store, and the clock. They stop at the value that a handler returns, so its path and its JSON are only tested. src/community.stet says what a chain, a level and a bottleneck are, in terms of the stored rows.
 
 **Proved of every route and job:**
-- None deletes an account or disables its login.
+- None deletes or renames an account, disables its login, or sets its password without the old one.
+- None gives a member the operator's role.
 - Only its sponsor gives, renews or withdraws a vouch, and its expiry is always set 180 days ahead. A suspended member gives and renews none.
 - Only an operator who isn't suspended changes who is a founder or is suspended.
 - A notice belongs to the member whose inbox it's in, and is read only for them. That it goes to the right inbox is only tested.

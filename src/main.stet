@@ -48,7 +48,15 @@ claim never uses trust.Network.dominators except [review.plan]
 
 // `State.rules` keeps an account's row, and this keeps its login.
 claim never uses members.remove_account
+claim never uses members.delete_account
 claim never uses members.disable
+claim never uses members.set_name
+claim never uses members.change_name
+claim never uses members.set_password
+
+// Only the server's settings make an operator, and no job acts as a member.
+claim never uses members.set_role
+claim never uses saved_state.Tx.act_for
 
 fn add_routes(edit router: http.Router<Text>, review_batch_size: Int) {
   accounts.add_routes(edit router)
