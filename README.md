@@ -80,7 +80,7 @@ The proofs trust the server library's sign-in and store, and the clock. They sto
 **Proved of every route and job:**
 - None deletes or renames an account, disables its login, or sets its password without the old one.
 - None gives a member the operator's role.
-- Only its sponsor gives, renews or withdraws a vouch, and its expiry is always set 180 days ahead. A suspended member gives and renews none.
+- Only its sponsor gives, renews or withdraws a vouch, and its expiry is always set 180 days ahead. A suspended member gives and renews none. A new vouch is always for another member who has an account.
 - Only an operator who isn't suspended changes who is a founder or is suspended.
 - A notice belongs to the member whose inbox it's in, and is read only for them. That it goes to the right inbox is only tested.
 

@@ -185,6 +185,14 @@ pub State is saved_state.Stored {
     kept_may_vouch = tx.keeps_rule("a suspended member gives and renews no vouches", may_vouch)
     proved require kept_may_vouch
 
+    // A vouch for a free name would go to whichever stranger took it.
+    for_another_member = vouches.all_changes(before.vouches, ((sponsor, member), earlier, _) => {
+      earlier is not none or (member != sponsor and accounts.has(member))
+    })
+
+    kept_for_another_member = tx.keeps_rule("a vouch is for another member", for_another_member)
+    proved require kept_for_another_member
+
     all_expire = vouches.all_new_values(
       before.vouches,
       vouch => vouch.expires_at,

@@ -5,10 +5,11 @@ const today = Moment.epoch()
 const for_spam = Suspension { reason: "spam", since: today }
 
 // Returns whether the rules let `user_id` make this edit to a State in which Ann vouches for Bo,
-// and so does Sid, who is suspended.
+// and so does Sid, who is suspended. It also has the members m0 to m100.
 fn is_allowed(user_id: Str, role: Int = 0, make_edit: fn(edit State)) -> Bool {
   var before = State {}
   for name in ["ann", "bo"] { before.accounts.insert(name, Account { id: name }) }
+  for i in 0..=100 { before.accounts.insert("m{i}", Account { id: "m{i}" }) }
   before.accounts.insert("sid", Account { id: "sid", suspension: for_spam })
   for name in ["ann", "sid"] {
     before.vouches.insert((name, "bo"), Vouch { expires_at: today + 1h })
@@ -63,9 +64,14 @@ test "a suspended member's vouch can be withdrawn or reminded of, but not given 
 test "only its sponsor gives, renews or withdraws a vouch" {
   (user, vouch) = (each("ann", "bo", ""), Vouch { expires_at: today + 24h * 180 })
   is_sponsor = user == "ann"
-  expect is_allowed(user, role: 1, state => state.vouches.put(("ann", "cy"), vouch)) == is_sponsor
+  expect is_allowed(user, role: 1, state => state.vouches.put(("ann", "m0"), vouch)) == is_sponsor
   expect is_allowed(user, role: 1, state => state.vouches.put(("ann", "bo"), vouch)) == is_sponsor
   expect is_allowed(user, role: 1, state => state.vouches.remove(("ann", "bo"))) == is_sponsor
+}
+
+test "a vouch is for another member" {
+  (member, vouch) = (each("m0", "ann", "nobody"), Vouch { expires_at: today + vouch_lifetime })
+  expect is_allowed("ann", state => state.vouches.put(("ann", member), vouch)) == (member == "m0")
 }
 
 test "a vouch can't outlast its term" {
