@@ -89,12 +89,12 @@ The proofs trust the server library's sign-in and store, and the clock. They sto
 - The features are the ones in the table above for that level.
 - The chains that are shown are real and independent, and no larger set exists.
 - `narrows_to` has everyone who is in all of the member's chains, and nobody else. Its order is only tested.
-- Chains and `narrows_to` go only to that member and to operators who aren't suspended.
+- Chains and `narrows_to` go only to that member and to operators who aren't suspended. The suspension that's shown with them is that member's.
 - Accounts with no support from outside their circle are newcomers at most. A member whose support narrows to someone who isn't a founder is only `vouched`.
 
-Which members are on a page of `GET /members` is only tested.
+That a handler works from the store's current rows, and which members are on a page of `GET /members`, are only tested.
 
-**Proved of `support_weakened`:** when a review looks at a member whose level is below the one that it last saved, it makes a notice, unless they're suspended. The notice's `level` is their true one, and everyone in its `narrows_to` is in all of their chains. That a review runs, looks at everyone and saves the notice is only tested.
+**Proved of `support_weakened`:** when a review looks at a member whose level is below the one that it last saved, it makes a notice. The notice has that level and their true one. Everyone in its `narrows_to` is in all of their chains, and no such person is left out unless it names 20. That a review runs, looks at everyone who isn't suspended whenever the network has changed, and saves the notice is only tested.
 
 **Checked on every call:**
 - The search for chains isn't proved. The proofs above rest on a proved check of each of its answers, so if it ever went wrong, a request would get a 500 and not a wrong count, and a review would be tried again. That it never does is only tested.

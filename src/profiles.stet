@@ -105,6 +105,7 @@ fn support_of(state: State, viewer: Viewer, name: Str, now: Moment) -> Support {
     result.name == name
       and result.level == community.level(state, now, name)
       and result.features == result.level.features()
+      and result.suspension == state.accounts.row(name)?.suspension
   }
 
   // The chains are real and independent, and there's no larger set.

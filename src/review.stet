@@ -142,6 +142,15 @@ fn weakening_of(
     }
   }
 
+  // It says where they fell from, and leaves nobody out unless it's full.
+  claim if result is some(notice) {
+    notice.previous_level == earlier?.level and every person: Text {
+      if community.narrows_to(network.state, network.now, name, person) {
+        notice.narrows_to.has(person) or notice.narrows_to.size == 20
+      }
+    }
+  }
+
   previous = try earlier
   if not has_weakened(previous, summary) { return none }
   Weakening {
