@@ -84,7 +84,7 @@ The proofs trust the server library's sign-in and store, and the clock. They sto
 - Only an operator who isn't suspended changes who is a founder or is suspended.
 - A notice belongs to the member whose inbox it's in, and is read only for them. That it goes to the right inbox is only tested.
 
-**Proved of each answer** from `GET /members`, `/members/:name`, `/members/:name/support` and `/me`, as of the time of the request:
+**Proved of each answer** from `GET /members`, `/members/:name`, `/members/:name/support` and `/me`, as of the time that it's served:
 - The level is exactly what the member's independent chains earn. An expired or withdrawn vouch, or a suspended sponsor, is in no chain, and no other vouch is overlooked.
 - The features are the ones in the table above for that level.
 - The chains that are shown are real and independent, and no larger set exists.

@@ -27,14 +27,14 @@ const max_reads_per_caller = 2
 inline fn read_in_turn<T: Copy + Owned>(
   caller: SignedIn<Text>,
   request: Request,
-  answer: pure fn(State) -> T fails error.Error,
+  answer: pure fn(State, Moment) -> T fails error.Error,
 ) -> T {
-  slots.run_when_free(
-    caller.id,
-    () => max_reads_per_caller,
-    20s,
-    () => database.read(request, answer),
-  ) else fail error.new(429, "You have too many requests waiting.", code: "too_many")
+  reply = slots.run_when_free(caller.id, () => max_reads_per_caller, 20s, () => {
+    now = Clock.now()  // A vouch may have expired during the wait.
+    database.read(request, state => answer(state, now))
+  })
+
+  reply else fail error.new(429, "You have too many requests waiting.", code: "too_many")
 }
 
 // What any member may see of another.
@@ -66,8 +66,7 @@ fn list(caller: SignedIn<Text>, request: Request, wanted: Wanted) -> Page<Profil
     }
   }
 
-  now = Clock.now()
-  read_in_turn(caller, request, state => page_of_profiles(state, wanted, now))
+  read_in_turn(caller, request, (state, now) => page_of_profiles(state, wanted, now))
 }
 
 fn profile_of(state: State, name: Str, now: Moment) -> Profile {
@@ -85,8 +84,7 @@ fn show(caller: SignedIn<Text>, request: Request, name: Str) -> Profile {
     }
   }
 
-  now = Clock.now()
-  read_in_turn(caller, request, state => profile_of(state, name, now))
+  read_in_turn(caller, request, (state, now) => profile_of(state, name, now))
 }
 
 data Support is Json {
@@ -146,11 +144,10 @@ fn show_support(caller: SignedIn<Text>, request: Request, name: Str) -> Support 
     }
   }
 
-  now = Clock.now()
   read_in_turn(
     caller,
     request,
-    state => support_of(state, access.viewer_for(state, caller), name, now),
+    (state, now) => support_of(state, access.viewer_for(state, caller), name, now),
   )
 }
 
@@ -164,8 +161,7 @@ fn show_own_support(caller: SignedIn<Text>, request: Request) -> Support {
     }
   }
 
-  now = Clock.now()
-  read_in_turn(caller, request, state => {
+  read_in_turn(caller, request, (state, now) => {
     viewer = access.viewer_for(state, caller)
     support_of(state, viewer, viewer.name, now)
   })
