@@ -104,5 +104,7 @@ That a handler works from the store's current rows, and which members are on a p
 **Only tested:**
 - Against a slow model that tries every chain, both directly and on a simulated server with expiries and crashes: who is told that their support has weakened. A review sees new bottlenecks by an unproved dominator tree.
 - On a simulated server: the other notices, `nearest_loss`, and that a suspension's notices arrive exactly once despite crashes and disk faults, even between a review's batches.
+- On generated floods: which notices a full inbox keeps.
 - By running a scene with and without the secret: that another member's replies don't depend on someone's notices, or on the reason for their suspension. That doesn't compare how long a reply takes.
-- On the built server, by test/large.py. Each read of a level goes through the whole network. Run by hand with 10,000 members who each vouch for 100, one member's level took 0.15 s, their 100 chains 0.3 s, a page of 100 members 0.5 s, and a review 24 s.
+- On the built server, by test/crowding.py: that one account's reads don't crowd out another's, and that a stranger's vouch doesn't cost a whole review.
+- On the built server, by test/large.py. Each read of a level goes through the whole network. Run by hand with 10,000 members who each vouch for 100, one member's level took 0.15 s, their 100 chains 0.3 s, a page of 100 members 0.5 s, and a review 24 s. With all of them behind one member, a page took 1 s and a review 40 s, or 66 s if it told everyone. A review's time grows with the members times the vouches.

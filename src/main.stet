@@ -11,6 +11,10 @@
 //   could weaken it.
 // - Someone reads another's notices or chains. access.stet refuses that, and the claims below leave
 //   no other way to them.
+// - A stranger's flood erases a notice about a real sponsor. `notices.send` only makes room on the
+//   new notice's own shelf.
+// - One account takes the server's time from the rest. `profiles.read_in_turn` limits its reads,
+//   and `review.plan` skips a network that hasn't changed.
 
 import cores
 import settings
