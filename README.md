@@ -73,6 +73,10 @@ Levels change at once. `support_weakened` follows from a background review, whic
 
 Of each type, an inbox keeps 100 notices about the member and the vouches that they gave, 100 about sponsors who had support, and 100 about sponsors who had none. When one of those is full, the oldest makes room, but the latest notice about each person goes last.
 
+## Limits
+
+Anyone may join, without an invitation, at 600 an hour from an address. So one vouch lets someone attach a ring of any size. The ring gains no more than that one chain, but it slows every read of a level, and every review and so its `support_weakened` notices, until an operator suspends its way in. The times for 10,000 accounts are at the end of this page. Many accounts that read at once can also crowd out others' reads, and 100 that have support can push a real sponsor's notice out of an inbox.
+
 ## What's proved and what's tested
 
 The proofs trust the server library's sign-in and store, and the clock. They stop at the value that a handler returns, so its path and its JSON are only tested. src/community.stet says what a chain, a level and a bottleneck are, in terms of the stored rows.
