@@ -3,7 +3,9 @@ import json
 import tasks
 import server/access_test { Customer }
 import server/request_search
-import server/scenarios { TestClient, anonymous, as_user, day, kill, move_clock, start, wait }
+import server/scenarios {
+  Reply, TestClient, anonymous, as_user, day, kill, move_clock, start, wait,
+}
 import server/two_worlds
 import ./model
 
@@ -80,6 +82,20 @@ test "an account survives a crash, and its name can't be taken" with scenarios {
     expect anonymous().post("/join", credentials("ann")).status() == 409
     expect anonymous().post("/join", credentials("Ann")).text_at("error") == "bad_name"
     expect anonymous().get("/me").status() == 401
+  })
+}
+
+fn try_joining(name: Str) -> Reply { anonymous().post("/join", credentials(name)) }
+
+test "nobody joins under a reserved name, and only whole names match" with scenarios {
+  scenarios.run(main, settings: operator_settings + ["RESERVED_NAMES=git, backup"], () => {
+    for name in "root admin nobody www-data daemon postmaster git backup".words() {
+      reply = try_joining(name)
+      expect reply.status() == 409 and reply.text_at("error") == "name_reserved"
+      expect anonymous().post("/login", credentials(name)).status() == 401
+    }
+
+    for name in "rooted git2 www gi my-admin".words() { expect try_joining(name).status() == 201 }
   })
 }
 
