@@ -31,6 +31,7 @@ import ./accounts
 import ./notices
 import ./operators
 import ./profiles
+import ./reserved_names
 import ./review
 import ./state { database, operator_role }
 import ./trust
@@ -81,11 +82,14 @@ fn main() {
   host = settings.host("HOST") else "127.0.0.1"
   port = settings.port("PORT") else 8080
   review_batch_size = settings.int("REVIEW_BATCH_SIZE", 1, 10_000) else review.usual_batch_size
+  reserved = reserved_names.from_settings()
   http_config = http.Config { max_body: 65_536, logged_params: ["name"], staff_role: operator_role }
 
   // Check the settings first, since opening the data may upgrade it, and that can't be undone.
   http_config.validate(host)
-  with saved_state.Store = database.open(), slots.Slots = slots.SlotTable.new() {
+  with settings.Given = settings.give(reserved),
+      saved_state.Store = database.open(),
+      slots.Slots = slots.SlotTable.new() {
     accounts.add_operator()
     cores.each(config.core_count(port), _ => {
       http.serve(

@@ -5,6 +5,7 @@ import server/saved_state { Tx }
 import server/store
 import ./levels { Level }
 import ./news { Loss, News }
+import ./reserved_names
 
 pub const operator_role = 1
 pub const vouch_lifetime = 24h * 180
@@ -148,6 +149,15 @@ pub State is saved_state.Stored {
 
     kept_accounts_stay = tx.keeps_rule("an account is never deleted or given away", accounts_stay)
     proved require kept_accounts_stay
+
+    // An operator's account comes from the server's settings, and may have any name.
+    names_are_free = tx.role >= operator_role
+      or accounts.all_changes(before.accounts, (name, earlier, _) => {
+        earlier is not none or not reserved_names.is_reserved(name)
+      })
+
+    kept_names_are_free = tx.keeps_rule("nobody joins under a reserved name", names_are_free)
+    proved require kept_names_are_free
 
     only_sign_ups = accounts.all_changes(before.accounts, (_, earlier, later) => {
       earlier is none and later is some(Account { is_founder: false, suspension: none, .. })

@@ -1,5 +1,9 @@
 // These tests break each rule in `State.rules` on purpose. The routes never do, so nothing else
 // would notice if a rule were weakened or removed.
+import settings
+import ./reserved_names { ReservedNames }
+
+with settings.Given = settings.give(ReservedNames { names: Set.of(["git", "sid"]) })
 
 const today = Moment.epoch()
 const for_spam = Suspension { reason: "spam", since: today }
@@ -25,6 +29,12 @@ test "an account is never deleted or given away" {
   expect is_allowed("cy", state => state.accounts.insert("cy", Account { id: "cy" }))
   expect not is_allowed("ann", role: 1, state => state.accounts.remove("bo"))
   expect not is_allowed("cy", state => state.accounts.put("bo", Account { id: "cy" }))
+}
+
+test "only an operator's account is made under a reserved name" {
+  (name, role) = (each("git", "git2"), each(0, 1))
+  is_saved = is_allowed(name, role, state => state.accounts.insert(name, Account { id: name }))
+  expect is_saved == (name == "git2" or role == 1)
 }
 
 test "only an operator names a founder" {
