@@ -2,7 +2,6 @@
 
 ## Open questions about the spec
 - **Will members call from the shared computer's own address?** The limits on sign-ups and wrong passwords go by address. So someone who keeps guessing at a name shuts out its owner at that address, even an operator or the shared computer's account. Here those have to sign in from another address. The alternative is a key for each that needs no login.
-- **Should names such as `root` and `admin` be reserved?** Here they aren't, since the service doesn't know the shared computer's accounts.
 
 ## Rules that must always hold
 1. My level is what my independent chains from the founders earn, no more and no less. Two chains that pass through the same member never both count.
@@ -14,6 +13,7 @@
 7. Only I read my notices, and only I and the operators are shown my chains or why I'm suspended. No reply to another member depends on my notices or on that reason.
 8. While I'm suspended, I can't give or renew a vouch, or use an operator's powers.
 9. No account without support can push the notice about a real sponsor out of my inbox.
+10. Nobody joins under a reserved name, and reserving a name takes nothing from an account that has it.
 
 ## Other rules
 - Two independent chains may begin at the same founder, so a founder alone can raise anyone to `trusted` through three accounts. A founder who begins all of a member's chains is shown as a place where that member's support narrows.
@@ -30,3 +30,5 @@
 - For a member with over 20 bottlenecks, "newly narrows" means that they have more than before. So they aren't told if one replaces another between two reviews.
 - A notice's id is unique only within its inbox.
 - Nobody can delete or rename an account, even their own, so a name never passes to another person.
+- Joining under a reserved name gets `name_reserved` even if an account has it. The warning at each start also names an operator who has one.
+- `RESERVED_NAMES` is matched exactly, as logins are, so `Git` doesn't reserve `git`. Spaces around a name are ignored.

@@ -11,7 +11,7 @@ A membership service for a shared server. Trust flows from founders through memb
 | `trusted` | 3 or more | Also `host_services` |
 | `founder` | Whoever an operator names | All |
 
-A vouch lasts 180 days unless it's renewed. The service only says who may use what. The shared computer signs in with an account of its own, reads `GET /members` and enforces that. Anyone can pick any free name, so it has to keep members apart from its system accounts, such as `root`.
+A vouch lasts 180 days unless it's renewed. The service only says who may use what. The shared computer signs in with an account of its own, reads `GET /members` and enforces that.
 
 ## Running it
 
@@ -37,6 +37,12 @@ Here the operator makes Fay a founder, and Fay vouches for Ann and then withdraw
     api $ann GET /me/notices
 
 `narrows_to` lists each person without whom the member would have no chain at all, nearest first.
+
+## Reserved names
+
+A name is also a login on the shared computer. So joining as `root`, `admin`, `nobody`, `www-data`, `daemon` or `postmaster` gets 409 `name_reserved`. List the computer's other logins in the optional setting `RESERVED_NAMES`, as in `RESERVED_NAMES=git,backup`. Only whole names match, and `OPERATOR_NAME` may be one of them.
+
+An account that already has a reserved name stays as it is, and each start logs a warning that names it. The shared computer still has to keep that account apart from its own login.
 
 ## Routes
 
@@ -84,6 +90,7 @@ The proofs trust the server library's sign-in and store, and the clock. They sto
 **Proved of every route and job:**
 - None deletes or renames an account, disables its login, or sets its password without the old one.
 - None gives a member the operator's role.
+- None makes an account under a reserved name, unless it acts for an operator. Which names are reserved is only tested.
 - Only its sponsor gives, renews or withdraws a vouch, and its expiry is always set 180 days ahead. A suspended member gives and renews none. A new vouch is always for another member who has an account.
 - Only an operator who isn't suspended changes who is a founder or is suspended.
 - A notice belongs to the member whose inbox it's in, and is read only for them. That it goes to the right inbox is only tested.

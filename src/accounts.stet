@@ -5,6 +5,7 @@ import server/account { Password }
 import server/http { Anyone, NoLimit, Request, Response, SignedIn }
 import server/members
 import server/verbs { Verbs }
+import ./reserved_names
 import ./state { Account, database, operator_role }
 
 pub fn add_routes(edit router: http.Router<Text>) {
@@ -38,6 +39,12 @@ fn check_name(name: Str) {
   }
 }
 
+fn check_not_reserved(name: Str) {
+  if reserved_names.is_reserved(name) {
+    fail error.conflict("That name is reserved.", code: "name_reserved")
+  }
+}
+
 // Adds the operator whom the settings name, unless an earlier start has.
 pub fn add_operator() {
   members.add_admin_from_env_with(
@@ -59,8 +66,10 @@ data Session is Json { name: Text }
 
 fn join(_: Anyone<NoLimit>, request: Request, given: Credentials) -> Response {
   check_name(given.name)
+  check_not_reserved(given.name)  // This comes before server/members can say that it's taken.
   login = members.Login(given.name, given.password)
   members.sign_up_and_log_in(request, login, database, (draft, member) => {
+    check_not_reserved(member.name)  // `State.rules` is about the name that's saved.
     draft.state.accounts.insert(member.name, Account { id: member.id })
     http.json_of(201, Session { name: member.name })
   })

@@ -7,6 +7,7 @@
 // - An account is deleted, someone changes another's vouch, a member suspends someone or names a
 //   founder, or a suspended member vouches or uses an operator's powers. `State.rules` refuses
 //   those, whichever route or job tries.
+// - Someone joins under a reserved name. `State.rules` refuses that too.
 // - Support weakens without notice. `State.add_to_change` asks for a review after every change that
 //   could weaken it.
 // - Someone reads another's notices or chains. access.stet refuses that, and the claims below leave
@@ -91,6 +92,7 @@ fn main() {
       saved_state.Store = database.open(),
       slots.Slots = slots.SlotTable.new() {
     accounts.add_operator()
+    reserved_names.warn_of_accounts(name => database.state().accounts.has(name))
     cores.each(config.core_count(port), _ => {
       http.serve(
         host,

@@ -4,7 +4,7 @@ import tasks
 import server/access_test { Customer }
 import server/request_search
 import server/scenarios {
-  Reply, TestClient, anonymous, as_user, day, kill, move_clock, start, wait,
+  Reply, TestClient, anonymous, as_user, checkpoint, day, kill, move_clock, start, wait,
 }
 import server/two_worlds
 import ./model
@@ -96,6 +96,41 @@ test "nobody joins under a reserved name, and only whole names match" with scena
     }
 
     for name in "rooted git2 www gi my-admin".words() { expect try_joining(name).status() == 201 }
+  })
+}
+
+// Restarts the server, and returns its warnings about reserved names.
+fn warnings_of_start(settings: [Text]) -> List<Text> {
+  since = checkpoint()
+  start(settings)
+  since.log_lines().filter(line => line.contains("reserved name"))
+}
+
+test "reserving a name takes nothing from its account, and each start warns of it" with scenarios {
+  scenarios.run(main, settings: operator_settings + ["RESERVED_NAMES=git,backup"], () => {
+    people = community("fay", "ann", "fay>ann")
+    before = people.named("fay").get("/me").body
+    for _ in 0..2 {
+      warnings = warnings_of_start(["RESERVED_NAMES=fay"])
+      expect warnings.size == 1 and warnings[0].contains("fay")
+    }
+
+    expect log_in("fay").get("/me").body == before and people.level("fay") == "founder"
+    people.vouch("fay", "ann")
+    people.vouch("ann", "fay")
+    people.suspend("fay")
+    people.reinstate("fay")
+    expect try_joining("fay").text_at("error") == "name_reserved"
+    expect try_joining("root").text_at("error") == "name_reserved"
+    expect try_joining("git").status() == 201
+  })
+}
+
+test "an operator may have a reserved name" with scenarios {
+  with_server(() => {
+    warnings = warnings_of_start(["OPERATOR_NAME=root", "OPERATOR_PASSWORD=root password"])
+    expect warnings.size == 1 and warnings[0].contains("root")
+    expect log_in("root").put("/founders/op", "").status() == 204
   })
 }
 
