@@ -275,6 +275,63 @@ test "every route that refuses a member also refuses a suspended operator" with 
   })
 }
 
+// The first is as short as a key may be.
+const op_key = "op-0123456789abcdefghijklmnopqrs"
+const computer_key = "computer-0123456789abcdefghijklmnopqrstuvwxyz"
+
+const key_settings: [Str] = ["OPERATOR_KEYS=op:{op_key}", "COMPUTER_KEY={computer_key}"]
+
+fn with_keys(scenario: fn()) {
+  scenarios.run(main, settings: operator_settings + key_settings, scenario)
+}
+
+fn bearer_of(key: Str) -> TestClient {
+  as_user("a key's holder").with_header("authorization", "Bearer {key}")
+}
+
+fn guess_password(name: Str) -> Reply {
+  anonymous().post("/login", json.object().put("name", name).put("password", "a guess").finish())
+}
+
+fn suspend_ann_by_key() {
+  expect bearer_of(op_key).put("/suspensions/ann", `{"reason":"guesses"}`).status() == 204
+  expect bearer_of(computer_key).get("/members/ann").text_at("level") == "suspended"
+}
+
+// Returns how many of the guesses were checked, and not turned away.
+fn guess_for(time: Duration, guess: fn() -> Reply) -> Int {
+  end = Clock.monotonic() + time
+  var checked = 0
+  while Clock.monotonic() < end {
+    status = guess().status()
+    expect status is 401 | 429
+    if status == 401 { checked += 1 }
+    wait(100ms)
+  }
+
+  checked
+}
+
+test "an operator suspends a guesser who goes on guessing from the same address" with scenarios {
+  with_keys(() => {
+    _ = sign_up("ann")
+    began = Clock.monotonic()
+    checked = tasks.map_index(6, at => match at {
+      0..=3 => guess_for(25s, () => guess_password("op"))
+      4 => guess_for(25s, () => bearer_of("a-guess").get("/members"))
+      else => {
+        wait(20s)
+        suspend_ann_by_key()
+        expect Clock.monotonic() - began < 21s
+        0
+      }
+    })
+
+    // Guessing stays slow. A name gets five tries at once, and then about two a minute.
+    expect checked[..4].sum() <= 7
+  })
+}
+
 test "members and vouches are listed in pages" with scenarios {
   with_server(() => {
     people = community("fay", "ann bo", "fay>ann fay>bo bo>ann")
