@@ -285,17 +285,17 @@ fn with_keys(scenario: fn()) {
   scenarios.run(main, settings: operator_settings + key_settings, scenario)
 }
 
-fn bearer_of(key: Str) -> TestClient {
-  as_user("a key's holder").with_header("authorization", "Bearer {key}")
+fn bearer_of(key: Str, from: TestClient = anonymous()) -> TestClient {
+  from.with_header("authorization", "Bearer {key}")
 }
 
-fn guess_password(name: Str) -> Reply {
-  anonymous().post("/login", json.object().put("name", name).put("password", "a guess").finish())
+fn guess_password(name: Str, from: TestClient = anonymous()) -> Reply {
+  from.post("/login", json.object().put("name", name).put("password", "a guess").finish())
 }
 
-fn suspend_ann_by_key() {
-  expect bearer_of(op_key).put("/suspensions/ann", `{"reason":"guesses"}`).status() == 204
-  expect bearer_of(computer_key).get("/members/ann").text_at("level") == "suspended"
+fn suspend_ann_by_key(from: TestClient = anonymous()) {
+  expect bearer_of(op_key, from).put("/suspensions/ann", `{"reason":"guesses"}`).status() == 204
+  expect bearer_of(computer_key, from).get("/members/ann").text_at("level") == "suspended"
 }
 
 // Returns how many of the guesses were checked, and not turned away.
@@ -329,6 +329,49 @@ test "an operator suspends a guesser who goes on guessing from the same address"
 
     // Guessing stays slow. A name gets five tries at once, and then about two a minute.
     expect checked[..4].sum() <= 7
+  })
+}
+
+type Target = op | ann | computer
+type KeySize = Int where 1 <= it <= 40
+
+type Guess =
+  | password(Target)
+  | short_or_long_key(KeySize)
+  | start_of_right_key(is_operator: Bool, KeySize)
+  | basic_password
+
+fn Guess.send(self, from: TestClient) -> Reply {
+  match self {
+    :password(target) => guess_password(target.name, from)
+    :short_or_long_key(size) => bearer_of("k".repeat(size), from).delete("/suspensions/ann")
+    :start_of_right_key(is_operator, size) => {
+      key = if is_operator { op_key } else { computer_key }
+      bearer_of("{key.first_bytes(size)}!", from).get("/members")
+    }
+    :basic_password => from.with_header("authorization", "Basic b3A6Z3Vlc3M=").get("/members")
+  }
+}
+
+type Guesses = List<Guess> where 1 <= it.size <= 3
+
+// The server library limits guesses by name, by address and by a credential's kind and size. Each
+// flood is longer than those limits. Some only apply to a public address, which a proxy reports.
+test "no flood of guesses gets a right key refused, or a wrong one accepted" (
+  guesses: Guesses,
+  is_public: Bool,
+) with scenarios {
+  set_time_limit(5m)
+  with_keys(() => {
+    _ = sign_up("ann")
+    start(["STET_BEHIND_PROXY=http"])
+    everyone =
+      anonymous().with_header("x-forwarded-for", if is_public { "8.8.8.8" } else { "127.0.0.1" })
+    _ = tasks.map(
+      guesses,
+      guess => for _ in 0..70 { expect guess.send(everyone).status() is 401 | 429 },
+    )
+    suspend_ann_by_key(everyone)
   })
 }
 
