@@ -1,10 +1,20 @@
 // Who may do what. Handlers don't test the caller themselves.
 import error
 import server/http
+import server/members { Member }
 import server/private_rows { Private, Reader }
 import server/saved_state { Tx }
 import server/verbs
 import ./state { Account, Notice, State, database, operator_role }
+
+// An operator keeps their role while they're suspended, so this finds them then too.
+pub fn operator_named(name: Str) -> Member? {
+  claim if result is some(member) { member.role >= operator_role }
+
+  account = try database.state().accounts.get(name)
+  member = try database.members().get(account.id)
+  if member.role >= operator_role { member } else { none }
+}
 
 // An operator who isn't suspended. package.stet lets no other module admit a caller by their role,
 // so a route that's for operators has to take one of these.

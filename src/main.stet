@@ -29,6 +29,7 @@ import server/saved_state
 import server/slots
 import ./access
 import ./accounts
+import ./keyring
 import ./notices
 import ./operators
 import ./profiles
@@ -84,6 +85,7 @@ fn main() {
   port = settings.port("PORT") else 8080
   review_batch_size = settings.int("REVIEW_BATCH_SIZE", 1, 10_000) else review.usual_batch_size
   reserved = reserved_names.from_settings()
+  keys = keyring.from_settings()
   http_config = http.Config { max_body: 65_536, logged_params: ["name"], staff_role: operator_role }
 
   // Check the settings first, since opening the data may upgrade it, and that can't be undone.
@@ -92,6 +94,7 @@ fn main() {
       saved_state.Store = database.open(),
       slots.Slots = slots.SlotTable.new() {
     accounts.add_operator()
+    keys.check_names(name => access.operator_named(name) is not none)
     reserved_names.warn_of_accounts(name => database.state().accounts.has(name))
     cores.each(config.core_count(port), _ => {
       http.serve(

@@ -4,7 +4,8 @@ import tasks
 import server/access_test { Customer }
 import server/request_search
 import server/scenarios {
-  Reply, TestClient, anonymous, as_user, checkpoint, day, kill, move_clock, start, wait,
+  Reply, TestClient, anonymous, as_user, checkpoint, day, kill, move_clock, run_command, start,
+  wait,
 }
 import server/two_worlds
 import ./model
@@ -329,6 +330,42 @@ test "an operator suspends a guesser who goes on guessing from the same address"
 
     // Guessing stays slow. A name gets five tries at once, and then about two a minute.
     expect checked[..4].sum() <= 7
+  })
+}
+
+const other_key = "other-0123456789abcdefghijklmnopqrstuvwxyz"
+
+test "the server doesn't start with a bad key, and names the setting but not the key"
+    with scenarios {
+  too_short = op_key.first_bytes(31)
+  cases: List<(Text, Text)> = [
+    ("OPERATOR_KEYS=ann:{other_key}", "isn't an operator's"),
+    ("OPERATOR_KEYS=ann:{other_key} OPERATOR_NAME=ann", "isn't an operator's"),
+    ("OPERATOR_KEYS=op:{op_key},zed:{other_key}", "pair 2 isn't an operator's"),
+    ("OPERATOR_KEYS=OP:{op_key}", "isn't an operator's"),
+    ("OPERATOR_KEYS={op_key}:{other_key}", "isn't an operator's"),
+    ("OPERATOR_KEYS={op_key}", "name:key pairs"),
+    ("OPERATOR_KEYS={op_key}:op", "fewer than 32"),
+    ("OPERATOR_KEYS=op:{too_short}", "fewer than 32"),
+    ("COMPUTER_KEY={too_short}", "fewer than 32"),
+    ("COMPUTER_KEY={"é".repeat(31)}", "fewer than 32"),
+    ("OPERATOR_KEYS=op:{op_key},op:{op_key}", "repeats a key"),
+    ("OPERATOR_KEYS=op:{op_key},op2:{op_key} OPERATOR_NAME=op2", "repeats a key"),
+    ("COMPUTER_KEY={op_key}", "repeats a key from OPERATOR_KEYS"),
+  ]
+
+  with_keys(() => {
+    _ = sign_up("ann")
+    kill()
+    since = checkpoint()
+    for (variables, reason) in cases {
+      (setting, _) = variables.cut('=')
+      ended = run_command(variables)
+      expect ended.exit_code == 2 and ended.stdout == ""
+      expect ended.stderr.lines().any(line => line.contains(setting) and line.contains(reason))
+    }
+
+    expect not since.was_logged("0123456789abcdef") and not since.was_logged("éé")
   })
 }
 
