@@ -1,11 +1,62 @@
 // Who may do what. Handlers don't test the caller themselves.
 import error
+import server/auth
 import server/http
 import server/members { Member }
 import server/private_rows { Private, Reader }
 import server/saved_state { Tx }
 import server/verbs
-import ./state { Account, Notice, State, database, operator_role }
+import ./keyring { Holder, Keyring }
+import ./state { Account, Notice, State, account_id_of, database, key_id_for, operator_role }
+
+// A route takes no key unless it's added under one of these. "_" stands for a login.
+pub const open_to_operator_keys = http.Options { caller_kinds: ["_", "operator_key"] }
+pub const open_to_all_keys = http.Options { caller_kinds: ["_", "operator_key", "computer_key"] }
+
+// No account has this id, since theirs are generated and have no colon.
+const computer_id = "computer:shared"
+
+pub fn sign_in(keys: Keyring, request: http.SignInRequest) -> auth.SignIn<Text> {
+  holder = keys.holder_of(request.bearer())
+    else return members.identify_caller(request, database.members())
+
+  caller = auth.by_hash(request.bearer(), _ => caller_for(holder))
+  match holder {
+    :operator(_) => auth.restrict_to_routes_of_kind("operator_key", caller)
+    :computer => auth.restrict_to_routes_of_kind("computer_key", caller)
+  }
+}
+
+// An operator's key has the account and the role of their login, so it meets the same checks.
+fn caller_for(holder: Holder) -> auth.LookupResult<Text> {
+  claim if holder is :computer {
+    result is :found(id, role) and id == computer_id and role == 0
+  }
+
+  claim if holder is :operator(name) and result is :found(id, role) {
+    any operator_named(asked) returned some(member) {
+      asked == name and account_id_of(id) == member.id and role == member.role
+    }
+  }
+
+  match holder {
+    :operator(name) => {
+      member = operator_named(name) else panic("each key's operator was found at the start")
+      :found(key_id_for(member.id), member.role)
+    }
+    :computer => :found(computer_id, 0)
+  }
+}
+
+// The server library would give 401 to a key on a route that isn't open to it, as if it were wrong.
+pub fn respond_to_error(request: http.Request, failure: error.Error) -> http.Response {
+  if failure.cause is :sign_in_refused("kind") {
+    refusal = error.forbidden("That key doesn't open this route.", code: "not_allowed")
+    return http.coded_errors(request, refusal)
+  }
+
+  http.coded_errors(request, failure)
+}
 
 // An operator keeps their role while they're suspended, so this finds them then too.
 pub fn operator_named(name: Str) -> Member? {
@@ -25,29 +76,33 @@ pub Operator is verbs.Caller<Text> {
   role = operator_role
 
   fn admit(take by: http.Staff<Text>, _given: (), edit _tx: verbs.NoDatabase) -> Operator {
-    (_, account) = account_of(database.state(), by.id)
-    if account.suspension is not none { fail refusal_of_suspended() }
+    permit_managing(database.state(), by.id)
     Operator { staff: by }
   }
+}
+
+pub fn permit_managing(state: State, operator_id: Str) {
+  (_, account) = account_of(state, account_id_of(operator_id))
+  if account.suspension is not none { fail refusal_of_suspended() }
 }
 
 // Who is asking.
 pub check Viewer { pub readonly name: Text, reader: Reader, is_operator: Bool, is_suspended: Bool }
 
 pub spec fn Viewer.stands_for(self, caller: http.SignedIn<Text>) -> Bool {
-  @reader.owner == caller.id and @is_operator == (caller.role >= operator_role)
+  @reader.owner == account_id_of(caller.id) and @is_operator == (caller.role >= operator_role)
 }
 
 pub fn viewer_for(state: State, caller: http.SignedIn<Text>) -> Viewer {
   claim result.stands_for(caller)
   claim state.accounts.row(result.name) is some(account)
-    and account.id == caller.id
+    and account.id == account_id_of(caller.id)
     and result.is_suspended == (account.suspension is not none)
 
-  viewer(state, caller.id, caller.role)
+  viewer(state, account_id_of(caller.id), caller.role)
 }
 
-// Who a change is for.
+// The member whom a change is for. They came by a login, since no key opens such a route.
 pub fn writer_for(state: State, tx: Tx) -> Viewer {
   claim result.reader.owner == tx.user_id
 

@@ -4,6 +4,7 @@
 // name's place may be a key.
 import settings
 import sha256
+import server/credentials
 
 // The server library only limits guesses at a token of under 16 bytes, so no guesser can get a key
 // of this size refused.
@@ -50,4 +51,8 @@ pub fn Keyring.check_names(self, is_operator: fn(Str) -> Bool) {
       fail settings.invalid("OPERATOR_KEYS", "the name in pair {at + 1} isn't an operator's")
     }
   }
+}
+
+pub fn Keyring.holder_of(self, token: credentials.Unverified?) -> Holder? {
+  @holders.get(try token?.hash())
 }

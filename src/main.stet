@@ -12,6 +12,11 @@
 //   could weaken it.
 // - Someone reads another's notices or chains. access.stet refuses that, and the claims below leave
 //   no other way to them.
+// - A guesser keeps an operator or the shared computer out. They have keys, which `access.sign_in`
+//   checks apart from logins, and which are too long for any limit on guesses to apply.
+// - A key does more than it should. A route refuses every key unless it's added under one of
+//   access.stet's `open_to_` options, and main.tests lists those routes. `State.rules` treats an
+//   operator's key as that operator, and lets no key vouch.
 // - A stranger's flood erases a notice about a real sponsor. `notices.send` only makes room on the
 //   new notice's own shelf.
 // - One account takes the server's time from the rest. `profiles.read_in_turn` limits its reads,
@@ -20,7 +25,6 @@
 import cores
 import settings
 import system
-import server/auth
 import server/config
 import server/http
 import server/members
@@ -75,10 +79,6 @@ fn add_routes(edit router: http.Router<Text>, review_batch_size: Int) {
   router.health("/healthz", () => true)
 }
 
-fn sign_in(request: http.SignInRequest) -> auth.SignIn<Text> {
-  members.identify_caller(request, database.members())
-}
-
 fn main() {
   system.private_file_modes()  // so that this machine's other users can't read what it saves
   host = settings.host("HOST") else "127.0.0.1"
@@ -101,8 +101,8 @@ fn main() {
         host,
         port,
         http_config,
-        sign_in,
-        http.coded_errors,
+        request => access.sign_in(keys, request),
+        access.respond_to_error,
         router => add_routes(edit router, review_batch_size),
         store: database.upkeep(),
       )

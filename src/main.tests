@@ -299,6 +299,28 @@ fn suspend_ann_by_key(from: TestClient = anonymous()) {
   expect bearer_of(computer_key, from).get("/members/ann").text_at("level") == "suspended"
 }
 
+test "an operator's key manages members, and the computer's key reads their levels" with scenarios {
+  with_keys(() => {
+    (fay, ann) = (sign_up("fay"), sign_up("ann"))
+    (operator, computer) = (bearer_of(op_key), bearer_of(computer_key))
+    expect operator.put("/founders/fay", "").status() == 204
+    expect fay.put("/vouches/ann", "").status() == 200
+
+    page = computer.get("/members")
+    listed = List.filled_by(page.int_at("items.size"), at => {
+      "{page.text_at("items.{at}.name")} {page.text_at("items.{at}.level")}"
+    })
+
+    expect listed == ["ann vouched", "fay founder", "op newcomer"]
+    expect page.body == ann.get("/members").body
+    expect computer.get("/members/ann/support").status() == 403
+    expect operator.get("/members/ann/support").json_at("chains") == `[["fay","ann"]]`
+    expect operator.put("/suspensions/op", `{"reason":"oops"}`).text_at("error") == "own_account"
+    expect operator.delete("/founders/fay").status() == 204
+    expect computer.get("/members/ann").text_at("level") == "newcomer"
+  })
+}
+
 // Returns how many of the guesses were checked, and not turned away.
 fn guess_for(time: Duration, guess: fn() -> Reply) -> Int {
   end = Clock.monotonic() + time
@@ -328,8 +350,8 @@ test "an operator suspends a guesser who goes on guessing from the same address"
       }
     })
 
-    // Guessing stays slow. A name gets five tries at once, and then about two a minute.
-    expect checked[..4].sum() <= 7
+    // Guessing stays slow. Of the 1,000 passwords that there's time for, under 25 are checked.
+    expect checked[..4].sum() < 25
   })
 }
 

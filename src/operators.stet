@@ -8,18 +8,20 @@ import ./access { Operator }
 import ./news { AboutMember, News }
 import ./notices
 import ./standing
-import ./state { Account, Reason, State, Suspension, database }
+import ./state { Account, Reason, State, Suspension, account_id_of, database }
 
 pub fn add_routes(edit router: http.Router<Text>) {
-  router.write("PUT /founders/:name", name_founder)
-  router.write("DELETE /founders/:name", retire_founder)
-  router.write("PUT /suspensions/:name", suspend)
-  router.write("DELETE /suspensions/:name", reinstate)
+  router.with(access.open_to_operator_keys, group => {
+    group.write("PUT /founders/:name", name_founder)
+    group.write("DELETE /founders/:name", retire_founder)
+    group.write("PUT /suspensions/:name", suspend)
+    group.write("DELETE /suspensions/:name", reinstate)
+  })
 }
 
 // The operator may have been suspended since they were admitted.
 fn account_to_manage(state: State, tx: Tx, name: Str) -> Account {
-  access.writer_for(state, tx).permit_acting()
+  access.permit_managing(state, tx.user_id)
   error.found(state.accounts.get(name))
 }
 
@@ -61,7 +63,7 @@ fn suspend(caller: Operator, request: Request, name: Str, new: NewSuspension) ->
     account = account_to_manage(state, tx, name)
 
     // This always leaves an operator who can undo it.
-    if account.id == tx.user_id {
+    if account.id == account_id_of(tx.user_id) {
       fail error.conflict("You can't suspend yourself.", code: "own_account")
     }
 

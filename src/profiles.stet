@@ -8,15 +8,21 @@ import ./access { Viewer }
 import ./community
 import ./levels { Feature, Level }
 import ./paging { Page, Wanted }
-import ./state { State, Suspension, database }
+import ./state { State, Suspension, account_id_of, database }
 import ./trust { Network }
 
 pub fn add_routes(edit router: http.Router<Text>) {
   // Each of these goes through the whole network, which in a very large one takes a while.
   router.with(http.Options { slow: :finish }, group => {
-    group.read("GET /members", list)
-    group.read("GET /members/:name", show)
-    group.read("GET /members/:name/support", show_support)
+    group.with(access.open_to_all_keys, keyed => {
+      keyed.read("GET /members", list)
+      keyed.read("GET /members/:name", show)
+    })
+
+    group.with(access.open_to_operator_keys, keyed => {
+      keyed.read("GET /members/:name/support", show_support)
+    })
+
     group.read("GET /me", show_own_support)
   })
 }
@@ -29,7 +35,7 @@ inline fn read_in_turn<T: Copy + Owned>(
   request: Request,
   answer: pure fn(State, Moment) -> T fails error.Error,
 ) -> T {
-  reply = slots.run_when_free(caller.id, () => max_reads_per_caller, 20s, () => {
+  reply = slots.run_when_free(account_id_of(caller.id), () => max_reads_per_caller, 20s, () => {
     now = Clock.now()  // A vouch may have expired during the wait.
     database.read(request, state => answer(state, now))
   })

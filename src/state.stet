@@ -18,6 +18,18 @@ pub data Suspension { reason: Reason, since: Moment }
 // `id` is the one that sign-in knows the member by.
 pub data Account { id: Text, is_founder: Bool = false, suspension: Suspension? = none }
 
+// The store only accepts an account's id from that member's own session. So an operator's key signs
+// in under the same id with this before it. No account's id has a colon.
+const key_prefix = "operator-key:"
+
+pub fn key_id_for(account_id: Str) -> Text { key_prefix + account_id }
+
+// The id of the account that a caller acts as, whether they came by a login or by a key.
+pub fn account_id_of(caller_id: Str) -> Str { caller_id.trim_prefix(key_prefix) }
+
+claim every id: Text { account_id_of(key_id_for(id)) == id }
+claim every id: Text { id.has(':') or account_id_of(id) == id }
+
 pub data AccountIndexes {
   id: store.Index<Text>,
   active_founders: store.Index<Text>,
@@ -119,6 +131,9 @@ pub State is saved_state.Stored {
   keeps_members = true
   keeps_jobs = true
 
+  // A key only ends at a restart, so it can't have been revoked since its request began.
+  fn check_caller(self, _user: saved_state.AppUser, _now: Moment) {}
+
   // Asking for a review here means that no route or job can forget to.
   fn add_to_change(before: State, edit after: State, edit tx: Tx) {
     has_same_support = after.accounts.all_old_rows(before.accounts, _ => false)
@@ -170,7 +185,7 @@ pub State is saved_state.Stored {
 
     // This looks at the account as it was, or a suspended operator could reinstate themselves.
     in_good_standing = only_sign_ups
-      or before.accounts.find(it => it.id, tx.user_id)
+      or before.accounts.find(it => it.id, account_id_of(tx.user_id))
         is some((_, Account { suspension: none, .. }))
 
     kept_in_good_standing = tx.keeps_rule("a suspended operator has no powers", in_good_standing)

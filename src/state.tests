@@ -58,8 +58,9 @@ test "a suspended operator has no powers, even over their own account" {
     Account { id: "cy", is_founder: true },
   )
 
-  expect is_allowed("ann", role: 1, state => state.accounts.put(account.id, account))
-  expect not is_allowed("sid", role: 1, state => state.accounts.put(account.id, account))
+  (ann, sid) = each(("ann", "sid"), (key_id_for("ann"), key_id_for("sid")))
+  expect is_allowed(ann, role: 1, state => state.accounts.put(account.id, account))
+  expect not is_allowed(sid, role: 1, state => state.accounts.put(account.id, account))
 }
 
 test "a suspended member's vouch can be withdrawn or reminded of, but not given or renewed" {
@@ -72,7 +73,8 @@ test "a suspended member's vouch can be withdrawn or reminded of, but not given 
 }
 
 test "only its sponsor gives, renews or withdraws a vouch" {
-  (user, vouch) = (each("ann", "bo", ""), Vouch { expires_at: today + 24h * 180 })
+  (user, vouch) =
+    (each("ann", "bo", "", key_id_for("ann")), Vouch { expires_at: today + 24h * 180 })
   is_sponsor = user == "ann"
   expect is_allowed(user, role: 1, state => state.vouches.put(("ann", "m0"), vouch)) == is_sponsor
   expect is_allowed(user, role: 1, state => state.vouches.put(("ann", "bo"), vouch)) == is_sponsor
