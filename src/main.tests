@@ -279,6 +279,7 @@ test "every route that refuses a member also refuses a suspended operator" with 
 // The first is as short as a key may be.
 const op_key = "op-0123456789abcdefghijklmnopqrs"
 const computer_key = "computer-0123456789abcdefghijklmnopqrstuvwxyz"
+const other_key = "other-0123456789abcdefghijklmnopqrstuvwxyz"
 
 const key_settings: [Str] = ["OPERATOR_KEYS=op:{op_key}", "COMPUTER_KEY={computer_key}"]
 
@@ -321,6 +322,164 @@ test "an operator's key manages members, and the computer's key reads their leve
   })
 }
 
+const public_routes: List<Text> = ["POST /join", "POST /login", "GET /healthz"]
+const computer_routes: List<Text> = ["GET /members", "GET /members/:name"]
+
+const operator_routes: List<Text> = computer_routes + [
+  "GET /members/:name/support",
+  "PUT /founders/:name",
+  "DELETE /founders/:name",
+  "PUT /suspensions/:name",
+  "DELETE /suspensions/:name",
+]
+
+// This finds each route by itself, so it fails for a new one that takes a key and isn't listed.
+test "a key opens just its own routes, and changes nothing on the others" with scenarios {
+  (key, allowed) = each((op_key, operator_routes), (computer_key, computer_routes))
+  with_keys(() => {
+    people = community("fay", "ann bo", "fay>ann fay>bo op>fay")
+    people.suspend("ann")
+    let_review_finish()
+
+    var opened = Set<Text>()
+    for (method, pattern) in scenarios.served_routes() {
+      route = "{method} {pattern}"
+      if public_routes.has(route) { continue }
+      for path in scenarios.fill_in_path(pattern, ["fay", "ann"]) {
+        expect bearer_of(other_key).call(method, path, "").status() == 401
+        let_review_finish()
+        rows = scenarios.stored_rows()
+        reply =
+          bearer_of(key).call(method, path, if method == "PUT" { `{"reason":"x"}` } else { "" })
+        if allowed.has(route) {
+          expect reply.status() is 200 | 204
+          opened.add(route)
+        } else {
+          expect reply.status() == 403 and reply.text_at("error") == "not_allowed"
+        }
+
+        if key == computer_key or not allowed.has(route) { expect scenarios.stored_rows() == rows }
+      }
+    }
+
+    expect opened == Set.of(allowed) and bearer_of(key).get("/members").status() == 200
+  })
+}
+
+test "the computer can't tell who vouches for Ann, or why Bo is suspended" with scenarios {
+  set_time_limit(5m)
+  two_worlds.run(with_keys, worlds => {
+    people = community("fay gus", "ann bo", "")
+    _ = worlds.secretly_either(
+      owner: people.named("op"),
+      outsiders: [bearer_of(computer_key)],
+      () => {
+        people.vouch("fay", "ann")
+        people.named("op").put("/suspensions/bo", `{"reason":"spam"}`)
+      },
+      () => {
+        people.vouch("gus", "ann")
+        people.named("op").put("/suspensions/bo", `{"reason":"mined coins all night"}`)
+      },
+    )
+
+    let_review_finish()
+    worlds.also_get(["/members/ann", "/members/ann/support", "/members/bo/support"])
+  })
+}
+
+fn add_second_operator_with_key() {
+  keys = "OPERATOR_KEYS=op:{op_key}, op2:{other_key}"
+  start(["OPERATOR_NAME=op2", "OPERATOR_PASSWORD=op2 password", keys])
+}
+
+test "a suspended operator's key is refused wherever their login is, until they're reinstated"
+    with scenarios {
+  with_keys(() => {
+    people = community("fay", "ann", "fay>ann")
+    people.suspend("ann")
+    add_second_operator_with_key()
+    (first, second) = (bearer_of(op_key), bearer_of(other_key))
+    expect second.put("/suspensions/op", `{"reason":"stolen"}`).status() == 204
+
+    // It's the same after a restart, for which a suspended operator is still an operator.
+    for _ in 0..2 {
+      for (method, path) in [("DELETE", "/suspensions/op"), ("GET", "/members/ann/support")] {
+        reply = first.call(method, path, "")
+        expect reply.status() == 403 and reply.text_at("error") == "suspended"
+      }
+
+      expect first.get("/members").status() == 200
+      for (method, pattern) in scenarios.served_routes() {
+        if not operator_routes.has("{method} {pattern}") { continue }
+        for path in scenarios.fill_in_path(pattern, ["ann", "op", "op2"]) {
+          (by_key, by_login) =
+            (first.call(method, path, ""), people.named("op").call(method, path, ""))
+          expect by_key.status() == by_login.status() and by_key.body == by_login.body
+        }
+      }
+
+      start([])
+    }
+
+    expect second.delete("/suspensions/op").status() == 204
+    expect first.delete("/suspensions/ann").status() == 204 and people.level("ann") == "vouched"
+  })
+}
+
+test "when two operators' keys suspend each other at once, one of them keeps its powers"
+    with scenarios {
+  set_time_limit(5m)
+  with_keys(() => {
+    add_second_operator_with_key()
+    requests = [(bearer_of(op_key), "/suspensions/op2"), (bearer_of(other_key), "/suspensions/op")]
+    statuses = simulate(only: [], () => tasks.map(requests, ((operator, path)) => {
+      operator.put(path, `{"reason":"stolen"}`).status()
+    }))
+
+    expect statuses.sorted() == [204, 403]
+  })
+}
+
+test "a key lasts until a start without it, and is never shown or saved" with scenarios {
+  with_keys(() => {
+    since = checkpoint()
+    start([])
+    _ = sign_up("ann")
+    change = `{"old_password":"op password","password":"a better one"}`
+    expect log_in("op").put("/me/password", change).status() == 200
+    move_clock(day * 3650)
+    suspend_ann_by_key(anonymous().with_header("idempotency-key", "first"))
+    for key in [op_key, computer_key, other_key] {
+      for path in ["/me", "/members", "/members/zed"] {
+        expect not bearer_of(key).get(path).contains(key)
+      }
+    }
+
+    start(["OPERATOR_KEYS=op:{other_key}", "COMPUTER_KEY="])
+    for key in [op_key, computer_key] { expect bearer_of(key).get("/members").status() == 401 }
+    expect bearer_of(other_key).delete("/suspensions/ann").status() == 204
+
+    // An operator may have two keys, while one replaces the other.
+    start(["OPERATOR_KEYS=op:{op_key},op:{other_key}"])
+    for key in [op_key, other_key] { expect bearer_of(key).get("/members").status() == 200 }
+    for key in [op_key, computer_key, other_key] {
+      expect since.places_reached(key).is_empty() and scenarios.count_writes_containing(key) == 0
+    }
+  })
+}
+
+test "the computer is no member, and has nothing to do with one who's named after it"
+    with scenarios {
+  with_keys(() => {
+    expect bearer_of(op_key).put("/suspensions/computer", `{"reason":"x"}`).status() == 404
+    people = community("", "computer", "")
+    people.suspend("computer")
+    expect bearer_of(computer_key).get("/members/computer").text_at("level") == "suspended"
+    expect bearer_of(computer_key).get("/members/computer/support").status() == 403
+  })
+}
+
 // Returns how many of the guesses were checked, and not turned away.
 fn guess_for(time: Duration, guess: fn() -> Reply) -> Int {
   end = Clock.monotonic() + time
@@ -354,8 +513,6 @@ test "an operator suspends a guesser who goes on guessing from the same address"
     expect checked[..4].sum() < 25
   })
 }
-
-const other_key = "other-0123456789abcdefghijklmnopqrstuvwxyz"
 
 test "the server doesn't start with a bad key, and names the setting but not the key"
     with scenarios {
