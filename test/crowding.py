@@ -8,7 +8,7 @@ import sys
 import time
 from concurrent.futures import ThreadPoolExecutor
 
-from helpers.server import OPERATOR, call, connect, cpu_ticks, join_all, name, run
+from helpers.server import COMPUTER_KEY, OPERATOR, call, connect, cpu_ticks, join_all, name, run
 
 LINE = 1500  # Each of these members vouches for the next, which makes a review costly.
 
@@ -68,6 +68,12 @@ def check():
     check_needless_reviews(line[0], pest)
     call("PUT", f"/suspensions/{name(LINE)}", operator, {"reason": "floods"}, status=204)
     check_flood_of_reads(line[0], pest)
+
+    # The computer's key has two reads of its own, whatever an account is called.
+    body = {"name": "computer", "password": "a long password"}
+    namesake = call("POST", "/join", body=body, status=201)["token"]
+    check_flood_of_reads(COMPUTER_KEY, namesake)
+    check_flood_of_reads(namesake, COMPUTER_KEY)
 
 
 if not os.path.exists("/proc/self/stat"):

@@ -9,7 +9,8 @@ import time
 from concurrent.futures import ThreadPoolExecutor
 
 from helpers.server import (
-    OPERATOR, call, connect, join, join_all, name, restart, run, wait_for_notice)
+    COMPUTER_KEY, OPERATOR, OPERATOR_KEY, call, connect, join, join_all, name, restart, run,
+    wait_for_notice)
 
 SIZE, VOUCHES_EACH = map(int, sys.argv[1:] or [300, 100])
 
@@ -52,11 +53,13 @@ def check():
     support = timed("GET", "/me", last)
     assert support["chain_count"] == VOUCHES_EACH and support["narrows_to"][-1] == name(0)
     assert timed("GET", f"/members/{name(SIZE - 1)}", last)["level"] == support["level"]
+    assert timed("GET", f"/members/{name(SIZE - 1)}/support", OPERATOR_KEY) == support
 
     cursor = ""
     for _ in range(SIZE // 100 - 1):
         cursor = call("GET", f"/members?limit=100&from={cursor}", last)["next"]
-    timed("GET", f"/members?limit=100&from={cursor}", last)
+    page = timed("GET", f"/members?limit=100&from={cursor}", last)
+    assert timed("GET", f"/members?limit=100&from={cursor}", COMPUTER_KEY) == page
 
     wait_for_review(operator, SIZE)
     timed("PUT", f"/suspensions/{name(0)}", operator, {"reason": "x" * 1000}, 204)

@@ -2,16 +2,20 @@
 import http.client
 import json
 import os
+import secrets
 import subprocess
 import time
 from concurrent.futures import ThreadPoolExecutor
 
 SIGN_UPS_PER_START = 500  # The server allows an address 600 an hour, and counts them in memory.
 OPERATOR = {"name": "op", "password": "the operator's password"}
+OPERATOR_KEY, COMPUTER_KEY = secrets.token_hex(16), secrets.token_hex(16)
 
 
 def start():
-    settings = {"OPERATOR_NAME": OPERATOR["name"], "OPERATOR_PASSWORD": OPERATOR["password"]}
+    settings = {
+        "OPERATOR_NAME": OPERATOR["name"], "OPERATOR_PASSWORD": OPERATOR["password"],
+        "OPERATOR_KEYS": f"{OPERATOR['name']}:{OPERATOR_KEY}", "COMPUTER_KEY": COMPUTER_KEY}
     process = subprocess.Popen(
         [os.environ["PROGRAM"]], env=os.environ | settings,
         stdout=subprocess.PIPE, stderr=open("server.log", "a"))
