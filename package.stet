@@ -8,4 +8,7 @@ limits src/main.stet
   may edit ($DATA or data) including $MORE_DATA
   // An operator keeps their role while they're suspended, so routes have to go by access.Operator.
   only src/access may use http.Staff.admit, http.MaybeStaff.admit, verbs.HasRole.admit
+  // A key's text is only read where it's hashed, and only access.sign_in accepts one.
+  only src/keyring may use settings.Secret.expose
+  only src/access may use src/keyring.Keyring.holder_of
   nobody may use saved_state.Tx.skip_proof
