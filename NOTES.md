@@ -1,7 +1,7 @@
 # Notes
 
 ## Open questions about the spec
-- **Will members call from the shared computer's own address?** The limits on sign-ups and wrong passwords go by address. So someone who keeps guessing at a name shuts out its owner at that address, even an operator or the shared computer's account. Here those have to sign in from another address. The alternative is a key for each that needs no login.
+None is open.
 
 ## Rules that must always hold
 1. My level is what my independent chains from the founders earn, no more and no less. Two chains that pass through the same member never both count.
@@ -14,6 +14,9 @@
 8. While I'm suspended, I can't give or renew a vouch, or use an operator's powers.
 9. No account without support can push the notice about a real sponsor out of my inbox.
 10. Nobody joins under a reserved name, and reserving a name takes nothing from an account that has it.
+11. Nobody who guesses passwords or keys can keep an operator who has a key from suspending them.
+12. A key never does more than its operator's login could, and the computer's key changes nothing and sees only levels and features.
+13. No reply, log or stored file shows a key.
 
 ## Other rules
 - Two independent chains may begin at the same founder, so a founder alone can raise anyone to `trusted` through three accounts. A founder who begins all of a member's chains is shown as a place where that member's support narrows.
@@ -32,3 +35,7 @@
 - Nobody can delete or rename an account, even their own, so a name never passes to another person.
 - Joining under a reserved name gets `name_reserved` even if an account has it. The warning at each start also names an operator who has one.
 - `RESERVED_NAMES` is matched exactly, as logins are, so `Git` doesn't reserve `git`. Spaces around a name are ignored.
+- An empty `OPERATOR_KEYS` or `COMPUTER_KEY` counts as unset, and spaces around a name or a key are ignored.
+- A suspended operator's key doesn't stop the server from starting. Like their login, it still reads levels and their own chains.
+- A start that's refused because a key isn't for an operator has already opened the data, and added any new `OPERATOR_NAME`. Its message gives the pair's number and not the name, which could be a misplaced key.
+- A route that needs no signing in ignores a key.

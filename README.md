@@ -11,7 +11,7 @@ A membership service for a shared server. Trust flows from founders through memb
 | `trusted` | 3 or more | Also `host_services` |
 | `founder` | Whoever an operator names | All |
 
-A vouch lasts 180 days unless it's renewed. The service only says who may use what. The shared computer signs in with an account of its own, reads `GET /members` and enforces that.
+A vouch lasts 180 days unless it's renewed. The service only says who may use what. The shared computer reads `GET /members` with a key of its own, and enforces that.
 
 ## Running it
 
@@ -37,6 +37,34 @@ Here the operator makes Fay a founder, and Fay vouches for Ann and then withdraw
     api $ann GET /me/notices
 
 `narrows_to` lists each person without whom the member would have no chain at all, nearest first.
+
+## Keys
+
+Wrong passwords are limited by name and address, so a guesser can hold up the login of anyone at the same address. Operators and the shared computer can send a key instead, as a bearer token. It needs no login, and no guessing gets it refused. Both settings are optional:
+
+| Setting | Holds | Opens |
+|-|-|-|
+| `OPERATOR_KEYS` | `name:key` pairs, separated by commas | `/founders/:name`, `/suspensions/:name`, and `GET /members`, `/members/:name` and `/members/:name/support`, as that operator |
+| `COMPUTER_KEY` | The shared computer's key | `GET /members` and `/members/:name` |
+
+    umask 077
+    openssl rand -hex 32 > op.key
+    openssl rand -hex 32 > computer.key
+    OPERATOR_NAME=op OPERATOR_PASSWORD='choose a long one' \
+      OPERATOR_KEYS="op:$(cat op.key)" COMPUTER_KEY="$(cat computer.key)" tmp/main
+
+Other users of a shared computer can see a command's arguments, so this gives curl the key on its input:
+
+    with_key() { sed 's/^/Authorization: Bearer /' "$1" | curl -s -H @- "${@:2}"; echo; }
+    with_key op.key -X PUT 127.0.0.1:8080/suspensions/ann --json '{"reason": "guesses passwords"}'
+    with_key computer.key 127.0.0.1:8080/members/ann
+    # {"name":"ann","level":"suspended","features":[]}
+
+- On any other route that needs signing in, a key gets 403 `not_allowed`. An unknown key gets 401.
+- While an operator is suspended, their key is refused wherever their login would be.
+- The computer is no member, so it isn't listed and can't be suspended.
+- A key doesn't expire, and a new password doesn't end it. To end it, restart the server without it. An operator may have several.
+- The server refuses to start, and names the setting, if a key has fewer than 32 characters, is given twice, or is for a name that isn't an operator's. An operator whom that start adds counts.
 
 ## Reserved names
 
@@ -64,7 +92,7 @@ An account that already has a reserved name stays as it is, and each start logs 
 
 A list is `{"items": […], "next": …}`. Pass `next` as `?from=` for the following page, and `?limit=` for up to 100 items. An error is `{"error": CODE, "message": …}`.
 
-The four routes that show a level serve two of an account's requests at a time. Its others wait their turn, and get 429 after 20 s.
+The four routes that show a level serve two of an account's requests at a time. Its others wait their turn, and get 429 after 20 s. An operator's key shares their account's two, and the computer's key has two of its own.
 
 ## Notices
 
@@ -81,6 +109,8 @@ Of each type, an inbox keeps 100 notices about the member and the vouches that t
 
 ## Limits
 
+Ordinary members have no keys, so on a shared address a guesser can still hold up a member's login. The sessions that the member already has go on working, and an operator can suspend the guesser.
+
 Anyone may join, without an invitation, at 600 an hour from an address. So one vouch lets someone attach a ring of any size. The ring gains no more than that one chain, but it slows every read of a level, and every review and so its `support_weakened` notices, until an operator suspends its way in. The times for 10,000 accounts are at the end of this page. Many accounts that read at once can also crowd out others' reads, and 100 that have support can push a real sponsor's notice out of an inbox.
 
 ## What's proved and what's tested
@@ -92,7 +122,7 @@ The proofs trust the server library's sign-in and store, and the clock. They sto
 - None gives a member the operator's role.
 - None makes an account under a reserved name, unless it acts for an operator. Which names are reserved is only tested.
 - Only its sponsor gives, renews or withdraws a vouch, and its expiry is always set 180 days ahead. A suspended member gives and renews none. A new vouch is always for another member who has an account.
-- Only an operator who isn't suspended changes who is a founder or is suspended.
+- Only an operator who isn't suspended changes who is a founder or is suspended, whether by their login or by a key.
 - A notice belongs to the member whose inbox it's in, and is read only for them. That it goes to the right inbox is only tested.
 
 **Proved of each answer** from `GET /members`, `/members/:name`, `/members/:name/support` and `/me`, as of the time that it's served:
@@ -105,6 +135,8 @@ The proofs trust the server library's sign-in and store, and the clock. They sto
 
 That a handler works from the store's current rows, and which members are on a page of `GET /members`, are only tested.
 
+**Proved of keys:** an operator's key signs in with an operator's account and that account's role, and the computer's key with no role. So what's said of operators above holds for their keys. Whose key it is, and which routes it opens, are only tested.
+
 **Proved of `support_weakened`:** when a review looks at a member whose level is below the one that it last saved, it makes a notice. The notice has that level and their true one. Everyone in its `narrows_to` is in all of their chains, and no such person is left out unless it names 20. That a review runs, looks at everyone who isn't suspended whenever the network has changed, and saves the notice is only tested.
 
 **Checked on every call:**
@@ -115,7 +147,9 @@ That a handler works from the store's current rows, and which members are on a p
 **Only tested:**
 - Against a slow model that tries every chain, both directly and on a simulated server with expiries and crashes: who is told that their support has weakened. A review sees new bottlenecks by an unproved dominator tree.
 - On a simulated server: the other notices, `nearest_loss`, and that a suspension's notices arrive exactly once despite crashes and disk faults, even between a review's batches.
+- On a simulated server, for every route that it serves: which ones each key opens, that the computer's key changes nothing, and that a suspended operator's key gets the same replies as their login. Also which keys stop a start, and that no key is logged or saved.
+- On generated floods of guesses, and on the built server by test/guessing.py: that a right key is never refused. Run by hand with 10,000 connections guessing and signing up, a suspension and a read by key took at most 0.05 s.
 - On generated floods: which notices a full inbox keeps.
-- By running a scene with and without the secret: that another member's replies don't depend on someone's notices, or on the reason for their suspension. That doesn't compare how long a reply takes.
-- On the built server, by test/crowding.py: that one account's reads don't crowd out another's, and that a stranger's vouch doesn't cost a whole review.
+- By running a scene with and without the secret: that another member's replies don't depend on someone's notices, or on the reason for their suspension, and that the computer's don't depend on that reason or on who a member's sponsor is. That doesn't compare how long a reply takes.
+- On the built server, by test/crowding.py: that one account's reads don't crowd out another's or the computer's, and that a stranger's vouch doesn't cost a whole review.
 - On the built server, by test/large.py. Each read of a level goes through the whole network. Run by hand with 10,000 members who each vouch for 100, one member's level took 0.15 s, their 100 chains 0.3 s, a page of 100 members 0.5 s, and a review 24 s. With all of them behind one member, a page took 1 s and a review 40 s, or 66 s if it told everyone. A review's time grows with the members times the vouches.

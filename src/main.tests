@@ -496,7 +496,7 @@ fn guess_for(time: Duration, guess: fn() -> Reply) -> Int {
 
 test "an operator suspends a guesser who goes on guessing from the same address" with scenarios {
   with_keys(() => {
-    _ = sign_up("ann")
+    (session, _) = (log_in("op"), sign_up("ann"))
     began = Clock.monotonic()
     checked = tasks.map_index(6, at => match at {
       0..=3 => guess_for(25s, () => guess_password("op"))
@@ -504,6 +504,7 @@ test "an operator suspends a guesser who goes on guessing from the same address"
       else => {
         wait(20s)
         suspend_ann_by_key()
+        expect session.get("/me").status() == 200  // A session from before isn't held up either.
         expect Clock.monotonic() - began < 21s
         0
       }
