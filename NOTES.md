@@ -17,6 +17,10 @@ None is open.
 11. Nobody who guesses passwords or keys can keep an operator who has a key from suspending them.
 12. A key never does more than its operator's login could, and the computer's key changes nothing and sees only levels and features.
 13. No reply, log or stored file shows a key.
+14. A preview shows exactly the changes of level that opening that incident at that moment would make.
+15. An incident suspends all of its members or none, and its closing never frees someone whom something else still holds.
+16. Nothing ends a suspension without an operator, except an incident's `until`, and never early.
+17. Every change to who is a founder or is suspended is in the record, under whoever made it, even after a crash. No entry is changed or dropped.
 
 ## Other rules
 - Two independent chains may begin at the same founder, so a founder alone can raise anyone to `trusted` through three accounts. A founder who begins all of a member's chains is shown as a place where that member's support narrows.
@@ -24,7 +28,12 @@ None is open.
 - Anyone who isn't suspended may vouch for anyone else. A vouch that carries no support today is kept, and counts once its sponsor has some.
 - A suspended member can still sign in, read and withdraw vouches. Their vouches go on ageing, and those that are left count again when they're reinstated. A suspended founder begins no chains.
 - A suspended member gets no `support_weakened` notice until they're reinstated. It then compares with what they had before the suspension, and doesn't name a loss that came during it.
-- Suspending someone again changes the reason, keeps the date and sends no more notices.
+- A member has at most one single suspension. Suspending them singly again replaces its reason, which is then the most recently given, keeps the date and sends no more notices. That adds an entry to the record, unless the reason is the same and no incident that holds them was opened since.
+- A reinstatement that leaves an incident holding nobody is one `reinstated` entry. That incident gets no `incident_closed`, even if it's deleted or its `until` comes.
+- In the record, `suspended` and `incident_opened` have a `reason`, and `incident_opened` and `incident_closed` have an `incident`. An opening names all of its members, even those who were already suspended.
+- An incident outlasts the suspension of the operator who opened it, and any operator may close it. Its `until` is still shown once it's closed.
+- An incident's notices go to those whom its members vouched for as it opened or closed, even if they're sent later. A notice's `at` is when it was sent.
+- A member gets 403 from `/members/:name/vouches` and `/members/:name/sponsors` even for their own name.
 - Being an operator gives no trust, and being a founder gives no power to suspend.
 - An operator can suspend another operator, who then loses their powers, but not themselves.
 - A notice is a message, and gives no grace period. Only an expiry is announced ahead.
