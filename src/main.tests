@@ -327,6 +327,8 @@ const computer_routes: List<Text> = ["GET /members", "GET /members/:name"]
 
 const operator_routes: List<Text> = computer_routes + [
   "GET /members/:name/support",
+  "GET /members/:name/vouches",
+  "GET /members/:name/sponsors",
   "PUT /founders/:name",
   "DELETE /founders/:name",
   "PUT /suspensions/:name",
@@ -958,6 +960,12 @@ test "another member can't tell that Ann has a notice" with scenarios {
     // This tells Bo just after Ann, in the same change, so the id of his notice might count hers.
     people.suspend("cy")
     people.withdraw("cy", "bo")
+
+    // An operator may trace Cy's vouches, so neither world ends with one for Ann.
+    _ = worlds.secretly(people.named("ann"), outsiders, () => {
+      people.named("cy").delete("/vouches/ann")
+    })
+
     let_review_finish()
     worlds.also_get(["/me/notices?limit=1"])
   })
@@ -997,7 +1005,12 @@ fn set_up_customer(name: Str) -> Customer {
     people: [log_in(name)],
     leavers: [(spare, spare.new_request("POST", "/logout", ""))],
     staff: [people.named("op")],
-    staff_only: ["/founders/*", "/suspensions/*"],
+    staff_only: [
+      "/founders/*",
+      "/suspensions/*",
+      "/members/:name/vouches",
+      "/members/:name/sponsors",
+    ],
   }
 }
 
@@ -1014,4 +1027,37 @@ test "each route keeps members apart" with scenarios {
 
 test "no sequence of requests breaks a rule" (seed: request_search.Seed) with scenarios {
   request_search.run(with_server, seed, set_up_customer)
+}
+
+const ring_vouches = "r1>r2 r1>r3 r1>r4 r2>r1 r2>r3 r2>r4 r3>r1 r3>r2 r3>r4 r4>r1 r4>r2 r4>r3"
+
+// A ring of four has fooled Ann, Bob and Cat, and is trusted. Dan is a bystander.
+fn fooled_by_a_ring() -> People {
+  vouches = "fay>ann fay>bob fay>cat ann>r1 bob>r2 cat>r3 ann>dan bob>dan {ring_vouches}"
+  community("fay", "ann bob cat dan r1 r2 r3 r4", vouches)
+}
+
+// One field of each of a page's items.
+fn column(page: Reply, field: Str) -> List<Text> {
+  List.filled_by(page.int_at("items.size"), at => page.text_at("items.{at}.{field}"))
+}
+
+test "an operator traces a member's vouches and sponsors, as that member sees them" with scenarios {
+  with_keys(() => {
+    people = fooled_by_a_ring()
+    for operator in [people.named("op"), bearer_of(op_key)] {
+      sponsors = operator.get("/members/r1/sponsors")
+      expect column(sponsors, "sponsor") == ["ann", "r2", "r3", "r4"]
+      expect sponsors.body == people.named("r1").get("/me/sponsors").body
+
+      given = operator.get("/members/ann/vouches")
+      expect column(given, "member") == ["dan", "r1"]
+      expect given.body == people.named("ann").get("/me/vouches").body
+
+      next = operator.get("/members/r1/sponsors?limit=3").text_at("next")
+      expect column(operator.get("/members/r1/sponsors?from={next}"), "sponsor") == ["r4"]
+      expect operator.get("/members/zed/vouches").status() == 404
+      expect operator.get("/members/zed/sponsors").status() == 404
+    }
+  })
 }

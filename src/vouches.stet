@@ -5,7 +5,7 @@ import server/http { Request, Response, SignedIn }
 import server/jobs
 import server/saved_state { Tx }
 import server/verbs { Verbs }
-import ./access
+import ./access { Operator }
 import ./news { AboutVouch, News, Reminder }
 import ./notices
 import ./paging { Page, Wanted }
@@ -16,6 +16,11 @@ pub fn add_routes(edit router: http.Router<Text>) {
   router.read("GET /me/sponsors", list_received)
   router.write("PUT /vouches/:name", give)
   router.write("DELETE /vouches/:name", withdraw)
+  router.with(access.open_to_operator_keys, group => {
+    group.read("GET /members/:name/vouches", trace_given)
+    group.read("GET /members/:name/sponsors", trace_received)
+  })
+
   router.background(
     () => jobs.when_due(database, state => state.vouches.times(it => it.due), remind_or_expire)
   )
@@ -31,19 +36,43 @@ fn view_if_live(key: VouchKey, vouch: Vouch, now: Moment) -> VouchView? {
   if vouch.is_live(now) { view(key, vouch) } else { none }
 }
 
+fn given_by(state: State, name: Str, wanted: Wanted, now: Moment) -> Page<VouchView> {
+  rows = state.vouches.all().under(name)
+  Page(rows.page(wanted.from, wanted.limit, (key, vouch) => view_if_live(key, vouch, now)))
+}
+
+fn received_by(state: State, name: Str, wanted: Wanted, now: Moment) -> Page<VouchView> {
+  rows = state.vouches.all_with_key(it => it.member, name)
+  Page(rows.page(wanted.from, wanted.limit, (key, vouch) => view_if_live(key, vouch, now)))
+}
+
 fn list_given(caller: SignedIn<Text>, request: Request, wanted: Wanted) -> Page<VouchView> {
   now = Clock.now()
   database.read(request, state => {
-    rows = state.vouches.all().under(access.viewer_for(state, caller).name)
-    Page(rows.page(wanted.from, wanted.limit, (key, vouch) => view_if_live(key, vouch, now)))
+    given_by(state, access.viewer_for(state, caller).name, wanted, now)
   })
 }
 
 fn list_received(caller: SignedIn<Text>, request: Request, wanted: Wanted) -> Page<VouchView> {
   now = Clock.now()
   database.read(request, state => {
-    rows = state.vouches.all_with_key(it => it.member, access.viewer_for(state, caller).name)
-    Page(rows.page(wanted.from, wanted.limit, (key, vouch) => view_if_live(key, vouch, now)))
+    received_by(state, access.viewer_for(state, caller).name, wanted, now)
+  })
+}
+
+fn trace_given(_: Operator, request: Request, name: Str, wanted: Wanted) -> Page<VouchView> {
+  now = Clock.now()
+  database.read(request, state => {
+    _ = error.found(state.accounts.get(name))
+    given_by(state, name, wanted, now)
+  })
+}
+
+fn trace_received(_: Operator, request: Request, name: Str, wanted: Wanted) -> Page<VouchView> {
+  now = Clock.now()
+  database.read(request, state => {
+    _ = error.found(state.accounts.get(name))
+    received_by(state, name, wanted, now)
   })
 }
 
