@@ -6,6 +6,7 @@ import server/members { Member }
 import server/private_rows { Private, Reader }
 import server/saved_state { Tx }
 import server/verbs
+import ./actions { Action }
 import ./keyring { Holder, Keyring }
 import ./state { Account, Notice, State, account_id_of, database, key_id_for, operator_role }
 
@@ -84,6 +85,17 @@ pub Operator is verbs.Caller<Text> {
 pub fn permit_managing(state: State, operator_id: Str) {
   (_, account) = account_of(state, account_id_of(operator_id))
   if account.suspension is not none { fail refusal_of_suspended() }
+}
+
+// The operator may have been suspended since they were admitted, so this checks that again.
+pub fn permit_action(state: State, operator_id: Str, action: Action, names: [Text]) {
+  permit_managing(state, operator_id)
+  ids = names.map(name => error.found(state.accounts.get(name)).id)
+
+  // This always leaves an operator who can undo it.
+  if action is :suspended(_) and ids.has(account_id_of(operator_id)) {
+    fail error.conflict("You can't suspend yourself.", code: "own_account")
+  }
 }
 
 // Who is asking.

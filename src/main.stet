@@ -8,6 +8,8 @@
 //   founder, or a suspended member vouches or uses an operator's powers. `State.rules` refuses
 //   those, whichever route or job tries.
 // - Someone joins under a reserved name. `State.rules` refuses that too.
+// - A founder or a suspension changes off the record or under another's name, or an entry is
+//   changed or dropped. `State.rules` refuses those too.
 // - Support weakens without notice. `State.add_to_change` asks for a review after every change that
 //   could weaken it.
 // - Someone reads another's notices or chains. access.stet refuses that, and the claims below leave
@@ -37,6 +39,7 @@ import ./keyring
 import ./notices
 import ./operators
 import ./profiles
+import ./record
 import ./reserved_names
 import ./review
 import ./state { database, operator_role }
@@ -74,6 +77,7 @@ fn add_routes(edit router: http.Router<Text>, review_batch_size: Int) {
   notices.add_routes(edit router)
   operators.add_routes(edit router)
   profiles.add_routes(edit router)
+  record.add_routes(edit router)
   vouches.add_routes(edit router)
   review.add_job(edit router, review_batch_size)
   router.health("/healthz", () => true)

@@ -333,6 +333,7 @@ const operator_routes: List<Text> = computer_routes + [
   "DELETE /founders/:name",
   "PUT /suspensions/:name",
   "DELETE /suspensions/:name",
+  "GET /actions",
 ]
 
 // This finds each route by itself, so it fails for a new one that takes a key and isn't listed.
@@ -1008,6 +1009,7 @@ fn set_up_customer(name: Str) -> Customer {
     staff_only: [
       "/founders/*",
       "/suspensions/*",
+      "/actions",
       "/members/:name/vouches",
       "/members/:name/sponsors",
     ],
@@ -1059,5 +1061,50 @@ test "an operator traces a member's vouches and sponsors, as that member sees th
       expect operator.get("/members/zed/vouches").status() == 404
       expect operator.get("/members/zed/sponsors").status() == 404
     }
+  })
+}
+
+// The record's entries, newest first, each as its values but the time.
+fn People.record(self, operator: Str = "op") -> List<Text> {
+  page = json.parse(@named(operator).get("/actions?limit=100").body)
+  page.at("items").items().map(entry => {
+    fields = ["operator", "action", "members", "reason", "incident"]
+    values =
+      fields.filter(field => entry.at(field).has_value()).map(field => entry.at(field).json())
+    values.join(" ").replace(`"`, "")
+  })
+}
+
+test "each request that changes something adds one entry to the record" with scenarios {
+  with_keys(() => {
+    people = community("", "ann", "")
+    add_second_operator_with_key()
+    requests = [
+      (people.named("op"), "PUT", "/founders/ann", ""),
+      (bearer_of(other_key), "PUT", "/suspensions/ann", `{"reason":"spam"}`),
+      (bearer_of(op_key), "PUT", "/suspensions/ann", `{"reason":"mining"}`),
+      (log_in("op2"), "DELETE", "/founders/ann", ""),
+      (people.named("op"), "DELETE", "/suspensions/ann", ""),
+    ]
+
+    for (operator, method, path, body) in requests {
+      expect people.named("ann").call(method, path, body).status() == 403
+      expect operator.call(method, "{path}-2", body).status() == 404
+      for _ in 0..2 { expect operator.call(method, path, body).status() == 204 }
+    }
+
+    expect people.named("op").get("/actions").is_time_near("items.0.at", 0s)
+    scenarios.power_loss()
+    start([])
+    expect people.record() == [
+      "op reinstated [ann]",
+      "op2 founder_retired [ann]",
+      "op suspended [ann] mining",
+      "op2 suspended [ann] spam",
+      "op founder_named [ann]",
+    ]
+
+    next = people.named("op").get("/actions?limit=4").text_at("next")
+    expect column(people.named("op").get("/actions?from={next}"), "action") == ["founder_named"]
   })
 }

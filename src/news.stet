@@ -66,3 +66,13 @@ pub fn News.subject(self) -> Text? {
     :support_weakened(_) => none
   }
 }
+
+pub fn News.loss(self) -> Loss? {
+  match self {
+    :vouch_expired(vouch) => :vouch_expired(vouch)
+    :vouch_withdrawn(vouch) => :vouch_withdrawn(vouch)
+    :member_suspended(about) => :member_suspended(about)
+    :founder_retired(about) => :founder_retired(about)
+    :vouch_expiring(_) | :member_reinstated(_) | :support_weakened(_) => none
+  }
+}

@@ -16,7 +16,7 @@ const shelf_size = 100
 pub fn add_routes(edit router: http.Router<Text>) { router.read("GET /me/notices", list) }
 
 pub fn send(edit state: State, edit tx: Tx, name: Str, news: News) {
-  account = state.accounts.get(name) else panic("accounts are never deleted")
+  account = state.account(name)
   id = next_id(state, name)
   is_about_stranger = news.subject() is some(subject) and not state.summaries.has(subject)
   notice = Notice { at: tx.now, news, is_about_stranger }

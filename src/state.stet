@@ -3,6 +3,7 @@ import server/jobs
 import server/private_rows { Private }
 import server/saved_state { Tx }
 import server/store
+import ./actions { Action }
 import ./levels { Level }
 import ./news { Loss, News }
 import ./reserved_names
@@ -106,6 +107,9 @@ pub data Summary {
 
 pub fn Summary.has_support(self) -> Bool { not @level.is_below(:vouched) }
 
+// An entry in the record. `members` are those whose accounts the action changed.
+pub data Entry { at: Moment, operator: Text?, action: Action, members: List<Text> }
+
 pub data Reviews {}
 pub Reviews is jobs.Queue { name = "reviews" }
 
@@ -115,6 +119,7 @@ pub type State {
   pub vouches: store.Table<VouchKey, Vouch, store.InMemory, VouchIndexes> = store.Table(),
   pub notices: store.Table<NoticeKey, Private<Notice>, store.InMemory, NoticeIndexes> =
     store.Table(),
+  pub record: store.Table<Int, Entry> = store.Table(),  // Its entries are numbered from 0.
   pub summaries: store.Table<Text, Summary> = store.Table(),
   pub unreviewed_losses: store.Table<Text, Loss> = store.Table(),
   pub revision: Int = 0,  // This counts the changes that may affect someone's support.
@@ -124,6 +129,10 @@ pub type State {
 }
 
 pub State is store.Tables
+
+pub fn State.account(self, name: Str) -> Account {
+  @accounts.get(name) else panic("accounts are never deleted")
+}
 
 pub const database = saved_state.Database<State>.new()
 
@@ -152,6 +161,7 @@ pub State is saved_state.Stored {
       accounts,
       vouches,
       notices,
+      record,
       summaries: _,
       unreviewed_losses: _,
       revision: _,
@@ -190,6 +200,32 @@ pub State is saved_state.Stored {
 
     kept_in_good_standing = tx.keeps_rule("a suspended operator has no powers", in_good_standing)
     proved require kept_in_good_standing
+
+    new_entry = record.get(before.record.size())
+    is_recorded = only_sign_ups or accounts.all_changes(before.accounts, (name, earlier, later) => {
+      new_entry is some(entry)
+        and entry.members.has(name)
+        and earlier is some(account)
+        and later == entry.action.applied_to(account, entry.at)
+    })
+
+    kept_is_recorded = tx.keeps_rule("the record says what was done to each account", is_recorded)
+    proved require kept_is_recorded
+
+    only_grows = record.all_changes(before.record, (number, earlier, _) => {
+      earlier is none and number == before.record.size()
+    })
+
+    kept_only_grows = tx.keeps_rule("the record only grows, by one entry at a time", only_grows)
+    proved require kept_only_grows
+
+    is_signed = record.all_changes(before.record, (_, _, later) => {
+      author = before.accounts.find(it => it.id, account_id_of(tx.user_id))
+      later is some(entry) and entry.operator == author?.0 and entry.at == tx.now
+    })
+
+    kept_is_signed = tx.keeps_rule("an entry says who made the change, and when", is_signed)
+    proved require kept_is_signed
 
     by_sponsor = vouches.all_changes(before.vouches, ((sponsor, _), earlier, later) => {
       has_expired = later is none and earlier is some(vouch) and vouch.expires_at <= tx.now

@@ -1,12 +1,15 @@
 // These tests break each rule in `State.rules` on purpose. The routes never do, so nothing else
 // would notice if a rule were weakened or removed.
 import settings
+import ./actions { Grounds }
 import ./reserved_names { ReservedNames }
 
 with settings.Given = settings.give(ReservedNames { names: Set.of(["git", "sid"]) })
 
 const today = Moment.epoch()
 const for_spam = Suspension { reason: "spam", since: today }
+const suspending = Action.suspended(Grounds { reason: "spam" })
+const first_entry = Entry { at: today, operator: "ann", action: suspending, members: ["sid"] }
 
 // Returns whether the rules let `user_id` make this edit to a State in which Ann vouches for Bo,
 // and so does Sid, who is suspended. It also has the members m0 to m100.
@@ -15,6 +18,7 @@ fn is_allowed(user_id: Str, role: Int = 0, make_edit: fn(edit State)) -> Bool {
   for name in ["ann", "bo"] { before.accounts.insert(name, Account { id: name }) }
   for i in 0..=100 { before.accounts.insert("m{i}", Account { id: "m{i}" }) }
   before.accounts.insert("sid", Account { id: "sid", suspension: for_spam })
+  before.record.insert(0, first_entry)
   for name in ["ann", "sid"] {
     before.vouches.insert((name, "bo"), Vouch { expires_at: today + 1h })
   }
@@ -37,30 +41,57 @@ test "only an operator's account is made under a reserved name" {
   expect is_saved == (name == "git2" or role == 1)
 }
 
-test "only an operator names a founder" {
-  name = each("ann", "cy")
-  founder = Account { id: name, is_founder: true }
-  expect is_allowed("bo", role: 1, state => state.accounts.put(name, founder))
-  expect not is_allowed(name, state => state.accounts.put(name, founder))
+// Changes the account and records it, as a route would.
+fn act(edit state: State, operator: Text?, action: Action, name: Text) {
+  state.accounts.put(name, action.applied_to(state.account(name), today))
+  state.record.insert(state.record.size(), Entry { at: today, operator, action, members: [name] })
 }
 
-test "only an operator suspends a member" {
-  suspended = Account { id: "bo", suspension: for_spam }
-  expect is_allowed("ann", role: 1, state => state.accounts.put("bo", suspended))
-  expect not is_allowed("ann", state => state.accounts.put("bo", suspended))
+test "only an operator names a founder or suspends a member" {
+  (action, role) = (each(Action.founder_named, suspending), each(0, 1))
+  expect is_allowed("ann", role, state => act(edit state, "ann", action, "bo")) == (role == 1)
+  expect not is_allowed("ann", state => act(edit state, "ann", action, "ann"))
+}
+
+test "nobody's account begins as a founder's" {
+  (user, role) = each(("cy", 0), ("ann", 1), ("sid", 1))
+  founder = Account { id: "cy", is_founder: true }
+  expect not is_allowed(user, role, state => state.accounts.put("cy", founder))
 }
 
 test "a suspended operator has no powers, even over their own account" {
-  account = each(
-    Account { id: "sid" },
-    Account { id: "bo", is_founder: true },
-    Account { id: "bo", suspension: for_spam },
-    Account { id: "cy", is_founder: true },
+  (action, name) =
+    each((Action.reinstated, "sid"), (Action.founder_named, "bo"), (suspending, "bo"))
+  (ann, sid) = each(("ann", "sid"), (key_id_for("ann"), key_id_for("sid")))
+  expect is_allowed(ann, role: 1, state => act(edit state, "ann", action, name))
+  expect not is_allowed(sid, role: 1, state => act(edit state, "sid", action, name))
+}
+
+test "a change to an account needs one entry, which says just what happened" {
+  right = Entry { at: today, operator: "ann", action: :founder_named, members: ["bo"] }
+  entries: List<Entry> = each(
+    [right],
+    [],
+    [right, right],
+    [Entry { ..right, at: today + 1ms }],
+    [Entry { ..right, operator: "bo" }],
+    [Entry { ..right, operator: none }],
+    [Entry { ..right, action: :founder_retired }],
+    [Entry { ..right, members: ["m0"] }],
   )
 
-  (ann, sid) = each(("ann", "sid"), (key_id_for("ann"), key_id_for("sid")))
-  expect is_allowed(ann, role: 1, state => state.accounts.put(account.id, account))
-  expect not is_allowed(sid, role: 1, state => state.accounts.put(account.id, account))
+  is_saved = is_allowed("ann", role: 1, state => {
+    state.accounts.put("bo", Account { id: "bo", is_founder: true })
+    for entry in entries { state.record.insert(state.record.size(), entry) }
+  })
+
+  expect is_saved == (entries == [right])
+}
+
+test "an entry is never changed or dropped" {
+  forged = Entry { ..first_entry, members: ["bo"] }
+  expect not is_allowed("ann", role: 1, state => state.record.put(0, forged))
+  expect not is_allowed("ann", role: 1, state => state.record.remove(0))
 }
 
 test "a suspended member's vouch can be withdrawn or reminded of, but not given or renewed" {

@@ -1,0 +1,77 @@
+// Carries out operators' actions, and keeps the record of them.
+import format
+import json { Json }
+import server/http { Request }
+import server/saved_state { Tx }
+import server/verbs { Verbs }
+import ./access { Operator }
+import ./actions { Action }
+import ./news { AboutMember, News }
+import ./notices
+import ./paging { Page, Wanted }
+import ./standing
+import ./state { Account, Entry, State, account_id_of, database }
+
+pub fn add_routes(edit router: http.Router<Text>) {
+  router.with(access.open_to_operator_keys, group => group.read("GET /actions", list))
+}
+
+// Applies the action to all of these members in one change. If that alters nobody's account, it
+// leaves no entry.
+pub fn carry_out(edit state: State, edit tx: Tx, action: Action, names: [Text]) {
+  before = copy state
+  members = names.filter(name => {
+    action.applied_to(before.account(name), tx.now) != before.account(name)
+  })
+
+  if members.is_empty() { return }
+  apply(edit state, action, members, tx.now)
+  operator = before.accounts.find(it => it.id, account_id_of(tx.user_id))?.0
+  state.record.insert(state.record.size(), Entry { at: tx.now, operator, action, members })
+  for name in members { announce(edit state, edit tx, name, before.account(name)) }
+}
+
+fn apply(edit state: State, action: Action, names: [Text], now: Moment) {
+  before = copy state
+  for name in names {
+    state.accounts.put(name, action.applied_to(before.account(name), now))
+  }
+}
+
+// Tells the member, and those whom they vouch for.
+fn announce(edit state: State, edit tx: Tx, name: Str, earlier: Account) {
+  news = news_of(name, earlier, state.account(name)) else return
+  if news.loss() is some(loss) { state.unreviewed_losses.insert(tx.new_id(), loss) }
+  notices.send(edit state, edit tx, name, news)
+  for member in standing.vouched_by(state, name, tx.now) {
+    notices.send(edit state, edit tx, member, news)
+  }
+}
+
+fn news_of(name: Str, earlier: Account, later: Account) -> News? {
+  about = AboutMember { member: name }
+  match (earlier.suspension, later.suspension) {
+    (none, some(_)) => :member_suspended(about)
+    (some(_), none) => :member_reinstated(about)
+    else => if earlier.is_founder and not later.is_founder { :founder_retired(about) } else { none }
+  }
+}
+
+data EntryView is Json {
+  at: Moment,
+  operator: Text?,
+  action: format.Flat<Action>,
+  members: List<Text>,
+}
+
+// Newest first.
+fn list(_: Operator, request: Request, wanted: Wanted) -> Page<EntryView> {
+  database.read(request, state => {
+    page = state.record.all().reversed().page(wanted.from, wanted.limit, (_, entry) => {
+      Entry { at, operator, action, members } = entry
+      EntryView { at, operator, action: format.Flat { value: action }, members }
+    })
+
+    Page(page)
+  })
+}
