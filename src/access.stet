@@ -93,7 +93,7 @@ pub fn permit_action(state: State, operator_id: Str, action: Action, names: [Tex
   ids = names.map(name => error.found(state.accounts.get(name)).id)
 
   // This always leaves an operator who can undo it.
-  if action is :suspended(_) and ids.has(account_id_of(operator_id)) {
+  if action is :suspended(_) | :incident_opened(_) and ids.has(account_id_of(operator_id)) {
     fail error.conflict("You can't suspend yourself.", code: "own_account")
   }
 }

@@ -1,21 +1,40 @@
 // What an operator can do, and what each action does to an account.
 import json { Json }
-import ./state { Account, Reason, Suspension }
+import ./state { Account, Hold, Reason, Suspension }
 
 pub data Grounds { reason: Reason }
+pub data Opening { incident: Int, reason: Reason }
+pub data Closing { incident: Int }
 
 // These are stored, and also sent whole.
-pub type Action = founder_named | founder_retired | suspended(Grounds) | reinstated
+pub type Action =
+  | founder_named
+  | founder_retired
+  | suspended(Grounds)
+  | reinstated
+  | incident_opened(Opening)
+  | incident_closed(Closing)
+
 pub Action is Json { tag = :member("action") }
 
 pub fn Action.applied_to(self, account: Account, now: Moment) -> Account {
+  holds = account.holds()
   match self {
     :founder_named => Account { ..account, is_founder: true }
     :founder_retired => Account { ..account, is_founder: false }
     :suspended(grounds) => {
-      since = account.suspension?.since else now
-      Account { ..account, suspension: Suspension { reason: grounds.reason, since } }
+      incidents = holds.filter(hold => hold is :incident(_))
+      held_by(account, incidents + [Hold.single(grounds.reason)], now)
     }
-    :reinstated => Account { ..account, suspension: none }
+    :reinstated => held_by(account, [], now)
+    :incident_opened(opening) => held_by(account, holds + [Hold.incident(opening.incident)], now)
+    :incident_closed(closing) => {
+      held_by(account, holds.filter(hold => hold != :incident(closing.incident)), now)
+    }
   }
+}
+
+fn held_by(account: Account, take holds: List<Hold>, now: Moment) -> Account {
+  if holds.is_empty() { return Account { ..account, suspension: none } }
+  Account { ..account, suspension: Suspension { since: account.suspension?.since else now, holds } }
 }

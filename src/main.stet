@@ -35,6 +35,7 @@ import server/saved_state
 import server/slots
 import ./access
 import ./accounts
+import ./incidents
 import ./keyring
 import ./notices
 import ./operators
@@ -74,6 +75,7 @@ claim never uses saved_state.Tx.act_for
 
 fn add_routes(edit router: http.Router<Text>, review_batch_size: Int) {
   accounts.add_routes(edit router)
+  incidents.add_routes(edit router)
   notices.add_routes(edit router)
   operators.add_routes(edit router)
   profiles.add_routes(edit router)

@@ -265,7 +265,7 @@ test "every route that refuses a member also refuses a suspended operator" with 
     var refusals = 0
     for (method, pattern) in scenarios.served_routes() {
       if pattern == "/logout" { continue }
-      for path in scenarios.fill_in_path(pattern, ["fay", "ann"]) {
+      for path in paths_of(pattern, ["fay", "ann"]) {
         if people.named("bo").call(method, path, "").status() != 403 { continue }
         expect people.named("op").call(method, path, "").text_at("error") == "suspended"
         refusals += 1
@@ -333,8 +333,23 @@ const operator_routes: List<Text> = computer_routes + [
   "DELETE /founders/:name",
   "PUT /suspensions/:name",
   "DELETE /suspensions/:name",
+  "POST /incidents",
+  "GET /incidents",
+  "GET /incidents/:id",
+  "DELETE /incidents/:id",
   "GET /actions",
 ]
+
+// The paths that a route serves, for these members or for the first incident.
+fn paths_of(pattern: Str, names: List<Text>) -> List<Text> {
+  scenarios.fill_in_path(pattern, if pattern.contains(":id") { ["1"] } else { names })
+}
+
+table body_for(route: Str) -> Str {
+  "PUT /suspensions/:name" => `{"reason":"x"}`
+  "POST /incidents"        => `{"members":["bo"],"reason":"x"}`
+  else                     => ""
+}
 
 // This finds each route by itself, so it fails for a new one that takes a key and isn't listed.
 test "a key opens just its own routes, and changes nothing on the others" with scenarios {
@@ -342,20 +357,25 @@ test "a key opens just its own routes, and changes nothing on the others" with s
   with_keys(() => {
     people = community("fay", "ann bo", "fay>ann fay>bo op>fay")
     people.suspend("ann")
+    people.open("ann")
     let_review_finish()
 
     var opened = Set<Text>()
     for (method, pattern) in scenarios.served_routes() {
       route = "{method} {pattern}"
       if public_routes.has(route) { continue }
-      for path in scenarios.fill_in_path(pattern, ["fay", "ann"]) {
+      for path in paths_of(pattern, ["fay", "ann"]) {
         expect bearer_of(other_key).call(method, path, "").status() == 401
         let_review_finish()
         rows = scenarios.stored_rows()
-        reply =
-          bearer_of(key).call(method, path, if method == "PUT" { `{"reason":"x"}` } else { "" })
+        reply = bearer_of(key).call(method, path, body_for(route))
         if allowed.has(route) {
-          expect reply.status() is 200 | 204
+          expect if route == "POST /incidents" {
+            reply.status() == 201
+          } else {
+            reply.status() is 200 | 204
+          }
+
           opened.add(route)
         } else {
           expect reply.status() == 403 and reply.text_at("error") == "not_allowed"
@@ -1009,6 +1029,7 @@ fn set_up_customer(name: Str) -> Customer {
     staff_only: [
       "/founders/*",
       "/suspensions/*",
+      "/incidents/*",
       "/actions",
       "/members/:name/vouches",
       "/members/:name/sponsors",
@@ -1106,5 +1127,145 @@ test "each request that changes something adds one entry to the record" with sce
 
     next = people.named("op").get("/actions?limit=4").text_at("next")
     expect column(people.named("op").get("/actions?from={next}"), "action") == ["founder_named"]
+  })
+}
+
+fn names_in(text: Str) -> List<Text> { text.words().map(name => copy name) }
+
+fn incident_for(names: Str, reason: Str = "ring") -> Text {
+  json.object().put("members", names_in(names)).put("reason", reason).finish()
+}
+
+fn People.open(self, names: Str, reason: Str = "ring") {
+  expect @named("op").post("/incidents", incident_for(names, reason)).status() == 201
+}
+
+fn People.close(self, id: Int) {
+  expect @named("op").delete("/incidents/{id}").status() == 204
+}
+
+fn People.holds(self, id: Int) -> Text { @named("op").get("/incidents/{id}").json_at("holds") }
+
+fn People.told(self, name: Str, kind: Str) -> Int {
+  notice_types(@named(name)).count(each => each == kind)
+}
+
+test "an incident suspends a whole ring, and closing it undoes that" with scenarios {
+  with_server(() => {
+    people = fooled_by_a_ring()
+    (operator, ring) = (people.named("op"), names_in("r1 r2 r3 r4"))
+    opened = operator.post("/incidents", incident_for("r4 r3 r2 r1"))
+    expect opened.status() == 201 and opened.is_time_near("opened_at", 0s)
+    expect opened.body
+      == json.object()
+        .put("id", 1)
+        .put("operator", "op")
+        .put("opened_at", opened.text_at("opened_at"))
+        .put("reason", "ring")
+        .put("members", ring)
+        .put("holds", ring)
+        .finish()
+
+    expect operator.get("/incidents/1").body == opened.body
+    let_review_finish()
+    for name in ring {
+      expect people.level(name) == "suspended" and people.told(name, "member_suspended") == 4
+    }
+
+    expect people.level("dan") == "established" and notice_types(people.named("dan")).is_empty()
+    for _ in 0..2 { people.close(1) }
+    let_review_finish()
+    for name in ring {
+      expect people.level(name) == "trusted" and people.told(name, "member_reinstated") == 4
+      expect people.told(name, "support_weakened") == 0
+    }
+
+    for _ in 0..2 {
+      expect people.holds(1) == "[]"
+      expect people.record() == [
+        "op incident_closed [r1,r2,r3,r4] 1",
+        "op incident_opened [r1,r2,r3,r4] ring 1",
+        "op founder_named [fay]",
+      ]
+
+      kill()
+      start([])
+    }
+  })
+}
+
+// Lists of names that are refused, each with its status. Bad input comes before an unknown name,
+// and that before the caller's own.
+fn bad_suspects() -> List<(Text, Int)> {
+  strangers = List.filled_by(200, at => "x{at}").join(" ")
+  [
+    ("", 400),
+    ("r1 r1", 400),
+    ("op zed zed", 400),
+    ("r1 {strangers}", 400),
+    (strangers, 404),
+    ("r1 zed", 404),
+    ("op zed", 404),
+    ("r1 R2", 404),
+    ("x".repeat(60_000), 404),
+    ("r1 op", 409),
+  ]
+}
+
+test "an incident that's refused changes nothing, and uses no id" with scenarios {
+  with_keys(() => {
+    people = fooled_by_a_ring()
+    for operator in [people.named("op"), bearer_of(op_key)] {
+      for (names, status) in bad_suspects() {
+        expect operator.post("/incidents", incident_for(names)).status() == status
+      }
+
+      expect operator.post("/incidents", incident_for("op")).text_at("error") == "own_account"
+      expect operator.post("/incidents", `{"members":["zed"]}`).status() == 400
+      expect operator.post("/incidents", incident_for("r1", reason: "")).status() == 400
+      for id in ["1", "0", "-1", "first"] {
+        expect operator.get("/incidents/{id}").status() == 404
+        expect operator.delete("/incidents/{id}").status() == 404
+      }
+    }
+
+    expect people.level("r1") == "trusted" and people.record() == ["op founder_named [fay]"]
+    expect people.named("op").post("/incidents", incident_for("r1")).int_at("id") == 1
+  })
+}
+
+test "a member stays suspended while anything holds them" with scenarios {
+  with_server(() => {
+    people = fooled_by_a_ring()
+    (operator, r1) = (people.named("op"), people.named("r1"))
+    people.suspend("r1")
+    single = r1.get("/me").json_at("suspension")
+    wait(1m)
+    people.open("r1 r2")
+    people.open("r2 r3", "mining")
+    expect r1.get("/me").json_at("suspension") == single.replace("spam", "ring")
+    expect column(operator.get("/incidents"), "reason") == ["mining", "ring"]
+    next = operator.get("/incidents?limit=1").text_at("next")
+    expect column(operator.get("/incidents?from={next}"), "reason") == ["ring"]
+
+    let_review_finish()
+    inboxes = scenarios.stored_rows("notices")
+    people.close(1)
+    let_review_finish()
+    expect not inboxes.is_empty() and scenarios.stored_rows("notices") == inboxes
+    expect ["r1", "r2", "r3"].all(name => people.level(name) == "suspended")
+    expect r1.get("/me").json_at("suspension") == single
+
+    people.reinstate("r2")
+    expect people.level("r2") == "vouched" and people.holds(2) == `["r3"]`
+    expect operator.get("/incidents/2").json_at("members") == `["r2","r3"]`
+
+    // A closing names just those who were still held, and one that frees nobody isn't recorded.
+    people.close(2)
+    expect people.record()[0] == "op incident_closed [r3] 2"
+    people.open("r4")
+    people.reinstate("r4")
+    people.close(3)
+    expect people.record()[0] == "op reinstated [r4]"
   })
 }

@@ -8,7 +8,8 @@ import ./access { Viewer }
 import ./community
 import ./levels { Feature, Level }
 import ./paging { Page, Wanted }
-import ./state { State, Suspension, account_id_of, database }
+import ./state { State, account_id_of, database }
+import ./suspensions { SuspensionView }
 import ./trust { Network }
 
 pub fn add_routes(edit router: http.Router<Text>) {
@@ -100,7 +101,7 @@ data Support is Json {
   chain_count: Size,
   chains: List<List<Text>>,
   narrows_to: List<Text>,
-  suspension: Suspension?,
+  suspension: SuspensionView?,
 }
 
 fn support_of(state: State, viewer: Viewer, name: Str, now: Moment) -> Support {
@@ -109,7 +110,13 @@ fn support_of(state: State, viewer: Viewer, name: Str, now: Moment) -> Support {
     result.name == name
       and result.level == community.level(state, now, name)
       and result.features == result.level.features()
-      and result.suspension == state.accounts.row(name)?.suspension
+  }
+
+  claim if succeeds {
+    match state.accounts.row(name)?.suspension {
+      some(suspension) => result.suspension == suspensions.view(state, suspension)
+      none => result.suspension is none
+    }
   }
 
   // The chains are real and independent, and there's no larger set.
@@ -136,7 +143,7 @@ fn support_of(state: State, viewer: Viewer, name: Str, now: Moment) -> Support {
     chain_count: chains.size,
     chains,
     narrows_to: network.bottlenecks(name),
-    suspension: account.suspension,
+    suspension: account.suspension.map(suspension => suspensions.view(state, suspension)),
   }
 }
 

@@ -10,7 +10,7 @@ import ./news { AboutMember, News }
 import ./notices
 import ./paging { Page, Wanted }
 import ./standing
-import ./state { Account, Entry, State, account_id_of, database }
+import ./state { Account, Entry, State, database }
 
 pub fn add_routes(edit router: http.Router<Text>) {
   router.with(access.open_to_operator_keys, group => group.read("GET /actions", list))
@@ -26,7 +26,7 @@ pub fn carry_out(edit state: State, edit tx: Tx, action: Action, names: [Text]) 
 
   if members.is_empty() { return }
   apply(edit state, action, members, tx.now)
-  operator = before.accounts.find(it => it.id, account_id_of(tx.user_id))?.0
+  operator = before.name_of(tx.user_id)
   state.record.insert(state.record.size(), Entry { at: tx.now, operator, action, members })
   for name in members { announce(edit state, edit tx, name, before.account(name)) }
 }

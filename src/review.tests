@@ -47,7 +47,7 @@ const size = 7
 
 fn change_at_random(edit state: State, edit rng: random.Rng) {
   (name, other) = ("{rng.below(size)}", "{rng.below(size)}")
-  suspension = Suspension { reason: "spam", since: today }
+  suspension = Suspension { since: today, holds: [:single("spam")] }
   about = AboutMember { member: name }
   match rng.below(16) {
     0 => {
@@ -204,7 +204,7 @@ test "a withdrawal by someone who was already suspended isn't blamed" {
   _ = run_review(edit state)
   state.accounts.put("3", Account {
     id: "3",
-    suspension: Suspension { reason: "spam", since: today },
+    suspension: Suspension { since: today, holds: [:single("spam")] },
   })
 
   _ = run_review(edit state)

@@ -14,10 +14,29 @@ const expiry_warning = 24h * 14
 pub const max_vouches_given = 100
 
 pub type Reason = Text where 1 <= it.size <= 1_000
-pub data Suspension { reason: Reason, since: Moment }
+
+// Something that keeps a member suspended.
+pub type Hold = single(Reason) | incident(id: Int)
+
+// `holds` are in the order that they were given, and the suspension ends when none is left.
+pub data Suspension { since: Moment, holds: List<Hold> } where not holds.is_empty()
+
+pub Suspension is store.Row {
+  version = 2
+
+  fn upgrade(take old: SuspensionV1) -> Suspension {
+    Suspension { since: old.since, holds: [:single(old.reason)] }
+  }
+}
+
+// A suspension as it was saved before there were incidents.
+data SuspensionV1 { reason: Reason, since: Moment }
+pub SuspensionV1 is store.Row
 
 // `id` is the one that sign-in knows the member by.
 pub data Account { id: Text, is_founder: Bool = false, suspension: Suspension? = none }
+
+pub fn Account.holds(self) -> List<Hold> { @suspension?.holds else [] }
 
 // The store only accepts an account's id from that member's own session. So an operator's key signs
 // in under the same id with this before it. No account's id has a colon.
@@ -107,6 +126,9 @@ pub data Summary {
 
 pub fn Summary.has_support(self) -> Bool { not @level.is_below(:vouched) }
 
+// Its members' accounts say whom it still holds. If that's nobody, it's closed.
+pub data Incident { operator: Text, opened_at: Moment, reason: Reason, members: List<Text> }
+
 // An entry in the record. `members` are those whose accounts the action changed.
 pub data Entry { at: Moment, operator: Text?, action: Action, members: List<Text> }
 
@@ -119,6 +141,7 @@ pub type State {
   pub vouches: store.Table<VouchKey, Vouch, store.InMemory, VouchIndexes> = store.Table(),
   pub notices: store.Table<NoticeKey, Private<Notice>, store.InMemory, NoticeIndexes> =
     store.Table(),
+  pub incidents: store.Table<Int, Incident> = store.Table(),
   pub record: store.Table<Int, Entry> = store.Table(),  // Its entries are numbered from 0.
   pub summaries: store.Table<Text, Summary> = store.Table(),
   pub unreviewed_losses: store.Table<Text, Loss> = store.Table(),
@@ -132,6 +155,15 @@ pub State is store.Tables
 
 pub fn State.account(self, name: Str) -> Account {
   @accounts.get(name) else panic("accounts are never deleted")
+}
+
+pub fn State.incident(self, id: Int) -> Incident {
+  @incidents.get(id) else panic("incidents are never deleted")
+}
+
+// The name of the account that a caller acts as. A job has none.
+pub fn State.name_of(self, caller_id: Str) -> Text? {
+  @accounts.find(it => it.id, account_id_of(caller_id))?.0
 }
 
 pub const database = saved_state.Database<State>.new()
@@ -161,6 +193,7 @@ pub State is saved_state.Stored {
       accounts,
       vouches,
       notices,
+      incidents,
       record,
       summaries: _,
       unreviewed_losses: _,
@@ -226,6 +259,10 @@ pub State is saved_state.Stored {
 
     kept_is_signed = tx.keeps_rule("an entry says who made the change, and when", is_signed)
     proved require kept_is_signed
+
+    terms_stay = incidents.all_old_rows(before.incidents, _ => false)
+    kept_terms_stay = tx.keeps_rule("an incident's terms never change", terms_stay)
+    proved require kept_terms_stay
 
     by_sponsor = vouches.all_changes(before.vouches, ((sponsor, _), earlier, later) => {
       has_expired = later is none and earlier is some(vouch) and vouch.expires_at <= tx.now

@@ -7,9 +7,10 @@ import ./reserved_names { ReservedNames }
 with settings.Given = settings.give(ReservedNames { names: Set.of(["git", "sid"]) })
 
 const today = Moment.epoch()
-const for_spam = Suspension { reason: "spam", since: today }
+const for_spam = Suspension { since: today, holds: [:single("spam")] }
 const suspending = Action.suspended(Grounds { reason: "spam" })
 const first_entry = Entry { at: today, operator: "ann", action: suspending, members: ["sid"] }
+const ring = Incident { operator: "ann", opened_at: today, reason: "ring", members: ["sid"] }
 
 // Returns whether the rules let `user_id` make this edit to a State in which Ann vouches for Bo,
 // and so does Sid, who is suspended. It also has the members m0 to m100.
@@ -18,6 +19,7 @@ fn is_allowed(user_id: Str, role: Int = 0, make_edit: fn(edit State)) -> Bool {
   for name in ["ann", "bo"] { before.accounts.insert(name, Account { id: name }) }
   for i in 0..=100 { before.accounts.insert("m{i}", Account { id: "m{i}" }) }
   before.accounts.insert("sid", Account { id: "sid", suspension: for_spam })
+  before.incidents.insert(1, ring)
   before.record.insert(0, first_entry)
   for name in ["ann", "sid"] {
     before.vouches.insert((name, "bo"), Vouch { expires_at: today + 1h })
@@ -92,6 +94,12 @@ test "an entry is never changed or dropped" {
   forged = Entry { ..first_entry, members: ["bo"] }
   expect not is_allowed("ann", role: 1, state => state.record.put(0, forged))
   expect not is_allowed("ann", role: 1, state => state.record.remove(0))
+}
+
+test "an incident's terms never change" {
+  edited = Incident { ..ring, reason: "spam" }
+  expect not is_allowed("ann", role: 1, state => state.incidents.put(1, edited))
+  expect not is_allowed("ann", role: 1, state => state.incidents.remove(1))
 }
 
 test "a suspended member's vouch can be withdrawn or reminded of, but not given or renewed" {

@@ -1,0 +1,84 @@
+// The routes by which operators suspend several members at once, and undo that.
+import error
+import json { Json }
+import server/http { Request, Response }
+import server/saved_state { Tx }
+import server/verbs { Verbs }
+import ./access { Operator }
+import ./actions { Action, Closing, Opening }
+import ./paging { Page, Wanted }
+import ./record
+import ./state { Incident, Reason, State, database }
+
+pub fn add_routes(edit router: http.Router<Text>) {
+  router.with(access.open_to_operator_keys, group => {
+    group.write("POST /incidents", post)
+    group.write("DELETE /incidents/:id", delete)
+    group.read("GET /incidents", list)
+    group.read("GET /incidents/:id", show)
+  })
+}
+
+pub type Suspects = List<Text>
+  where 1 <= it.size <= 200 and Set.of(it).size == it.size, "must be 1 to 200 different names"
+
+data NewIncident is Json { members: Suspects, reason: Reason }
+
+// Returns the incident's id.
+fn open(edit state: State, edit tx: Tx, new: NewIncident) -> Int {
+  (id, members) = (state.incidents.size() + 1, new.members.sorted())
+  action = Action.incident_opened(Opening { incident: id, reason: new.reason })
+  access.permit_action(state, tx.user_id, action, members)
+  operator = state.name_of(tx.user_id) else panic("an operator has an account")
+  state.incidents.insert(id, Incident { operator, opened_at: tx.now, reason: new.reason, members })
+  record.carry_out(edit state, edit tx, action, members)
+  id
+}
+
+fn close(edit state: State, edit tx: Tx, id: Int) {
+  members = state.incident(id).members
+  record.carry_out(edit state, edit tx, :incident_closed(Closing { incident: id }), members)
+}
+
+fn post(caller: Operator, request: Request, new: NewIncident) -> Response {
+  database.write(request, caller.staff, (state, tx) => {
+    id = open(edit state, edit tx, new)
+    http.json_of(201, view(state, id, state.incident(id)))
+  })
+}
+
+fn delete(caller: Operator, request: Request, id: Int) -> Response {
+  database.write(request, caller.staff, (state, tx) => {
+    access.permit_managing(state, tx.user_id)
+    _ = error.found(state.incidents.get(id))
+    close(edit state, edit tx, id)
+    http.empty(204)
+  })
+}
+
+data IncidentView is Json {
+  id: Int,
+  operator: Text,
+  opened_at: Moment,
+  reason: Reason,
+  members: List<Text>,
+  holds: List<Text>,
+}
+
+fn view(state: State, id: Int, incident: Incident) -> IncidentView {
+  Incident { operator, opened_at, reason, members } = incident
+  holds = members.filter(name => state.account(name).holds().has(:incident(id)))
+  IncidentView { id, operator, opened_at, reason, members, holds }
+}
+
+// Newest first.
+fn list(_: Operator, request: Request, wanted: Wanted) -> Page<IncidentView> {
+  database.read(request, state => {
+    rows = state.incidents.all().reversed()
+    Page(rows.page(wanted.from, wanted.limit, (id, incident) => view(state, id, incident)))
+  })
+}
+
+fn show(_: Operator, request: Request, id: Int) -> IncidentView {
+  database.read(request, state => view(state, id, error.found(state.incidents.get(id))))
+}
