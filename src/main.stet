@@ -44,6 +44,7 @@ import ./record
 import ./reserved_names
 import ./review
 import ./state { database, operator_role }
+import ./suspensions
 import ./trust
 import ./vouches
 
@@ -80,6 +81,7 @@ fn add_routes(edit router: http.Router<Text>, review_batch_size: Int) {
   operators.add_routes(edit router)
   profiles.add_routes(edit router)
   record.add_routes(edit router)
+  suspensions.add_routes(edit router)
   vouches.add_routes(edit router)
   review.add_job(edit router, review_batch_size)
   router.health("/healthz", () => true)

@@ -325,19 +325,24 @@ test "an operator's key manages members, and the computer's key reads their leve
 const public_routes: List<Text> = ["POST /join", "POST /login", "GET /healthz"]
 const computer_routes: List<Text> = ["GET /members", "GET /members/:name"]
 
-const operator_routes: List<Text> = computer_routes + [
-  "GET /members/:name/support",
+// These are for operators alone, even where a member asks about themselves.
+const abuse_routes: List<Text> = [
   "GET /members/:name/vouches",
   "GET /members/:name/sponsors",
-  "PUT /founders/:name",
-  "DELETE /founders/:name",
-  "PUT /suspensions/:name",
-  "DELETE /suspensions/:name",
   "POST /incidents",
   "GET /incidents",
   "GET /incidents/:id",
   "DELETE /incidents/:id",
+  "GET /suspensions",
   "GET /actions",
+]
+
+const operator_routes: List<Text> = computer_routes + abuse_routes + [
+  "GET /members/:name/support",
+  "PUT /founders/:name",
+  "DELETE /founders/:name",
+  "PUT /suspensions/:name",
+  "DELETE /suspensions/:name",
 ]
 
 // The paths that a route serves, for these members or for the first incident.
@@ -1086,8 +1091,8 @@ test "an operator traces a member's vouches and sponsors, as that member sees th
 }
 
 // The record's entries, newest first, each as its values but the time.
-fn People.record(self, operator: Str = "op") -> List<Text> {
-  page = json.parse(@named(operator).get("/actions?limit=100").body)
+fn People.record(self) -> List<Text> {
+  page = json.parse(@named("op").get("/actions?limit=100").body)
   page.at("items").items().map(entry => {
     fields = ["operator", "action", "members", "reason", "incident"]
     values =
@@ -1248,6 +1253,14 @@ test "a member stays suspended while anything holds them" with scenarios {
     next = operator.get("/incidents?limit=1").text_at("next")
     expect column(operator.get("/incidents?from={next}"), "reason") == ["ring"]
 
+    listed = operator.get("/suspensions")
+    expect column(listed, "name") == ["r1", "r2", "r3"]
+    expect column(listed, "suspension.reason") == ["ring", "mining", "mining"]
+    expect List.filled_by(3, at => listed.json_at("items.{at}.incidents"))
+      == ["[1]", "[1,2]", "[2]"]
+    rest = operator.get("/suspensions?limit=2").text_at("next")
+    expect column(operator.get("/suspensions?from={rest}"), "name") == ["r3"]
+
     let_review_finish()
     inboxes = scenarios.stored_rows("notices")
     people.close(1)
@@ -1267,5 +1280,58 @@ test "a member stays suspended while anything holds them" with scenarios {
     people.reinstate("r4")
     people.close(3)
     expect people.record()[0] == "op reinstated [r4]"
+  })
+}
+
+// Expects 403 from each of `abuse_routes`, and returns the errors' codes.
+fn refusals_of(client: TestClient) -> Set<Text> {
+  var codes = Set<Text>()
+  for (method, pattern) in scenarios.served_routes() {
+    route = "{method} {pattern}"
+    if not abuse_routes.has(route) { continue }
+    for path in scenarios.fill_in_path(pattern, ["dan", "fay", "op", "1", "9"]) {
+      for body in ["", body_for(route)] {
+        reply = client.call(method, path, body)
+        expect reply.status() == 403
+        codes.add(reply.text_at("error"))
+      }
+    }
+  }
+
+  codes
+}
+
+test "members and the computer are refused, whether or not what they ask for exists"
+    with scenarios {
+  with_keys(() => {
+    people = fooled_by_a_ring()
+    people.open("r1")
+    for client in [people.named("dan"), people.named("fay"), bearer_of(computer_key)] {
+      expect not refusals_of(client).is_empty()
+    }
+  })
+}
+
+test "an incident takes away a founder's and an operator's powers, as any suspension does"
+    with scenarios {
+  with_keys(() => {
+    people = fooled_by_a_ring()
+    add_second_operator_with_key()
+    second = bearer_of(other_key)
+    before = second.get("/members").body
+    expect second.post("/incidents", incident_for("op fay")).text_at("operator") == "op2"
+    expect second.get("/actions").text_at("items.0.operator") == "op2"
+
+    let_review_finish()
+    for name in names_in("ann bob cat dan r1 r2 r3 r4") {
+      expect people.level(name) == "newcomer" and people.told(name, "support_weakened") == 1
+    }
+
+    for client in [people.named("op"), bearer_of(op_key)] {
+      expect refusals_of(client).keys() == ["suspended"]
+    }
+
+    expect second.delete("/incidents/1").status() == 204
+    expect people.level("fay") == "founder" and second.get("/members").body == before
   })
 }

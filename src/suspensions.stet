@@ -1,6 +1,14 @@
-// How a suspension is shown.
+// How a suspension is shown, and the list of who is suspended.
 import json { Json }
-import ./state { Reason, State, Suspension }
+import server/http { Request }
+import server/verbs { Verbs }
+import ./access { Operator }
+import ./paging { Page, Wanted }
+import ./state { Account, Reason, State, Suspension, database }
+
+pub fn add_routes(edit router: http.Router<Text>) {
+  router.with(access.open_to_operator_keys, group => group.read("GET /suspensions", list))
+}
 
 // The member sees this, so it names no incident and nobody else.
 pub data SuspensionView { reason: Reason, since: Moment }
@@ -14,4 +22,20 @@ pub fn view(state: State, suspension: Suspension) -> SuspensionView {
   }
 
   SuspensionView { reason, since }
+}
+
+data SuspendedMember is Json { name: Text, suspension: SuspensionView, incidents: List<Int> }
+
+fn suspended_member(state: State, name: Str, account: Account) -> SuspendedMember? {
+  suspension = try account.suspension
+  incidents =
+    suspension.holds.filter_map(hold => if hold is :incident(id) { some(id) } else { none })
+  SuspendedMember { name, suspension: view(state, suspension), incidents }
+}
+
+fn list(_: Operator, request: Request, wanted: Wanted) -> Page<SuspendedMember> {
+  database.read(request, state => {
+    rows = state.accounts.all_by(it => it.suspended)
+    Page(rows.page(wanted.from, wanted.limit, (name, row) => suspended_member(state, name, row)))
+  })
 }
