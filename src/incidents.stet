@@ -2,6 +2,7 @@
 import error
 import json { Json }
 import server/http { Request, Response }
+import server/jobs
 import server/saved_state { Tx }
 import server/verbs { Verbs }
 import ./access { Operator }
@@ -17,20 +18,29 @@ pub fn add_routes(edit router: http.Router<Text>) {
     group.read("GET /incidents", list)
     group.read("GET /incidents/:id", show)
   })
+
+  router.background(
+    () => jobs.when_due(database, state => state.incidents.times(it => it.due), close_on_time)
+  )
 }
 
 pub type Suspects = List<Text>
   where 1 <= it.size <= 200 and Set.of(it).size == it.size, "must be 1 to 200 different names"
 
-data NewIncident is Json { members: Suspects, reason: Reason }
+data NewIncident is Json { members: Suspects, reason: Reason, until: Moment? }
 
 // Returns the incident's id.
 fn open(edit state: State, edit tx: Tx, new: NewIncident) -> Int {
-  (id, members) = (state.incidents.size() + 1, new.members.sorted())
-  action = Action.incident_opened(Opening { incident: id, reason: new.reason })
+  NewIncident { members: names, reason, until } = new
+  if until is some(time) and time <= tx.now {
+    fail error.bad_request("`until` has to be in the future.")
+  }
+
+  (id, members) = (state.incidents.size() + 1, names.sorted())
+  action = Action.incident_opened(Opening { incident: id, reason })
   access.permit_action(state, tx.user_id, action, members)
   operator = state.name_of(tx.user_id) else panic("an operator has an account")
-  state.incidents.insert(id, Incident { operator, opened_at: tx.now, reason: new.reason, members })
+  state.incidents.insert(id, Incident { operator, opened_at: tx.now, reason, until, members })
   record.carry_out(edit state, edit tx, action, members)
   id
 }
@@ -38,6 +48,15 @@ fn open(edit state: State, edit tx: Tx, new: NewIncident) -> Int {
 fn close(edit state: State, edit tx: Tx, id: Int) {
   members = state.incident(id).members
   record.carry_out(edit state, edit tx, :incident_closed(Closing { incident: id }), members)
+}
+
+// If the clock has just been set back, this fails and is tried again.
+fn close_on_time(edit state: State, edit tx: Tx, id: Int) {
+  incident = state.incident(id)
+  if not incident.is_due(tx.now) { fail error.unavailable() }
+  tx.allow_when_full()
+  state.incidents.put(id, Incident { ..incident, has_timer_run: true })
+  close(edit state, edit tx, id)
 }
 
 fn post(caller: Operator, request: Request, new: NewIncident) -> Response {
@@ -61,14 +80,15 @@ data IncidentView is Json {
   operator: Text,
   opened_at: Moment,
   reason: Reason,
+  until: Moment?,
   members: List<Text>,
   holds: List<Text>,
 }
 
 fn view(state: State, id: Int, incident: Incident) -> IncidentView {
-  Incident { operator, opened_at, reason, members } = incident
+  Incident { operator, opened_at, reason, until, members, has_timer_run: _ } = incident
   holds = members.filter(name => state.account(name).holds().has(:incident(id)))
-  IncidentView { id, operator, opened_at, reason, members, holds }
+  IncidentView { id, operator, opened_at, reason, until, members, holds }
 }
 
 // Newest first.

@@ -10,6 +10,8 @@
 // - Someone joins under a reserved name. `State.rules` refuses that too.
 // - A founder or a suspension changes off the record or under another's name, or an entry is
 //   changed or dropped. `State.rules` refuses those too.
+// - An incident is half applied, or a suspension ends without an operator before its time.
+//   `State.rules` refuses those too.
 // - Support weakens without notice. `State.add_to_change` asks for a review after every change that
 //   could weaken it.
 // - Someone reads another's notices or chains. access.stet refuses that, and the claims below leave

@@ -1137,13 +1137,16 @@ test "each request that changes something adds one entry to the record" with sce
 
 fn names_in(text: Str) -> List<Text> { text.words().map(name => copy name) }
 
-fn incident_for(names: Str, reason: Str = "ring") -> Text {
-  json.object().put("members", names_in(names)).put("reason", reason).finish()
+fn incident_for(names: Str, reason: Str = "ring", until: Text? = none) -> Text {
+  body = json.object().put("members", names_in(names)).put("reason", reason)
+  if until is some(time) { body.put("until", time).finish() } else { body.finish() }
 }
 
-fn People.open(self, names: Str, reason: Str = "ring") {
-  expect @named("op").post("/incidents", incident_for(names, reason)).status() == 201
+fn People.open(self, names: Str, reason: Str = "ring", until: Text? = none) {
+  expect @named("op").post("/incidents", incident_for(names, reason, until)).status() == 201
 }
+
+fn from_now(time: Duration) -> Text { "{Moment.from_ms(checkpoint().at) + time}" }
 
 fn People.close(self, id: Int) {
   expect @named("op").delete("/incidents/{id}").status() == 204
@@ -1228,6 +1231,12 @@ test "an incident that's refused changes nothing, and uses no id" with scenarios
       expect operator.post("/incidents", incident_for("op")).text_at("error") == "own_account"
       expect operator.post("/incidents", `{"members":["zed"]}`).status() == 400
       expect operator.post("/incidents", incident_for("r1", reason: "")).status() == 400
+      for until in [from_now(-1h), from_now(0s), "tomorrow", "2030-01-01", ""] {
+        for names in ["r1", "zed", "op"] {
+          expect operator.post("/incidents", incident_for(names, until: until)).status() == 400
+        }
+      }
+
       for id in ["1", "0", "-1", "first"] {
         expect operator.get("/incidents/{id}").status() == 404
         expect operator.delete("/incidents/{id}").status() == 404
@@ -1333,5 +1342,79 @@ test "an incident takes away a founder's and an operator's powers, as any suspen
 
     expect second.delete("/incidents/1").status() == 204
     expect people.level("fay") == "founder" and second.get("/members").body == before
+  })
+}
+
+test "an incident closes at its time, or at the next start, and never early" with scenarios {
+  is_also_single = each(false, true)
+  with_server(() => {
+    people = fooled_by_a_ring()
+    (dan, later) = (people.named("dan"), from_now(day * 14))
+    if is_also_single { people.suspend("dan") }
+    people.open("ann dan", until: from_now(day * 7))
+    people.open("dan", until: later)
+    expect people.named("op").get("/incidents/2").text_at("until") == later
+    shown = json.parse(dan.get("/me").json_at("suspension"))
+    expect shown.at("until").opt_text() == if is_also_single { none } else { some(later) }
+
+    move_clock(day * 7 - 10s)
+    wait(9s)
+    expect people.level("ann") == "suspended"
+    wait(5s)
+    expect people.level("ann") == "vouched" and people.level("dan") == "suspended"
+
+    move_clock(day * 6)
+    kill()
+    move_clock(day * 2)
+    start([])
+    wait(5s)
+    expect people.level("dan") == if is_also_single { "suspended" } else { "established" }
+    expect subjects_of(dan, "member_reinstated")
+      == names_in(if is_also_single { "ann" } else { "ann dan" })
+    expect people.record()[..2] == ["incident_closed [dan] 2", "incident_closed [ann,dan] 1"]
+  })
+}
+
+// Whom the member's notices of this type are about, oldest first.
+fn subjects_of(client: TestClient, kind: Str) -> List<Text> {
+  inbox = client.get("/me/notices?limit=100")
+  var subjects = List<Text>()
+  for at, each in reverse column(inbox, "type") {
+    if each == kind { subjects.push(inbox.text_at("items.{at}.member")) }
+  }
+
+  subjects
+}
+
+test "an `until` may be finer than a millisecond, in another zone or far away" with scenarios {
+  with_server(() => {
+    people = community("", "ann bo", "")
+    people.open("ann", until: "9999-12-31T23:59:59.999Z")
+    people.open("ann", until: "2030-01-01T01:00:00+01:00")
+    people.open("ann bo", until: from_now(1s).replace("Z", "500Z"))
+    expect people.named("op").get("/incidents/2").text_at("until") == "2030-01-01T00:00:00.000Z"
+    expect people.named("ann").get("/me").text_at("suspension.until") == "9999-12-31T23:59:59.999Z"
+    wait(5s)
+    expect people.level("ann") == "suspended" and people.level("bo") == "newcomer"
+
+    // In UTC this is in the year 10000.
+    people.open("bo", until: "9999-12-31T23:59:59-01:00")
+    start([])
+    expect people.named("bo").get("/me").text_at("suspension.until")
+      == "+010000-01-01T00:59:59.000Z"
+  })
+}
+
+test "the time of an incident that's already closed ends nothing and isn't recorded"
+    with scenarios {
+  with_server(() => {
+    people = community("", "ann bo", "")
+    for name in ["ann", "bo"] { people.open(name, until: from_now(10s)) }
+    people.close(1)
+    people.reinstate("bo")
+    people.open("ann bo")
+    before = people.record()
+    wait(20s)
+    expect people.record() == before and people.holds(3) == `["ann","bo"]`
   })
 }

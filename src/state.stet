@@ -127,7 +127,25 @@ pub data Summary {
 pub fn Summary.has_support(self) -> Bool { not @level.is_below(:vouched) }
 
 // Its members' accounts say whom it still holds. If that's nobody, it's closed.
-pub data Incident { operator: Text, opened_at: Moment, reason: Reason, members: List<Text> }
+pub data Incident {
+  operator: Text,
+  opened_at: Moment,
+  reason: Reason,
+  until: Moment? = none,
+  members: List<Text>,
+  has_timer_run: Bool = false,
+}
+
+pub fn Incident.is_due(self, now: Moment) -> Bool { @until is some(until) and until <= now }
+
+pub data IncidentIndexes { due: store.Due }
+
+pub IncidentIndexes is store.Indexes<Int, Incident> {
+  fn add_keys(edit self, _id: Int, incident: Incident) {
+    // A change's time is in whole milliseconds, and `until` may be finer.
+    if not incident.has_timer_run { @due.add(incident.until?.round_up(1ms)) }
+  }
+}
 
 // An entry in the record. `members` are those whose accounts the action changed.
 pub data Entry { at: Moment, operator: Text?, action: Action, members: List<Text> }
@@ -141,7 +159,7 @@ pub type State {
   pub vouches: store.Table<VouchKey, Vouch, store.InMemory, VouchIndexes> = store.Table(),
   pub notices: store.Table<NoticeKey, Private<Notice>, store.InMemory, NoticeIndexes> =
     store.Table(),
-  pub incidents: store.Table<Int, Incident> = store.Table(),
+  pub incidents: store.Table<Int, Incident, store.InMemory, IncidentIndexes> = store.Table(),
   pub record: store.Table<Int, Entry> = store.Table(),  // Its entries are numbered from 0.
   pub summaries: store.Table<Text, Summary> = store.Table(),
   pub unreviewed_losses: store.Table<Text, Loss> = store.Table(),
@@ -221,20 +239,27 @@ pub State is saved_state.Stored {
       earlier is none and later is some(Account { is_founder: false, suspension: none, .. })
     })
 
-    by_operator = only_sign_ups or tx.role >= operator_role
+    // An operator set this closing's time, and `is_recorded` below lets it do nothing else.
+    new_entry = record.get(before.record.size())
+    is_timed_closing = tx.user_id == ""
+      and new_entry is some(Entry { action: :incident_closed(closing), .. })
+      and before.incidents.get(closing.incident)?.until is some(until)
+      and until <= tx.now
+
+    by_operator = only_sign_ups or is_timed_closing or tx.role >= operator_role
     kept_by_operator =
       tx.keeps_rule("only an operator changes who is a founder or is suspended", by_operator)
     proved require kept_by_operator
 
     // This looks at the account as it was, or a suspended operator could reinstate themselves.
     in_good_standing = only_sign_ups
+      or is_timed_closing
       or before.accounts.find(it => it.id, account_id_of(tx.user_id))
         is some((_, Account { suspension: none, .. }))
 
     kept_in_good_standing = tx.keeps_rule("a suspended operator has no powers", in_good_standing)
     proved require kept_in_good_standing
 
-    new_entry = record.get(before.record.size())
     is_recorded = only_sign_ups or accounts.all_changes(before.accounts, (name, earlier, later) => {
       new_entry is some(entry)
         and entry.members.has(name)
@@ -260,7 +285,21 @@ pub State is saved_state.Stored {
     kept_is_signed = tx.keeps_rule("an entry says who made the change, and when", is_signed)
     proved require kept_is_signed
 
-    terms_stay = incidents.all_old_rows(before.incidents, _ => false)
+    holds_all = incidents.all_changes(before.incidents, (id, earlier, later) => {
+      earlier is not none
+        or (later is some(incident) and incident.members.all(name => {
+          accounts.get(name) is some(account) and account.holds().has(:incident(id))
+        }))
+    })
+
+    kept_holds_all = tx.keeps_rule("an incident begins by holding all of its members", holds_all)
+    proved require kept_holds_all
+
+    terms_stay = incidents.all_changes(before.incidents, (_, earlier, later) => {
+      earlier is none
+        or later == earlier.map(incident => Incident { ..incident, has_timer_run: true })
+    })
+
     kept_terms_stay = tx.keeps_rule("an incident's terms never change", terms_stay)
     proved require kept_terms_stay
 

@@ -1,13 +1,18 @@
 // These tests break each rule in `State.rules` on purpose. The routes never do, so nothing else
 // would notice if a rule were weakened or removed.
 import settings
-import ./actions { Grounds }
+import ./actions { Closing, Grounds, Opening }
 import ./reserved_names { ReservedNames }
 
 with settings.Given = settings.give(ReservedNames { names: Set.of(["git", "sid"]) })
 
 const today = Moment.epoch()
-const for_spam = Suspension { since: today, holds: [:single("spam")] }
+
+const for_spam = Suspension {
+  since: today,
+  holds: [:single("spam"), :incident(1), :incident(2), :incident(3)],
+}
+
 const suspending = Action.suspended(Grounds { reason: "spam" })
 const first_entry = Entry { at: today, operator: "ann", action: suspending, members: ["sid"] }
 const ring = Incident { operator: "ann", opened_at: today, reason: "ring", members: ["sid"] }
@@ -20,6 +25,8 @@ fn is_allowed(user_id: Str, role: Int = 0, make_edit: fn(edit State)) -> Bool {
   for i in 0..=100 { before.accounts.insert("m{i}", Account { id: "m{i}" }) }
   before.accounts.insert("sid", Account { id: "sid", suspension: for_spam })
   before.incidents.insert(1, ring)
+  before.incidents.insert(2, Incident { ..ring, until: today })
+  before.incidents.insert(3, Incident { ..ring, until: today + 1ms })
   before.record.insert(0, first_entry)
   for name in ["ann", "sid"] {
     before.vouches.insert((name, "bo"), Vouch { expires_at: today + 1h })
@@ -96,8 +103,31 @@ test "an entry is never changed or dropped" {
   expect not is_allowed("ann", role: 1, state => state.record.remove(0))
 }
 
+test "without an operator, a hold only ends by itself, when its own incident's time has come" {
+  id = each(1, 2, 3)
+  closing = Action.incident_closed(Closing { incident: id })
+  expect is_allowed("", state => act(edit state, none, closing, "sid")) == (id == 2)
+  expect not is_allowed("bo", state => act(edit state, "bo", closing, "sid"))
+  expect not is_allowed("sid", role: 1, state => act(edit state, "sid", closing, "sid"))
+  expect not is_allowed("", state => act(edit state, none, :reinstated, "sid"))
+  expect not is_allowed("", state => {
+    act(edit state, none, closing, "sid")
+    state.accounts.put("sid", Account { id: "sid" })
+  })
+}
+
+test "an incident begins by holding all of its members" {
+  members: List<Text> = each(["bo"], ["bo", "m0"], ["bo", "sid"])
+  is_saved = is_allowed("ann", role: 1, state => {
+    state.incidents.insert(4, Incident { ..ring, members })
+    act(edit state, "ann", :incident_opened(Opening { incident: 4, reason: "ring" }), "bo")
+  })
+
+  expect is_saved == (members == ["bo"])
+}
+
 test "an incident's terms never change" {
-  edited = Incident { ..ring, reason: "spam" }
+  edited = each(Incident { ..ring, reason: "spam" }, Incident { ..ring, until: today })
   expect not is_allowed("ann", role: 1, state => state.incidents.put(1, edited))
   expect not is_allowed("ann", role: 1, state => state.incidents.remove(1))
 }

@@ -4,24 +4,38 @@ import server/http { Request }
 import server/verbs { Verbs }
 import ./access { Operator }
 import ./paging { Page, Wanted }
-import ./state { Account, Reason, State, Suspension, database }
+import ./state { Account, Hold, Reason, State, Suspension, database }
 
 pub fn add_routes(edit router: http.Router<Text>) {
   router.with(access.open_to_operator_keys, group => group.read("GET /suspensions", list))
 }
 
 // The member sees this, so it names no incident and nobody else.
-pub data SuspensionView { reason: Reason, since: Moment }
+pub data SuspensionView { reason: Reason, since: Moment, until: Moment? }
 pub SuspensionView is Json
 
 pub fn view(state: State, suspension: Suspension) -> SuspensionView {
   Suspension { since, holds } = suspension
-  reason = match holds[holds.size - 1] {
-    :single(given) => given
+  ends = holds.filter_map(hold => end_of(state, hold))
+  SuspensionView {
+    reason: reason_for(state, holds[holds.size - 1]),
+    since,
+    until: if ends.size == holds.size { ends.max() } else { none },
+  }
+}
+
+fn reason_for(state: State, hold: Hold) -> Reason {
+  match hold {
+    :single(reason) => reason
     :incident(id) => state.incident(id).reason
   }
+}
 
-  SuspensionView { reason, since }
+fn end_of(state: State, hold: Hold) -> Moment? {
+  match hold {
+    :single(_) => none
+    :incident(id) => state.incident(id).until
+  }
 }
 
 data SuspendedMember is Json { name: Text, suspension: SuspensionView, incidents: List<Int> }
