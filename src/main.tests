@@ -1418,3 +1418,42 @@ test "the time of an incident that's already closed ends nothing and isn't recor
     expect people.record() == before and people.holds(3) == `["ann","bo"]`
   })
 }
+
+test "whatever fails, an incident is whole and recorded, and each of its notices comes once"
+    with scenarios {
+  set_time_limit(5m)
+  is_closing = each(false, true)
+  with_server(() => {
+    // The last of these is left for a second batch.
+    ring = List.filled_by(11, at => "r{at.zero_pad(2)}")
+    people = community("r10", "ann {ring[..10].join(" ")}", "r00>ann r10>ann")
+    operator = people.named("op")
+    if is_closing { people.open(ring.join(" "), until: from_now(3s)) }
+    let_review_finish()
+    is_answered = simulate(() => {
+      is_open =
+        is_closing or operator.post("/incidents", incident_for(ring.join(" "))).end is :status(201)
+      let_review_finish()
+      is_open
+    })
+
+    wait(2m)
+    is_saved = operator.get("/incidents/1").status() == 200
+    expect is_saved or not is_answered
+    expect column(operator.get("/suspensions"), "name")
+      == if is_saved and not is_closing { ring } else { [] }
+
+    entries = [
+      "incident_closed [{ring.join(",")}] 1",
+      "op incident_opened [{ring.join(",")}] ring 1",
+      "op founder_named [r10]",
+    ]
+
+    expect people.record() == entries.last_items(1 + Int(is_saved) + Int(is_closing))
+    (ann, sponsors) = (people.named("ann"), names_in("r00 r10"))
+    expect subjects_of(ann, "member_suspended") == if is_saved { sponsors } else { [] }
+    expect subjects_of(ann, "member_reinstated") == if is_closing { sponsors } else { [] }
+    expect people.told("ann", "support_weakened") == Int(is_saved)
+    if is_saved { expect notice_types(ann)[2] == "support_weakened" }
+  })
+}

@@ -6,10 +6,9 @@ import server/saved_state { Tx }
 import server/verbs { Verbs }
 import ./access { Operator }
 import ./actions { Action }
+import ./announcements
 import ./news { AboutMember, News }
-import ./notices
 import ./paging { Page, Wanted }
-import ./standing
 import ./state { Account, Entry, State, database }
 
 pub fn add_routes(edit router: http.Router<Text>) {
@@ -28,7 +27,7 @@ pub fn carry_out(edit state: State, edit tx: Tx, action: Action, names: [Text]) 
   apply(edit state, action, members, tx.now)
   operator = before.name_of(tx.user_id)
   state.record.insert(state.record.size(), Entry { at: tx.now, operator, action, members })
-  for name in members { announce(edit state, edit tx, name, before.account(name)) }
+  announce(edit state, edit tx, before, members)
 }
 
 fn apply(edit state: State, action: Action, names: [Text], now: Moment) {
@@ -38,14 +37,15 @@ fn apply(edit state: State, action: Action, names: [Text], now: Moment) {
   }
 }
 
-// Tells the member, and those whom they vouch for.
-fn announce(edit state: State, edit tx: Tx, name: Str, earlier: Account) {
-  news = news_of(name, earlier, state.account(name)) else return
-  if news.loss() is some(loss) { state.unreviewed_losses.insert(tx.new_id(), loss) }
-  notices.send(edit state, edit tx, name, news)
-  for member in standing.vouched_by(state, name, tx.now) {
-    notices.send(edit state, edit tx, member, news)
+fn announce(edit state: State, edit tx: Tx, before: State, names: [Text]) {
+  var items = List<(Text, News)>()
+  for name in names {
+    news = news_of(name, before.account(name), state.account(name)) else continue
+    if news.loss() is some(loss) { state.unreviewed_losses.insert(tx.new_id(), loss) }
+    items.push((name, news))
   }
+
+  announcements.make(edit state, edit tx, items)
 }
 
 fn news_of(name: Str, earlier: Account, later: Account) -> News? {

@@ -9,6 +9,7 @@ import server/http
 import server/jobs { Queue }
 import server/rules
 import server/saved_state { Tx }
+import ./announcements
 import ./community
 import ./levels
 import ./news { AboutVouch, Loss, Weakening }
@@ -37,7 +38,7 @@ pub fn add_job(edit router: http.Router<Text>, batch_size: Int) {
 
 // Returns the revision that it reviewed.
 fn review(batch_size: Int) -> Int {
-  (snapshot, now) = (database.state(), Clock.now())
+  (snapshot, now) = (state_once_announced(), Clock.now())
   steps = cores.compute(() => plan(snapshot, now)) else fail error.unavailable()
   for batch in steps.chunks(batch_size) {
     database.change(rules.no_caller(), (state, tx) => {
@@ -46,6 +47,18 @@ fn review(batch_size: Int) -> Int {
   }
 
   snapshot.revision
+}
+
+// Members hear of a suspension before they hear what it has cost them.
+fn state_once_announced() -> Frozen<State> {
+  loop {
+    snapshot = database.state()
+    if snapshot.unsent_announcements.size() == 0 { return snapshot }
+    database.change(
+      rules.no_caller(),
+      (state, tx) => announcements.send_next_batch(edit state, edit tx),
+    )
+  }
 }
 
 fn finish(edit state: State, edit tx: Tx, _job: Text, reviewed: Int) {

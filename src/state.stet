@@ -115,6 +115,9 @@ pub NoticeIndexes is store.Indexes<NoticeKey, Private<Notice>> {
   }
 }
 
+// News of one member, and the names of those who are still to be told.
+pub data Announcement { news: News, readers: List<Text> }
+
 // A member's support as of the last review, for the next one to compare with. It never decides what
 // they may do. `narrows_to` may be only the nearest of their bottlenecks.
 pub data Summary {
@@ -164,6 +167,9 @@ pub type State {
   pub summaries: store.Table<Text, Summary> = store.Table(),
   pub unreviewed_losses: store.Table<Text, Loss> = store.Table(),
   pub revision: Int = 0,  // This counts the changes that may affect someone's support.
+
+  // These are kept by the member whom they're about, and then in the order that they were made.
+  pub unsent_announcements: store.Table<(Text, Text), Announcement> = store.Table(),
 
   // The fingerprint of the network that `summaries` describes, or none if a review is half saved.
   pub reviewed_network: [u8; 32]? = none,
@@ -216,6 +222,7 @@ pub State is saved_state.Stored {
       summaries: _,
       unreviewed_losses: _,
       revision: _,
+      unsent_announcements: _,
       reviewed_network: _,
     } = after
 
