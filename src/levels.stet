@@ -39,6 +39,10 @@ pub fn Level.features(self) -> List<Feature> {
   Feature.all.filter(feature => @unlocks(feature))
 }
 
+pub fn Level.features_lost_at(self, other: Level) -> List<Feature> {
+  @features().filter(feature => not other.unlocks(feature))
+}
+
 claim every count: Size { earned_by(count) == earned_by(min(count, chains_for_trust)) }
 claim every count: Size { earned_by(count).unlocks(:host_services) == (count >= 3) }
 claim every count: Size { earned_by(count).unlocks(:shell) }

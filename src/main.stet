@@ -41,6 +41,7 @@ import ./incidents
 import ./keyring
 import ./notices
 import ./operators
+import ./previews
 import ./profiles
 import ./record
 import ./reserved_names
@@ -81,6 +82,7 @@ fn add_routes(edit router: http.Router<Text>, review_batch_size: Int) {
   incidents.add_routes(edit router)
   notices.add_routes(edit router)
   operators.add_routes(edit router)
+  previews.add_routes(edit router)
   profiles.add_routes(edit router)
   record.add_routes(edit router)
   suspensions.add_routes(edit router)

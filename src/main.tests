@@ -329,6 +329,7 @@ const computer_routes: List<Text> = ["GET /members", "GET /members/:name"]
 const abuse_routes: List<Text> = [
   "GET /members/:name/vouches",
   "GET /members/:name/sponsors",
+  "POST /previews",
   "POST /incidents",
   "GET /incidents",
   "GET /incidents/:id",
@@ -351,6 +352,7 @@ fn paths_of(pattern: Str, names: List<Text>) -> List<Text> {
 }
 
 table body_for(route: Str) -> Str {
+  "POST /previews"         => `{"members":["bo"]}`
   "PUT /suspensions/:name" => `{"reason":"x"}`
   "POST /incidents"        => `{"members":["bo"],"reason":"x"}`
   else                     => ""
@@ -1034,6 +1036,7 @@ fn set_up_customer(name: Str) -> Customer {
     staff_only: [
       "/founders/*",
       "/suspensions/*",
+      "/previews",
       "/incidents/*",
       "/actions",
       "/members/:name/vouches",
@@ -1090,15 +1093,17 @@ test "an operator traces a member's vouches and sponsors, as that member sees th
   })
 }
 
-// The record's entries, newest first, each as its values but the time.
-fn People.record(self) -> List<Text> {
-  page = json.parse(@named("op").get("/actions?limit=100").body)
-  page.at("items").items().map(entry => {
-    fields = ["operator", "action", "members", "reason", "incident"]
-    values =
-      fields.filter(field => entry.at(field).has_value()).map(field => entry.at(field).json())
+// Each item of a list in the reply, as the values of those of these fields that it has.
+fn lines_of(reply: Reply, list: Str, fields: Str) -> List<Text> {
+  body = json.parse(reply.body)
+  body.at(list).items().map(item => {
+    values = fields.words().filter_map(field => item.get(field)?.json())
     values.join(" ").replace(`"`, "")
   })
+}
+
+fn People.record(self) -> List<Text> {
+  lines_of(@named("op").get("/actions"), "items", "operator action members reason incident")
 }
 
 test "each request that changes something adds one entry to the record" with scenarios {
@@ -1181,6 +1186,7 @@ test "an incident suspends a whole ring, and closing it undoes that" with scenar
     }
 
     expect people.level("dan") == "established" and notice_types(people.named("dan")).is_empty()
+    expect people.preview("r1").is_empty()
     for _ in 0..2 { people.close(1) }
     let_review_finish()
     for name in ring {
@@ -1455,5 +1461,50 @@ test "whatever fails, an incident is whole and recorded, and each of its notices
     expect subjects_of(ann, "member_reinstated") == if is_closing { sponsors } else { [] }
     expect people.told("ann", "support_weakened") == Int(is_saved)
     if is_saved { expect notice_types(ann)[2] == "support_weakened" }
+  })
+}
+
+fn preview_for(names: Str) -> Text { json.object().put("members", names_in(names)).finish() }
+
+fn People.preview(self, names: Str) -> List<Text> {
+  reply = @named("op").post("/previews", preview_for(names))
+  expect reply.status() == 200
+  lines_of(reply, "changes", "name level new_level loses")
+}
+
+test "a preview shows who would lose what, and changes nothing" with scenarios {
+  with_keys(() => {
+    people = fooled_by_a_ring()
+    rows = scenarios.stored_rows()
+    ring = names_in("r1 r2 r3 r4")
+    expect people.preview("cat bob ann")
+      == [
+        "ann vouched suspended [shell,web_page]",
+        "bob vouched suspended [shell,web_page]",
+        "cat vouched suspended [shell,web_page]",
+        "dan established newcomer [web_page,outbound_network]",
+      ] + ring.map(name => "{name} trusted newcomer [web_page,outbound_network,host_services]")
+
+    expect people.preview("r1 r2 r3") == [
+      "r1 trusted suspended [shell,web_page,outbound_network,host_services]",
+      "r2 trusted suspended [shell,web_page,outbound_network,host_services]",
+      "r3 trusted suspended [shell,web_page,outbound_network,host_services]",
+      "r4 trusted newcomer [web_page,outbound_network,host_services]",
+    ]
+
+    expect people.preview("ann")
+      == ["ann vouched suspended [shell,web_page]", "dan established vouched [outbound_network]"]
+        + ring.map(name => "{name} trusted established [host_services]")
+
+    for operator in [people.named("op"), bearer_of(op_key)] {
+      for (names, status) in bad_suspects() {
+        expect operator.post("/previews", preview_for(names)).status() == status
+      }
+
+      expect operator.post("/previews", preview_for("op")).text_at("error") == "own_account"
+    }
+
+    let_review_finish()
+    expect scenarios.stored_rows() == rows
   })
 }

@@ -31,12 +31,12 @@ pub fn add_routes(edit router: http.Router<Text>) {
 const max_reads_per_caller = 2
 
 // Without a limit, one account could take every core by asking on many connections.
-inline fn read_in_turn<T: Copy + Owned>(
-  caller: SignedIn<Text>,
+pub inline fn read_in_turn<T: Copy + Owned>(
+  caller_id: Str,
   request: Request,
   answer: pure fn(State, Moment) -> T fails error.Error,
 ) -> T {
-  reply = slots.run_when_free(account_id_of(caller.id), () => max_reads_per_caller, 20s, () => {
+  reply = slots.run_when_free(account_id_of(caller_id), () => max_reads_per_caller, 20s, () => {
     now = Clock.now()  // A vouch may have expired during the wait.
     database.read(request, state => answer(state, now))
   })
@@ -73,7 +73,7 @@ fn list(caller: SignedIn<Text>, request: Request, wanted: Wanted) -> Page<Profil
     }
   }
 
-  read_in_turn(caller, request, (state, now) => page_of_profiles(state, wanted, now))
+  read_in_turn(caller.id, request, (state, now) => page_of_profiles(state, wanted, now))
 }
 
 fn profile_of(state: State, name: Str, now: Moment) -> Profile {
@@ -91,7 +91,7 @@ fn show(caller: SignedIn<Text>, request: Request, name: Str) -> Profile {
     }
   }
 
-  read_in_turn(caller, request, (state, now) => profile_of(state, name, now))
+  read_in_turn(caller.id, request, (state, now) => profile_of(state, name, now))
 }
 
 data Support is Json {
@@ -158,7 +158,7 @@ fn show_support(caller: SignedIn<Text>, request: Request, name: Str) -> Support 
   }
 
   read_in_turn(
-    caller,
+    caller.id,
     request,
     (state, now) => support_of(state, access.viewer_for(state, caller), name, now),
   )
@@ -174,7 +174,7 @@ fn show_own_support(caller: SignedIn<Text>, request: Request) -> Support {
     }
   }
 
-  read_in_turn(caller, request, (state, now) => {
+  read_in_turn(caller.id, request, (state, now) => {
     viewer = access.viewer_for(state, caller)
     support_of(state, viewer, viewer.name, now)
   })

@@ -30,7 +30,7 @@ pub fn carry_out(edit state: State, edit tx: Tx, action: Action, names: [Text]) 
   announce(edit state, edit tx, before, members)
 }
 
-fn apply(edit state: State, action: Action, names: [Text], now: Moment) {
+pub fn apply(edit state: State, action: Action, names: [Text], now: Moment) {
   before = copy state
   for name in names {
     state.accounts.put(name, action.applied_to(before.account(name), now))
