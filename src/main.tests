@@ -870,26 +870,69 @@ test "when several sponsors act at once, the last notice has the final level" wi
 
 type Person = ann | bo | cy | dee
 
+// An incident ends just before this many steps of 90 days have passed.
+type Term = Int where 1 <= it <= 2
+type Pick = Int where 1 <= it <= 3
+
 type Action =
   | vouch(Person, Person)
   | withdraw(Person, Person)
   | set_founder(Person, Bool)
   | set_suspended(Person, Bool)
+  | open_incident(Person, Person, Term?)
+  | close_incident(Pick)
   | pass_90_days
   | crash
 
 type Actions = List<Action> where it.size <= 10
 
+data ModelIncident { holds: Set<Person>, days_left: Int? }
+
 // What the server should hold. Each vouch has the number of days that are left of it.
-data Ledger { founders: Set<Person>, suspended: Set<Person>, vouches: Map<(Person, Person), Int> }
+data Ledger {
+  founders: Set<Person> = Set(),
+  singly_suspended: Set<Person> = Set(),
+  incidents: List<ModelIncident> = [],
+  vouches: Map<(Person, Person), Int> = Map(),
+  record: List<Text> = [],
+}
+
+fn Ledger.is_suspended(self, person: Person) -> Bool {
+  @singly_suspended.has(person) or @incidents.any(incident => incident.holds.has(person))
+}
 
 fn Ledger.as_model(self) -> model.Community {
   model.Community {
-    founders: @founders.difference(@suspended).keys().map(person => Int(person)),
+    founders: @founders.keys()
+      .filter(person => not @is_suspended(person))
+      .map(person => Int(person)),
     vouches: @vouches.keys()
-      .filter(((sponsor, member)) => not @suspended.has(sponsor) and not @suspended.has(member))
+      .filter(((sponsor, member)) => not @is_suspended(sponsor) and not @is_suspended(member))
       .map(((sponsor, member)) => (Int(sponsor), Int(member))),
   }
+}
+
+fn Ledger.level(self, person: Person) -> Text {
+  if @is_suspended(person) { "suspended" } else { @as_model().level(Int(person)) }
+}
+
+fn names_of(people: Set<Person>) -> List<Text> { people.map(person => "{person}").sorted() }
+
+fn Ledger.close(edit self, id: Int, entry: Str) {
+  held = replace(edit @incidents[id - 1].holds, Set())
+  if not held.is_empty() { @record.push("{entry} [{names_of(held).join(",")}] {id}") }
+}
+
+// Also expects a preview to foresee what the incident does.
+fn open_in_both(people: People, edit ledger: Ledger, holds: Set<Person>, days: Int?) {
+  (before, names) = (copy ledger, names_of(holds))
+  ledger.incidents.push(ModelIncident { holds, days_left: days })
+  ledger.record.push("op incident_opened [{names.join(",")}] ring {ledger.incidents.size}")
+  changed = Person.all.filter(person => before.level(person) != ledger.level(person))
+  preview = people.named("op").post("/previews", preview_for(names.join(" ")))
+  expect lines_of(preview, "changes", "name level new_level")
+    == changed.map(person => "{person} {before.level(person)} {ledger.level(person)}")
+  people.open(names.join(" "), until: days.map(count => from_now(day * (count - 1))))
 }
 
 // Takes the action in both, and expects the server to accept it just when it's valid.
@@ -899,7 +942,7 @@ fn act(edit people: People, edit ledger: Ledger, action: Action) {
     :vouch(sponsor, member) => {
       status = people.named(sponsor.name).put("/vouches/{member}", "").status()
       expect status
-        == if ledger.suspended.has(sponsor) { 403 } else if sponsor == member { 409 } else { 200 }
+        == if ledger.is_suspended(sponsor) { 403 } else if sponsor == member { 409 } else { 200 }
       if status == 200 { ledger.vouches[(sponsor, member)] = 180 }
     }
     :withdraw(sponsor, member) => {
@@ -909,20 +952,43 @@ fn act(edit people: People, edit ledger: Ledger, action: Action) {
     :set_founder(person, is_on) => {
       expect operator.call(if is_on { "PUT" } else { "DELETE" }, "/founders/{person}", "").status()
         == 204
+      if is_on != ledger.founders.has(person) {
+        ledger.record.push("op founder_{if is_on { "named" } else { "retired" }} [{person}]")
+      }
+
       if is_on { ledger.founders.add(person) } else { _ = ledger.founders.swap_remove(person) }
     }
     :set_suspended(person, true) => {
-      people.suspend(person.name)
-      ledger.suspended.add(person)
+      reason = "reason{ledger.record.size}"
+      body = json.object().put("reason", reason).finish()
+      expect operator.put("/suspensions/{person}", body).status() == 204
+      ledger.singly_suspended.add(person)
+      ledger.record.push("op suspended [{person}] {reason}")
     }
     :set_suspended(person, false) => {
       people.reinstate(person.name)
-      _ = ledger.suspended.swap_remove(person)
+      if ledger.is_suspended(person) { ledger.record.push("op reinstated [{person}]") }
+      _ = ledger.singly_suspended.swap_remove(person)
+      for edit incident in ledger.incidents { _ = incident.holds.swap_remove(person) }
+    }
+    :open_incident(one, other, term) => {
+      open_in_both(people, edit ledger, Set.of([one, other]), term.map(steps => steps * 90))
+    }
+    :close_incident(id) => {
+      exists = id <= ledger.incidents.size
+      expect operator.delete("/incidents/{id}").status() == if exists { 204 } else { 404 }
+      if exists { ledger.close(id, "op incident_closed") }
     }
     :pass_90_days => {
       move_clock(day * 90)
       for key in ledger.vouches.keys() { ledger.vouches[key] -= 90 }
       ledger.vouches.retain((_, days) => days > 0)
+      for at in 0..ledger.incidents.size {
+        days = ledger.incidents[at].days_left else continue
+        ledger.incidents[at].days_left = days - 90
+        if days == 90 { ledger.close(at + 1, "incident_closed") }
+      }
+
       for name in people.clients.keys() { people.clients[name] = log_in(name) }
     }
     :crash => {
@@ -937,7 +1003,7 @@ test "the server's levels, bottlenecks and notices agree with the model" (action
   set_time_limit(5m)
   with_server(() => {
     var people = community("", "ann bo cy dee", ""), told = List.filled(Person.all.size, 0)
-    var ledger = Ledger { founders: Set(), suspended: Set(), vouches: Map() }
+    var ledger = Ledger {}
 
     // Dee begins with three chains, one of which is halfway to its expiry.
     opening: List<Action> = [
@@ -955,10 +1021,17 @@ test "the server's levels, bottlenecks and notices agree with the model" (action
     for action in opening + actions {
       act(edit people, edit ledger, action)
       wait(5s)
+
+      // Incidents that are due together may close in either order.
+      expect people.record().sorted() == ledger.record.sorted()
+      for at, incident in ledger.incidents {
+        expect people.holds(at + 1) == json.encode(names_of(incident.holds))
+      }
+
       after = ledger.as_model()
       for at, person in Person.all {
-        (client, is_suspended) = (people.named(person.name), ledger.suspended.has(person))
-        level = if is_suspended { "suspended" } else { after.level(at) }
+        (client, is_suspended) = (people.named(person.name), ledger.is_suspended(person))
+        level = ledger.level(person)
         support = client.get("/me")
         expect support.text_at("level") == level and people.level(person.name) == level
         expect support.json_at("narrows_to")
@@ -1023,6 +1096,8 @@ fn set_up_customer(name: Str) -> Customer {
   people.vouch(name, friend)
   people.suspend(friend)
   people.reinstate(friend)
+  incident = people.named("op").post("/incidents", incident_for("{name} {friend}"))
+  people.close(incident.int_at("id"))
 
   password = "{name} password"
   change = json.object().put("old_password", password).put("password", password).finish()
@@ -1506,5 +1581,38 @@ test "a preview shows who would lose what, and changes nothing" with scenarios {
 
     let_review_finish()
     expect scenarios.stored_rows() == rows
+  })
+}
+
+test "when two operators open incidents for each other at once, just one is opened" with scenarios {
+  set_time_limit(5m)
+  with_keys(() => {
+    _ = sign_up("ann")
+    add_second_operator_with_key()
+    requests = [(bearer_of(op_key), "ann op2"), (bearer_of(other_key), "ann op")]
+    statuses = simulate(only: [], () => tasks.map(requests, ((operator, names)) => {
+      operator.post("/incidents", incident_for(names)).status()
+    }))
+
+    expect statuses.sorted() == [201, 403]
+    expect scenarios.stored_rows("incidents").size == 1
+      and scenarios.stored_rows("record").size == 1
+  })
+}
+
+test "an incident that's closed twice at once, as another opens, frees only its own"
+    with scenarios {
+  set_time_limit(5m)
+  with_server(() => {
+    people = community("", "ann bo cy", "")
+    people.open("ann bo")
+    simulate(only: [], () => {
+      _ = tasks.map_index(3, at => if at == 0 { people.open("bo cy") } else { people.close(1) })
+    })
+
+    expect lines_of(people.named("op").get("/suspensions"), "items", "name incidents")
+      == ["bo [2]", "cy [2]"]
+    expect people.record().count(entry => entry == "op incident_closed [ann,bo] 1") == 1
+    expect people.record().size == 3
   })
 }
