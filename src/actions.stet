@@ -18,6 +18,31 @@ pub type Action =
 pub Action is Json { tag = :member("action") }
 
 pub fn Action.applied_to(self, account: Account, now: Moment) -> Account {
+  claim if self is :incident_opened(opening) {
+    result.holds().has(:incident(opening.incident))
+      and every hold in account.holds() { result.holds().has(hold) }
+  }
+
+  // A closing lifts its own hold, and never frees someone whom something else still holds.
+  claim if self is :incident_closed(closing) {
+    every hold: Hold {
+      result.holds().has(hold)
+        == (account.holds().has(hold) and hold != :incident(closing.incident))
+    }
+  }
+
+  // Nothing else frees a member but a reinstatement.
+  claim match self {
+    :founder_named | :founder_retired => result.suspension == account.suspension
+    :suspended(_) | :incident_opened(_) => result.suspension is not none
+    :reinstated => result.suspension is none
+    :incident_closed(_) => true
+  }
+
+  claim result.is_founder
+    == (self is :founder_named or (account.is_founder and self is not :founder_retired))
+  claim if result.suspension is some(later) { later.since == (account.suspension?.since else now) }
+
   holds = account.holds()
   match self {
     :founder_named => Account { ..account, is_founder: true }

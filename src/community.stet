@@ -1,10 +1,14 @@
 // What the stored rows mean, in the spec's words. Only claims use this, and it calls none of the
 // code that they judge.
 import ./levels { Level }
-import ./state { State }
+import ./state { Hold, State, VouchKey }
 
 pub spec fn is_suspended(state: State, name: Str) -> Bool {
   state.accounts.row(name) is some(account) and account.suspension is not none
+}
+
+pub spec fn is_held_by(state: State, name: Str, hold: Hold) -> Bool {
+  state.accounts.row(name)?.suspension is some(suspension) and suspension.holds.has(hold)
 }
 
 // A founder who is suspended doesn't count as one.
@@ -77,6 +81,26 @@ pub spec fn level(state: State, now: Moment, name: Str) -> Level {
   if has_chains(state, now, name, 3) { return :trusted }
   if has_chains(state, now, name, 2) { return :established }
   if has_chains(state, now, name, 1) { :vouched } else { :newcomer }
+}
+
+// These members have been suspended, and nothing else that bears on a level has changed.
+pub spec fn has_suspended(before: State, after: State, members: [Text]) -> Bool {
+  (every key: VouchKey { after.vouches.row(key) == before.vouches.row(key) }) and every name: Text {
+    is_suspended(after, name) == (is_suspended(before, name) or members.has(name))
+      and is_founder(after, name) == (is_founder(before, name) and not members.has(name))
+  }
+}
+
+// That alone settles everyone's level.
+pub proof fn suspending_settles_levels(
+  before: State,
+  one: State,
+  other: State,
+  members: [Text],
+  now: Moment,
+) {
+  require has_suspended(before, one, members), has_suspended(before, other, members)
+  claim every name: Text { level(one, now, name) == level(other, now, name) }
 }
 
 // Accounts that get no support from outside their circle have no more than a newcomer has, however

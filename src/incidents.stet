@@ -7,9 +7,10 @@ import server/saved_state { Tx }
 import server/verbs { Verbs }
 import ./access { Operator }
 import ./actions { Action, Closing, Opening }
+import ./community
 import ./paging { Page, Wanted }
 import ./record
-import ./state { Incident, Reason, State, database }
+import ./state { Hold, Incident, Reason, State, database }
 
 pub fn add_routes(edit router: http.Router<Text>) {
   router.with(access.open_to_operator_keys, group => {
@@ -31,6 +32,13 @@ data NewIncident is Json { members: Suspects, reason: Reason, until: Moment? }
 
 // Returns the incident's id.
 fn open(edit state: State, edit tx: Tx, new: NewIncident) -> Int {
+  claim if succeeds { community.has_suspended(old state, state, new.members) }
+  claim if succeeds {
+    state.incidents.differs_only_at(old state.incidents, result)
+      and state.incidents.row(result) is some(incident)
+      and every name in incident.members { community.is_held_by(state, name, :incident(result)) }
+  }
+
   NewIncident { members: names, reason, until } = new
   if until is some(time) and time <= tx.now {
     fail error.bad_request("`until` has to be in the future.")
@@ -46,6 +54,14 @@ fn open(edit state: State, edit tx: Tx, new: NewIncident) -> Int {
 }
 
 fn close(edit state: State, edit tx: Tx, id: Int) {
+  claim every name: Text {
+    every hold: Hold {
+      if hold != :incident(id) and community.is_held_by(old state, name, hold) {
+        community.is_suspended(state, name)
+      }
+    }
+  }
+
   members = state.incident(id).members
   record.carry_out(edit state, edit tx, :incident_closed(Closing { incident: id }), members)
 }

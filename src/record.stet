@@ -15,9 +15,28 @@ pub fn add_routes(edit router: http.Router<Text>) {
   router.with(access.open_to_operator_keys, group => group.read("GET /actions", list))
 }
 
+spec fn has_applied(
+  before: State,
+  after: State,
+  action: Action,
+  names: [Text],
+  now: Moment,
+) -> Bool {
+  identical(after.vouches, before.vouches) and every name: Text {
+    if names.has(name) {
+      before.accounts.row(name) is some(account)
+        and after.accounts.row(name) == action.applied_to(account, now)
+    } else {
+      after.accounts.row(name) == before.accounts.row(name)
+    }
+  }
+}
+
 // Applies the action to all of these members in one change. If that alters nobody's account, it
 // leaves no entry.
 pub fn carry_out(edit state: State, edit tx: Tx, action: Action, names: [Text]) {
+  claim has_applied(old state, state, action, names, tx.now)
+
   before = copy state
   members = names.filter(name => {
     action.applied_to(before.account(name), tx.now) != before.account(name)
@@ -31,6 +50,9 @@ pub fn carry_out(edit state: State, edit tx: Tx, action: Action, names: [Text]) 
 }
 
 pub fn apply(edit state: State, action: Action, names: [Text], now: Moment) {
+  claim identical(state, State { ..old state, accounts: state.accounts })
+  claim has_applied(old state, state, action, names, now)
+
   before = copy state
   for name in names {
     state.accounts.put(name, action.applied_to(before.account(name), now))
