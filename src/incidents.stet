@@ -1,6 +1,7 @@
 // The routes by which operators suspend several members at once, and undo that.
 import error
 import json { Json }
+import system { no_limit }
 import server/http { Request, Response }
 import server/jobs
 import server/saved_state { Tx }
@@ -111,7 +112,9 @@ fn view(state: State, id: Int, incident: Incident) -> IncidentView {
 fn list(_: Operator, request: Request, wanted: Wanted) -> Page<IncidentView> {
   database.read(request, state => {
     rows = state.incidents.all().reversed()
-    Page(rows.page(wanted.from, wanted.limit, (id, incident) => view(state, id, incident)))
+    Page(rows.page(wanted.from, wanted.limit, max_bytes: no_limit, (id, incident) => {
+      view(state, id, incident)
+    }))
   })
 }
 

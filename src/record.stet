@@ -1,6 +1,7 @@
 // Carries out operators' actions, and keeps the record of them.
 import format
 import json { Json }
+import system { no_limit }
 import server/http { Request }
 import server/saved_state { Tx }
 import server/verbs { Verbs }
@@ -89,7 +90,8 @@ data EntryView is Json {
 // Newest first.
 fn list(_: Operator, request: Request, wanted: Wanted) -> Page<EntryView> {
   database.read(request, state => {
-    page = state.record.all().reversed().page(wanted.from, wanted.limit, (_, entry) => {
+    rows = state.record.all().reversed()
+    page = rows.page(wanted.from, wanted.limit, max_bytes: no_limit, (_, entry) => {
       Entry { at, operator, action, members } = entry
       EntryView { at, operator, action: format.Flat { value: action }, members }
     })

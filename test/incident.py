@@ -90,6 +90,14 @@ def check_closing_on_time():
     assert late >= 0
 
 
+def check_full_pages():
+    for _ in range(100):
+        call("POST", "/incidents", OPERATOR_KEY, {"members": NAMES, "reason": "x" * 1000}, 201)
+    for path in ["/incidents", "/actions", "/suspensions"]:
+        page, _ = timed("GET", f"{path}?limit=100", None, 200)
+        assert len(page["items"]) == 100
+
+
 def check():
     tokens = join_all(SIZE)
     with ThreadPoolExecutor(16) as pool:
@@ -111,6 +119,7 @@ def check():
     check_notices(tokens, "member_reinstated")
     check_closing_on_time()
     assert levels() == before
+    check_full_pages()
 
 
 run(check)
