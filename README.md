@@ -44,7 +44,7 @@ Wrong passwords are limited by name and address, so a guesser can hold up the lo
 
 | Setting | Holds | Opens |
 |-|-|-|
-| `OPERATOR_KEYS` | `name:key` pairs, separated by commas | `/founders/:name`, `/suspensions/:name`, and `GET /members`, `/members/:name` and `/members/:name/support`, as that operator |
+| `OPERATOR_KEYS` | `name:key` pairs, separated by commas | Every route for operators, and `GET /members` and `/members/:name`, as that operator |
 | `COMPUTER_KEY` | The shared computer's key | `GET /members` and `/members/:name` |
 
     umask 077
@@ -65,6 +65,42 @@ Other users of a shared computer can see a command's arguments, so this gives cu
 - The computer is no member, so it isn't listed and can't be suspended.
 - A key doesn't expire, and a new password doesn't end it. To end it, restart the server without it. An operator may have several.
 - The server refuses to start, and names the setting, if a key has fewer than 32 characters, is given twice, or is for a name that isn't an operator's. An operator whom that start adds counts.
+
+## Handling a ring
+
+Say that Fay, a founder, vouches for Ann, Bob and Cat. Each of them was fooled into vouching for one of `r1` to `r4`, who vouch for one another and so are all `trusted`. Ann and Bob also vouch for Dan, who has done nothing wrong.
+
+**1. Trace it.** Start from one account, and follow its sponsors and vouches until no new names turn up.
+
+    with_key op.key 127.0.0.1:8080/members/r1/sponsors   # ann, r2, r3 and r4
+    with_key op.key 127.0.0.1:8080/members/ann/vouches   # dan and r1
+
+**2. Preview the suspension.** That lists everyone whose level would change, and the features that they'd lose. It changes nothing and tells nobody. Here, suspending the fooled members would cost Dan two levels, and suspending the ring touches nobody else.
+
+    with_key op.key 127.0.0.1:8080/previews --json '{"members": ["ann", "bob", "cat"]}'
+    # {"changes":[…,{"name":"dan","level":"established","new_level":"newcomer",
+    #  "loses":["web_page","outbound_network"]},…]}
+    with_key op.key 127.0.0.1:8080/previews --json '{"members": ["r1", "r2", "r3", "r4"]}'
+
+**3. Open an incident,** which suspends them all at once. Each of them is shown its `reason`, but not who else is in it. To have it close by itself, add a future time, as in `"until": "2030-01-31T09:00:00Z"`. It then closes within five seconds after that time, or after the next start if the server was down.
+
+    with_key op.key 127.0.0.1:8080/incidents --json '{"members": ["r1", "r2", "r3", "r4"], "reason": "ring"}'
+    # {"id":1,"operator":"op","opened_at":"…","reason":"ring",
+    #  "members":["r1","r2","r3","r4"],"holds":["r1","r2","r3","r4"]}
+    with_key op.key 127.0.0.1:8080/suspensions
+
+**4. Undo it,** for one member or for all, and see who did what.
+
+    with_key op.key -X DELETE 127.0.0.1:8080/suspensions/r4
+    with_key op.key -X DELETE 127.0.0.1:8080/incidents/1
+    with_key op.key 127.0.0.1:8080/actions
+
+- A member is suspended while anything holds them: any incident, or a single suspension by `PUT /suspensions/:name`. Closing an incident reinstates only those whom nothing else holds.
+- `DELETE /suspensions/:name` reinstates a member outright, and takes them out of every incident's `holds`. An incident that holds nobody is closed.
+- A member's `suspension` has `since`, when their unbroken suspension began, and the most recently given `reason` among what still holds them. If everything that holds them has an `until`, it has the latest.
+- Each request that changes a founder or a suspension adds one entry to the record, for good. It has `at`, `operator`, `action` and `members`, and `reason` and `incident` where they apply. The actions are `founder_named`, `founder_retired`, `suspended`, `reinstated`, `incident_opened` and `incident_closed`. A closing names those whom the incident still held, and has no `operator` if it came by itself.
+
+Data from before there were incidents opens with its suspensions as single ones, and an empty record. The older program can't open it after that, so take a backup first.
 
 ## Reserved names
 
@@ -88,11 +124,18 @@ An account that already has a reserved name stays as it is, and each start logs 
 | `GET /members/:name/support` | That member, operators | The same as their `/me` |
 | `PUT`, `DELETE /founders/:name` | Operators | Names or retires a founder |
 | `PUT`, `DELETE /suspensions/:name` | Operators | Suspends a member, with a `reason` of up to 1,000 bytes, or reinstates them |
+| `GET /suspensions` | Operators | The suspended members by name, each with their `suspension` and the `incidents` that hold them |
+| `GET /members/:name/vouches`, `/members/:name/sponsors` | Operators | The same as that member's own two lists |
+| `POST /previews` | Operators | Takes `members`, 1 to 200 different names other than your own, and returns all the `changes` that suspending them would make |
+| `POST /incidents` | Operators | Takes such `members`, a `reason` and optionally `until`, and suspends them all |
+| `GET /incidents`, `GET /incidents/:id` | Operators | All incidents, newest first, or one |
+| `DELETE /incidents/:id` | Operators | Closes it |
+| `GET /actions` | Operators | The record of what operators did, newest first |
 | `GET /healthz` | Anyone | Says whether the server is up |
 
 A list is `{"items": […], "next": …}`. Pass `next` as `?from=` for the following page, and `?limit=` for up to 100 items. An error is `{"error": CODE, "message": …}`.
 
-The four routes that show a level serve two of an account's requests at a time. Its others wait their turn, and get 429 after 20 s. An operator's key shares their account's two, and the computer's key has two of its own.
+The five routes that show a level, including `POST /previews`, serve two of an account's requests at a time. Its others wait their turn, and get 429 after 20 s. An operator's key shares their account's two, and the computer's key has two of its own.
 
 ## Notices
 
@@ -105,6 +148,8 @@ The four routes that show a level serve two of an account's requests at a time. 
 
 Levels change at once. `support_weakened` follows from a background review, which survives a restart. It saves `REVIEW_BATCH_SIZE` (1,000) steps in each change, and other writers wait for a change, so lower that if they wait too long.
 
+`member_suspended` and `member_reinstated` come only when someone really becomes suspended or is reinstated. An incident sends those about its first 10 such members at once. The next review begins by sending the rest, so they wait for a review that's under way. News of a member never overtakes earlier news of their account.
+
 Of each type, an inbox keeps 100 notices about the member and the vouches that they gave, 100 about sponsors who had support, and 100 about sponsors who had none. When one of those is full, the oldest makes room, but the latest notice about each person goes last.
 
 ## Limits
@@ -112,6 +157,8 @@ Of each type, an inbox keeps 100 notices about the member and the vouches that t
 Ordinary members have no keys, so on a shared address a guesser can still hold up a member's login. The sessions that the member already has go on working, and an operator can suspend the guesser.
 
 Anyone may join, without an invitation, at 600 an hour from an address. So one vouch lets someone attach a ring of any size. The ring gains no more than that one chain, but it slows every read of a level, and every review and so its `support_weakened` notices, until an operator suspends its way in. The times for 10,000 accounts are at the end of this page. Many accounts that read at once can also crowd out others' reads, and 100 that have support can push a real sponsor's notice out of an inbox.
+
+A preview works out everyone's level twice, and like any request gets 504 after 30 s. It took 0.2 s for 2,000 members who each vouch for 20, 5 s for 10,000 who vouch for 20, and 7 s for 5,000 who vouch for 100, but ran out of time for 10,000 who vouch for 100. Opening an incident needs no preview, and doesn't go through the network.
 
 ## What's proved and what's tested
 
@@ -122,7 +169,9 @@ The proofs trust the server library's sign-in and store, and the clock. They sto
 - None gives a member the operator's role.
 - None makes an account under a reserved name, unless it acts for an operator. Which names are reserved is only tested.
 - Only its sponsor gives, renews or withdraws a vouch, and its expiry is always set 180 days ahead. A suspended member gives and renews none. A new vouch is always for another member who has an account.
-- Only an operator who isn't suspended changes who is a founder or is suspended, whether by their login or by a key.
+- Only an operator who isn't suspended changes who is a founder or is suspended, whether by their login or by a key. The one exception is that an incident's own holds may be lifted once its `until` has come, and its `until` never changes.
+- Every change to who is a founder, or to what holds a member, is saved together with an entry in the record. The entry has that action, that member, the time and whoever made the change. A change adds at most one entry, and none is changed or dropped. That an entry names nobody else, and that a request which changes nothing adds none, are only tested.
+- An incident is only ever saved together with its hold on every one of its members.
 - A notice belongs to the member whose inbox it's in, and is read only for them. That it goes to the right inbox is only tested.
 
 **Proved of each answer** from `GET /members`, `/members/:name`, `/members/:name/support` and `/me`, as of the time that it's served:
@@ -130,10 +179,12 @@ The proofs trust the server library's sign-in and store, and the clock. They sto
 - The features are the ones in the table above for that level.
 - The chains that are shown are real and independent, and no larger set exists.
 - `narrows_to` has everyone who is in all of the member's chains, and nobody else. Its order is only tested.
-- Chains and `narrows_to` go only to that member and to operators who aren't suspended. The suspension that's shown with them is that member's.
+- Chains and `narrows_to` go only to that member and to operators who aren't suspended. The suspension that's shown with them is that member's. Which `reason` and `until` it has is only tested.
 - Accounts with no support from outside their circle are newcomers at most. A member whose support narrows to someone who isn't a founder is only `vouched`.
 
 That a handler works from the store's current rows, and which members are on a page of `GET /members`, are only tested.
+
+**Proved of previews and incidents:** opening an incident suspends just its members, and changes no vouch and no other founder. A preview has everyone whose level that would change at that moment, and nobody else, each with their true levels and the features that they'd lose. Closing an incident leaves everyone suspended whom something else holds. Which requests are refused, that a preview lists each name once and in order, and that an incident does close on time, are only tested.
 
 **Proved of keys:** an operator's key signs in with an operator's account and that account's role, and the computer's key with no role. So what's said of operators above holds for their keys. Whose key it is, and which routes it opens, are only tested.
 
@@ -146,10 +197,13 @@ That a handler works from the store's current rows, and which members are on a p
 
 **Only tested:**
 - Against a slow model that tries every chain, both directly and on a simulated server with expiries and crashes: who is told that their support has weakened. A review sees new bottlenecks by an unproved dominator tree.
+- Against that model on a simulated server: whom each incident holds, and the record's entries.
+- On a simulated server with crashes and disk faults: that an incident's notices arrive exactly once, even between batches.
 - On a simulated server: the other notices, `nearest_loss`, and that a suspension's notices arrive exactly once despite crashes and disk faults, even between a review's batches.
 - On a simulated server, for every route that it serves: which ones each key opens, that the computer's key changes nothing, and that a suspended operator's key gets the same replies as their login. Also which keys stop a start, and that no key is logged or saved.
 - On generated floods of guesses, and on the built server by test/guessing.py: that a right key is never refused. Run by hand with 10,000 connections guessing and signing up, a suspension and a read by key took at most 0.05 s.
 - On generated floods: which notices a full inbox keeps.
 - By running a scene with and without the secret: that another member's replies don't depend on someone's notices, or on the reason for their suspension, and that the computer's don't depend on that reason or on who a member's sponsor is. That doesn't compare how long a reply takes.
 - On the built server, by test/crowding.py: that one account's reads don't crowd out another's or the computer's, and that a stranger's vouch doesn't cost a whole review.
+- On the built server, by test/incident.py, with 2,000 members: that suspensions and the computer's reads are answered during a preview of 200, and that an incident for 200 who each vouch for 100 brings each notice once, though the server is killed as it answers. Opening or closing it took 0.01 s.
 - On the built server, by test/large.py. Each read of a level goes through the whole network. Run by hand with 10,000 members who each vouch for 100, one member's level took 0.15 s, their 100 chains 0.3 s, a page of 100 members 0.5 s, and a review 24 s. With all of them behind one member, a page took 1 s and a review 40 s, or 66 s if it told everyone. A review's time grows with the members times the vouches.

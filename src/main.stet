@@ -12,6 +12,8 @@
 //   changed or dropped. `State.rules` refuses those too.
 // - An incident is half applied, or a suspension ends without an operator before its time.
 //   `State.rules` refuses those too.
+// - A preview differs from its incident, or a closing frees someone whom something else holds. The
+//   claims in previews.stet and incidents.stet rule those out.
 // - Support weakens without notice. `State.add_to_change` asks for a review after every change that
 //   could weaken it.
 // - Someone reads another's notices or chains. access.stet refuses that, and the claims below leave
