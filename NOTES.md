@@ -1,7 +1,7 @@
 # Notes
 
 ## Open questions about the spec
-None is open.
+- Should a member see why their sponsor, or someone whom they vouch for, is suspended? The ticket "Show a suspension beside the vouch that it stops" gives every caller the `reason`, but rule 7 keeps it from other members. Anyone may vouch for anyone, so anyone who joins could read every reason. Rule 7 is kept: a vouch's `suspension` has its `reason` only for an operator who isn't suspended, and everyone else gets just `since` and any `until`.
 
 ## Rules that must always hold
 1. My level is what my independent chains from the founders earn, no more and no less. Two chains that pass through the same member never both count.
@@ -21,6 +21,8 @@ None is open.
 15. An incident suspends all of its members or none, and its closing never frees someone whom something else still holds.
 16. Nothing ends a suspension without an operator, except an incident's `until`, and never early.
 17. Every change to who is a founder or is suspended is in the record, under whoever made it, even after a crash. No entry is changed or dropped.
+18. A listed vouch has a `suspension` exactly when the person at its other end is suspended at that moment.
+19. That suspension's `since` and `until` are that person's own, and never promise an end while something with no end holds them.
 
 ## Other rules
 - Two independent chains may begin at the same founder, so a founder alone can raise anyone to `trusted` through three accounts. A founder who begins all of a member's chains is shown as a place where that member's support narrows.
@@ -34,6 +36,7 @@ None is open.
 - An incident outlasts the suspension of the operator who opened it, and any operator may close it. Its `until` is still shown once it's closed.
 - An incident's notices go to those whom its members vouched for as it opened or closed, even if they're sent later. A notice's `at` is when it was sent.
 - A member gets 403 from `/members/:name/vouches` and `/members/:name/sponsors` even for their own name.
+- A `PUT /vouches/:name` that repeats an `idempotency-key` gets the first reply again, with the `suspension` that the caller was shown then.
 - Being an operator gives no trust, and being a founder gives no power to suspend.
 - An operator can suspend another operator, who then loses their powers, but not themselves.
 - A notice is a message, and gives no grace period. Only an expiry is announced ahead.
