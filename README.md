@@ -102,6 +102,23 @@ Say that Fay, a founder, vouches for Ann, Bob and Cat. Each of them was fooled i
 
 Data from before there were incidents opens with its suspensions as single ones, and an empty record. The older program can't open it after that, so take a backup first.
 
+## A suspension beside a vouch
+
+A vouch to or from a suspended member stays in the lists, but doesn't count. It has a `suspension` while the person at its other end is suspended:
+
+| In | That person is its |
+|-|-|
+| `GET /me/sponsors`, `GET /members/:name/sponsors` | `sponsor` |
+| `GET /me/vouches`, `GET /members/:name/vouches`, the reply to `PUT /vouches/:name` | `member` |
+
+    api $ann GET /me/sponsors
+    # {"items":[{"sponsor":"fay","member":"ann","expires_at":"…",
+    #  "suspension":{"since":"…","until":"2030-01-31T09:00:00.000Z"}}],"next":null}
+
+- It's that person's suspension as `GET /suspensions` gives it at that moment. With no `until`, it lasts until an operator ends it.
+- Only an operator who isn't suspended gets its `reason`. Other members aren't told why someone is suspended.
+- If that person isn't suspended, the field is left out, even in a suspended member's own lists.
+
 ## Reserved names
 
 A name is also a login on the shared computer. So joining as `root`, `admin`, `nobody`, `www-data`, `daemon` or `postmaster` gets 409 `name_reserved`. List the computer's other logins in the optional setting `RESERVED_NAMES`, as in `RESERVED_NAMES=git,backup`. Only whole names match, and `OPERATOR_NAME` may be one of them.
@@ -118,7 +135,7 @@ An account that already has a reserved name stays as it is, and each start logs 
 | `PUT /vouches/:name` | Members | Gives or renews a vouch. A member may vouch for 100 others |
 | `DELETE /vouches/:name` | Members | Withdraws it |
 | `GET /me` | Members | Your level, your chains and where they narrow |
-| `GET /me/vouches`, `GET /me/sponsors` | Members | The vouches that you've given and received, and when they expire |
+| `GET /me/vouches`, `GET /me/sponsors` | Members | The vouches that you've given and received, when they expire, and any `suspension` at the other end |
 | `GET /me/notices` | Members | Your notices, newest first |
 | `GET /members`, `GET /members/:name` | Members | Levels and features |
 | `GET /members/:name/support` | That member, operators | The same as their `/me` |

@@ -114,6 +114,10 @@ pub fn viewer_for(state: State, caller: http.SignedIn<Text>) -> Viewer {
   viewer(state, account_id_of(caller.id), caller.role)
 }
 
+pub fn Operator.as_viewer(self, state: State) -> Viewer {
+  viewer_for(state, http.caller_of_staff(@staff))
+}
+
 // The member whom a change is for. They came by a login, since no key opens such a route.
 pub fn writer_for(state: State, tx: Tx) -> Viewer {
   claim result.reader.owner == tx.user_id
@@ -158,6 +162,11 @@ pub fn Viewer.permit_seeing_support(self, member: Str) {
   if not @is_operator {
     fail error.forbidden("Only that member and the operators may see this.", code: "not_allowed")
   }
+}
+
+// Anyone may vouch for anyone, so a vouch gives no right to know why its other end is suspended.
+pub fn Viewer.may_see_reason(self, member: Str) -> Bool {
+  @name == member or (@is_operator and not @is_suspended)
 }
 
 pub fn Viewer.read_notice(self, stored: Private<Notice>) -> Notice? {

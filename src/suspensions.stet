@@ -2,7 +2,7 @@
 import json { Json }
 import server/http { Request }
 import server/verbs { Verbs }
-import ./access { Operator }
+import ./access { Operator, Viewer }
 import ./paging { Page, Wanted }
 import ./state { Account, Hold, Reason, State, Suspension, database }
 
@@ -10,8 +10,8 @@ pub fn add_routes(edit router: http.Router<Text>) {
   router.with(access.open_to_operator_keys, group => group.read("GET /suspensions", list))
 }
 
-// The member sees this, so it names no incident and nobody else.
-pub data SuspensionView { reason: Reason, since: Moment, until: Moment? }
+// Members see this, so it names no incident and nobody else.
+pub data SuspensionView { reason: Reason?, since: Moment, until: Moment? }
 pub SuspensionView is Json
 
 pub fn view(state: State, suspension: Suspension) -> SuspensionView {
@@ -22,6 +22,12 @@ pub fn view(state: State, suspension: Suspension) -> SuspensionView {
     since,
     until: if ends.size == holds.size { ends.max() } else { none },
   }
+}
+
+// The member's suspension, if they have one. Its `reason` is left out unless the viewer may see it.
+pub fn shown_to(state: State, viewer: Viewer, name: Str) -> SuspensionView? {
+  whole = view(state, try state.account(name).suspension)
+  if viewer.may_see_reason(name) { whole } else { SuspensionView { ..whole, reason: none } }
 }
 
 fn reason_for(state: State, hold: Hold) -> Reason {

@@ -5,11 +5,12 @@ import server/http { Request, Response, SignedIn }
 import server/jobs
 import server/saved_state { Tx }
 import server/verbs { Verbs }
-import ./access { Operator }
+import ./access { Operator, Viewer }
 import ./news { AboutVouch, News, Reminder }
 import ./notices
 import ./paging { Page, Wanted }
 import ./state { State, Vouch, VouchKey, database, vouch_lifetime }
+import ./suspensions { SuspensionView }
 
 pub fn add_routes(edit router: http.Router<Text>) {
   router.read("GET /me/vouches", list_given)
@@ -26,53 +27,79 @@ pub fn add_routes(edit router: http.Router<Text>) {
   )
 }
 
-data VouchView is Json { sponsor: Text, member: Text, expires_at: Moment }
-
-fn view(key: VouchKey, vouch: Vouch) -> VouchView {
-  VouchView { sponsor: key.0, member: key.1, expires_at: vouch.expires_at }
+// `suspension` is that of the person at the other end from the one whose list this is.
+data VouchView is Json {
+  sponsor: Text,
+  member: Text,
+  expires_at: Moment,
+  suspension: SuspensionView?,
 }
 
-fn view_if_live(key: VouchKey, vouch: Vouch, now: Moment) -> VouchView? {
-  if vouch.is_live(now) { view(key, vouch) } else { none }
+fn view(state: State, viewer: Viewer, key: VouchKey, vouch: Vouch, other_end: Str) -> VouchView {
+  suspension = suspensions.shown_to(state, viewer, other_end)
+  VouchView { sponsor: key.0, member: key.1, expires_at: vouch.expires_at, suspension }
 }
 
-fn given_by(state: State, name: Str, wanted: Wanted, now: Moment) -> Page<VouchView> {
+fn given_by(
+  state: State,
+  viewer: Viewer,
+  name: Str,
+  wanted: Wanted,
+  now: Moment,
+) -> Page<VouchView> {
   rows = state.vouches.all().under(name)
-  Page(rows.page(wanted.from, wanted.limit, (key, vouch) => view_if_live(key, vouch, now)))
+  Page(rows.page(wanted.from, wanted.limit, (key, vouch) => {
+    if vouch.is_live(now) { some(view(state, viewer, key, vouch, other_end: key.1)) } else { none }
+  }))
 }
 
-fn received_by(state: State, name: Str, wanted: Wanted, now: Moment) -> Page<VouchView> {
+fn received_by(
+  state: State,
+  viewer: Viewer,
+  name: Str,
+  wanted: Wanted,
+  now: Moment,
+) -> Page<VouchView> {
   rows = state.vouches.all_with_key(it => it.member, name)
-  Page(rows.page(wanted.from, wanted.limit, (key, vouch) => view_if_live(key, vouch, now)))
+  Page(rows.page(wanted.from, wanted.limit, (key, vouch) => {
+    if vouch.is_live(now) { some(view(state, viewer, key, vouch, other_end: key.0)) } else { none }
+  }))
 }
 
 fn list_given(caller: SignedIn<Text>, request: Request, wanted: Wanted) -> Page<VouchView> {
   now = Clock.now()
   database.read(request, state => {
-    given_by(state, access.viewer_for(state, caller).name, wanted, now)
+    viewer = access.viewer_for(state, caller)
+    given_by(state, viewer, viewer.name, wanted, now)
   })
 }
 
 fn list_received(caller: SignedIn<Text>, request: Request, wanted: Wanted) -> Page<VouchView> {
   now = Clock.now()
   database.read(request, state => {
-    received_by(state, access.viewer_for(state, caller).name, wanted, now)
+    viewer = access.viewer_for(state, caller)
+    received_by(state, viewer, viewer.name, wanted, now)
   })
 }
 
-fn trace_given(_: Operator, request: Request, name: Str, wanted: Wanted) -> Page<VouchView> {
+fn trace_given(caller: Operator, request: Request, name: Str, wanted: Wanted) -> Page<VouchView> {
   now = Clock.now()
   database.read(request, state => {
     _ = error.found(state.accounts.get(name))
-    given_by(state, name, wanted, now)
+    given_by(state, caller.as_viewer(state), name, wanted, now)
   })
 }
 
-fn trace_received(_: Operator, request: Request, name: Str, wanted: Wanted) -> Page<VouchView> {
+fn trace_received(
+  caller: Operator,
+  request: Request,
+  name: Str,
+  wanted: Wanted,
+) -> Page<VouchView> {
   now = Clock.now()
   database.read(request, state => {
     _ = error.found(state.accounts.get(name))
-    received_by(state, name, wanted, now)
+    received_by(state, caller.as_viewer(state), name, wanted, now)
   })
 }
 
@@ -88,7 +115,7 @@ fn give(caller: SignedIn<Text>, request: Request, name: Str) -> Response {
 
     vouch = Vouch { expires_at: tx.now + vouch_lifetime }
     state.vouches.put((sponsor.name, name), vouch)
-    http.json_of(200, view((sponsor.name, name), vouch))
+    http.json_of(200, view(state, sponsor, (sponsor.name, name), vouch, other_end: name))
   })
 }
 
