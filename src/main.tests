@@ -886,7 +886,7 @@ type Action =
 
 type Actions = List<Action> where it.size <= 10
 
-data ModelIncident { holds: Set<Person>, days_left: Int? }
+data ModelIncident { holds: Set<Person>, days_left: Int?, until: Text? }
 
 // What the server should hold. Each vouch has the number of days that are left of it.
 data Ledger {
@@ -895,6 +895,7 @@ data Ledger {
   incidents: List<ModelIncident> = [],
   vouches: Map<(Person, Person), Int> = Map(),
   record: List<Text> = [],
+  suspended_since: Map<Person, Text> = Map(),
 }
 
 fn Ledger.is_suspended(self, person: Person) -> Bool {
@@ -926,13 +927,43 @@ fn Ledger.close(edit self, id: Int, entry: Str) {
 // Also expects a preview to foresee what the incident does.
 fn open_in_both(people: People, edit ledger: Ledger, holds: Set<Person>, days: Int?) {
   (before, names) = (copy ledger, names_of(holds))
-  ledger.incidents.push(ModelIncident { holds, days_left: days })
+  until = days.map(count => from_now(day * (count - 1)))
+  ledger.incidents.push(ModelIncident { holds, days_left: days, until })
   ledger.record.push("op incident_opened [{names.join(",")}] ring {ledger.incidents.size}")
   changed = Person.all.filter(person => before.level(person) != ledger.level(person))
   preview = people.named("op").post("/previews", preview_for(names.join(" ")))
   expect lines_of(preview, "changes", "name level new_level")
     == changed.map(person => "{person} {before.level(person)} {ledger.level(person)}")
-  people.open(names.join(" "), until: days.map(count => from_now(day * (count - 1))))
+  people.open(names.join(" "), until: until)
+}
+
+// Dates each suspension that the latest action began, and forgets those that it ended.
+fn Ledger.date_suspensions(edit self, people: People) {
+  for person in Person.all {
+    if not @is_suspended(person) {
+      _ = @suspended_since.swap_remove(person)
+    } else if not @suspended_since.has(person) {
+      @suspended_since[person] = people.named("op").get("/actions").text_at("items.0.at")
+    }
+  }
+}
+
+// The person's name and any suspension, as `lines_of` gives them from another member's list.
+fn Ledger.as_other_end(self, person: Person) -> Text {
+  since = @suspended_since.get(person) else return "{person}"
+  ends = @incidents.filter(incident => incident.holds.has(person)).map(incident => incident.until)
+  if @singly_suspended.has(person) or ends.has(none) { return "{person} \{since:{since}}" }
+  "{person} \{since:{since},until:{ends.filter_map(end => end).sorted()[ends.size - 1]}}"
+}
+
+fn expect_same_vouches(client: TestClient, ledger: Ledger, person: Person) {
+  sponsors = Person.all.filter(other => ledger.vouches.has((other, person)))
+  expect lines_of(client.get("/me/sponsors"), "items", "sponsor suspension")
+    == sponsors.map(other => ledger.as_other_end(other))
+
+  vouched_for = Person.all.filter(other => ledger.vouches.has((person, other)))
+  expect lines_of(client.get("/me/vouches"), "items", "member suspension")
+    == vouched_for.map(other => ledger.as_other_end(other))
 }
 
 // Takes the action in both, and expects the server to accept it just when it's valid.
@@ -998,7 +1029,7 @@ fn act(edit people: People, edit ledger: Ledger, action: Action) {
   }
 }
 
-test "the server's levels, bottlenecks and notices agree with the model" (actions: Actions)
+test "the server's levels, bottlenecks, vouches and notices agree with the model" (actions: Actions)
     with scenarios {
   set_time_limit(5m)
   with_server(() => {
@@ -1020,6 +1051,7 @@ test "the server's levels, bottlenecks and notices agree with the model" (action
     var known = List.filled(Person.all.size, ledger.as_model())
     for action in opening + actions {
       act(edit people, edit ledger, action)
+      ledger.date_suspensions(people)
       wait(5s)
 
       // Incidents that are due together may close in either order.
@@ -1042,6 +1074,7 @@ test "the server's levels, bottlenecks and notices agree with the model" (action
         }
 
         expect notice_types(client).count(kind => kind == "support_weakened") == told[at]
+        expect_same_vouches(client, ledger, person)
       }
     }
   })
@@ -1765,5 +1798,26 @@ test "a repeated renewal gets its first reply, with the suspension as it was" wi
     people.reinstate("ann")
     expect fields_at(first, "suspension") == "since"
     expect fay.put("/vouches/ann", "").body == first.body
+  })
+}
+
+test "a list that's read as an incident opens shows all of its suspensions or none" with scenarios {
+  set_time_limit(5m)
+  with_server(() => {
+    people = community("", "ann bo cy", "ann>cy bo>cy cy>ann")
+    cy = people.named("cy")
+    simulate(only: [], () => {
+      _ = tasks.map_index(3, at => match at {
+        0 => people.open("ann bo")
+        1 => people.vouch("cy", "ann")
+        else => {
+          shown = lines_of(cy.get("/me/sponsors"), "items", "suspension")
+          expect shown.size == 2 and shown[0] == shown[1]
+        }
+      })
+    })
+
+    expect column(cy.get("/me/sponsors"), "suspension.since")
+      == column(people.named("op").get("/suspensions"), "suspension.since")
   })
 }
