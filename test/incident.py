@@ -15,9 +15,9 @@ RING = range(SIZE - 400, SIZE - 200)  # They cut off the last 200, and the rest 
 NAMES = [name(number) for number in RING]
 
 
-def timed(method, path, body, status):
+def timed(method, path, body, status, token=OPERATOR_KEY):
     began = time.monotonic()
-    reply = call(method, path, OPERATOR_KEY, body, status)
+    reply = call(method, path, token, body, status)
     seconds = time.monotonic() - began
     print(f"{method} {path[:20]}: {seconds:.3f} s", flush=True)
     return reply, seconds
@@ -98,6 +98,22 @@ def check_full_pages():
         assert len(page["items"]) == 100
 
 
+def check_full_lists_of_vouches(tokens):
+    """By now 100 incidents hold each member of the ring, so each suspension costs the most."""
+    whole = call("GET", "/suspensions", OPERATOR_KEY)["items"][0]["suspension"]
+    for number, kind in [(RING[0], "vouches"), (RING[-1], "sponsors")]:
+        for path, token, expected in [
+            (f"/members/{name(number)}/{kind}", OPERATOR_KEY, whole),
+            (f"/me/{kind}", tokens[number], {"since": whole["since"]}),
+        ]:
+            page, seconds = timed("GET", f"{path}?limit=100", None, 200, token)
+            assert [vouch["suspension"] for vouch in page["items"]] == [expected] * 100
+            assert seconds < 2
+
+    renewal, _ = timed("PUT", f"/vouches/{NAMES[0]}", None, 200, tokens[RING[0] - 1])
+    assert renewal["suspension"] == {"since": whole["since"]}
+
+
 def check():
     tokens = join_all(SIZE)
     with ThreadPoolExecutor(16) as pool:
@@ -120,6 +136,7 @@ def check():
     check_closing_on_time()
     assert levels() == before
     check_full_pages()
+    check_full_lists_of_vouches(tokens)
 
 
 run(check)
