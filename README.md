@@ -82,7 +82,7 @@ Say that Fay, a founder, vouches for Ann, Bob and Cat. Each of them was fooled i
     #  "loses":["web_page","outbound_network"]},…]}
     with_key op.key 127.0.0.1:8080/previews --json '{"members": ["r1", "r2", "r3", "r4"]}'
 
-**3. Open an incident,** which suspends them all at once. Each of them is shown its `reason`, but not who else is in it. To have it close by itself, add a future time, as in `"until": "2030-01-31T09:00:00Z"`. It then closes within five seconds after that time, or after the next start if the server was down.
+**3. Open an incident,** which suspends them all at once. Each of them is shown its `reason`, but not who else is in it, though they may guess that from the `since` beside their vouches. To have it close by itself, add a future time, as in `"until": "2030-01-31T09:00:00Z"`. It then closes within five seconds after that time, or after the next start if the server was down.
 
     with_key op.key 127.0.0.1:8080/incidents --json '{"members": ["r1", "r2", "r3", "r4"], "reason": "ring"}'
     # {"id":1,"operator":"op","opened_at":"…","reason":"ring",
@@ -196,10 +196,12 @@ The proofs trust the server library's sign-in and store, and the clock. They sto
 - The features are the ones in the table above for that level.
 - The chains that are shown are real and independent, and no larger set exists.
 - `narrows_to` has everyone who is in all of the member's chains, and nobody else. Its order is only tested.
-- Chains and `narrows_to` go only to that member and to operators who aren't suspended. The suspension that's shown with them is that member's. Which `reason` and `until` it has is only tested.
+- Chains and `narrows_to` go only to that member and to operators who aren't suspended. The suspension that's shown with them is that member's. Which `reason` it has is only tested.
 - Accounts with no support from outside their circle are newcomers at most. A member whose support narrows to someone who isn't a founder is only `vouched`.
 
 That a handler works from the store's current rows, and which members are on a page of `GET /members`, are only tested.
+
+**Proved of the four lists of vouches:** a vouch has a `suspension` exactly when the person at its other end is suspended. Its `since` is that person's. It has an `until` just if everything that holds them has one, and that's the latest. In a member's own lists, another's `reason` goes only to an operator who isn't suspended. Which vouches are on a page, that they come from the store's current rows, which `reason` is shown, and the reply to `PUT /vouches/:name` are only tested.
 
 **Proved of previews and incidents:** opening an incident suspends just its members, and changes no vouch and no other founder. A preview has everyone whose level that would change at that moment, and nobody else, each with their true levels and the features that they'd lose. Closing an incident leaves everyone suspended whom something else holds. Which requests are refused, that a preview lists each name once and in order, and that an incident does close on time, are only tested.
 
@@ -214,7 +216,7 @@ That a handler works from the store's current rows, and which members are on a p
 
 **Only tested:**
 - Against a slow model that tries every chain, both directly and on a simulated server with expiries and crashes: who is told that their support has weakened. A review sees new bottlenecks by an unproved dominator tree.
-- Against that model on a simulated server: whom each incident holds, and the record's entries.
+- Against that model on a simulated server: whom each incident holds, the record's entries, and each member's two lists of vouches.
 - On a simulated server with crashes and disk faults: that an incident's notices arrive exactly once, even between batches.
 - On a simulated server: the other notices, `nearest_loss`, and that a suspension's notices arrive exactly once despite crashes and disk faults, even between a review's batches.
 - On a simulated server, for every route that it serves: which ones each key opens, that the computer's key changes nothing, and that a suspended operator's key gets the same replies as their login. Also which keys stop a start, and that no key is logged or saved.
@@ -222,5 +224,5 @@ That a handler works from the store's current rows, and which members are on a p
 - On generated floods: which notices a full inbox keeps.
 - By running a scene with and without the secret: that another member's replies don't depend on someone's notices, or on the reason for their suspension, and that the computer's don't depend on that reason or on who a member's sponsor is. That doesn't compare how long a reply takes.
 - On the built server, by test/crowding.py: that one account's reads don't crowd out another's or the computer's, and that a stranger's vouch doesn't cost a whole review.
-- On the built server, by test/incident.py, with 2,000 members: that suspensions and the computer's reads are answered during a preview of 200, and that an incident for 200 who each vouch for 100 brings each notice once, though the server is killed as it answers. Opening or closing it took 0.01 s.
+- On the built server, by test/incident.py, with 2,000 members: that suspensions and the computer's reads are answered during a preview of 200, and that an incident for 200 who each vouch for 100 brings each notice once, though the server is killed as it answers. Opening or closing it took 0.01 s. With 100 such incidents open, a page of 100 vouches that are all stopped took 0.05 s.
 - On the built server, by test/large.py. Each read of a level goes through the whole network. Run by hand with 10,000 members who each vouch for 100, one member's level took 0.15 s, their 100 chains 0.3 s, a page of 100 members 0.5 s, and a review 24 s. With all of them behind one member, a page took 1 s and a review 40 s, or 66 s if it told everyone. A review's time grows with the members times the vouches.

@@ -150,6 +150,7 @@ pub fn Viewer.permit_acting(self) {
 }
 
 // A member's chains show whom to attack in order to cut them off, so other members can't see them.
+// The same people may see why the member is suspended.
 pub spec fn Viewer.may_see_support(self, member: Str) -> Bool {
   @name == member or (@is_operator and not @is_suspended)
 }

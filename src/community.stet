@@ -11,6 +11,11 @@ pub spec fn is_held_by(state: State, name: Str, hold: Hold) -> Bool {
   state.accounts.row(name)?.suspension is some(suspension) and suspension.holds.has(hold)
 }
 
+// A single suspension has no end, and nor has an incident with no `until`.
+pub spec fn end_of(state: State, hold: Hold) -> Moment? {
+  if hold is :incident(id) { state.incidents.row(id)?.until } else { none }
+}
+
 // A founder who is suspended doesn't count as one.
 pub spec fn is_founder(state: State, name: Str) -> Bool {
   state.accounts.row(name) is some(account) and account.is_founder and account.suspension is none

@@ -18,6 +18,9 @@
 //   could weaken it.
 // - Someone reads another's notices or chains. access.stet refuses that, and the claims below leave
 //   no other way to them.
+// - A vouch hides or misdates the suspension at its other end, or tells another member its reason.
+//   The claims in suspensions.stet and vouches.stet rule those out of each list, and one below
+//   leaves no other way to a suspension's view.
 // - A guesser keeps an operator or the shared computer out. They have keys, which `access.sign_in`
 //   checks apart from logins, and which are too long for any limit on guesses to apply.
 // - A key does more than it should. A route refuses every key unless it's added under one of
@@ -66,6 +69,13 @@ claim never uses trust.Network.chains except [
 
 claim never uses trust.Network.bottlenecks except [profiles.support_of, review.plan]
 claim never uses trust.Network.dominators except [review.plan]
+
+// This view has the reason, and each of these gives that only to the member or to an operator.
+claim never uses suspensions.view except [
+  profiles.support_of,
+  suspensions.list,
+  suspensions.shown_to,
+]
 
 // `State.rules` keeps an account's row, and this keeps its login.
 claim never uses members.remove_account

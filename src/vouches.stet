@@ -36,8 +36,15 @@ data VouchView is Json {
 }
 
 fn view(state: State, viewer: Viewer, key: VouchKey, vouch: Vouch, other_end: Str) -> VouchView {
+  claim result.sponsor == key.0 and result.member == key.1
+  claim suspensions.is_right_for(result.suspension, state, viewer, other_end)
+
   suspension = suspensions.shown_to(state, viewer, other_end)
   VouchView { sponsor: key.0, member: key.1, expires_at: vouch.expires_at, suspension }
+}
+
+fn row_if_live(key: VouchKey, vouch: Vouch, now: Moment) -> (VouchKey, Vouch)? {
+  if vouch.is_live(now) { (key, vouch) } else { none }
 }
 
 fn given_by(
@@ -47,10 +54,14 @@ fn given_by(
   wanted: Wanted,
   now: Moment,
 ) -> Page<VouchView> {
+  claim every item in result.items {
+    suspensions.is_right_for(item.suspension, state, viewer, item.member)
+  }
+
   rows = state.vouches.all().under(name)
-  Page(rows.page(wanted.from, wanted.limit, (key, vouch) => {
-    if vouch.is_live(now) { some(view(state, viewer, key, vouch, other_end: key.1)) } else { none }
-  }))
+  live = rows.page(wanted.from, wanted.limit, (key, vouch) => row_if_live(key, vouch, now))
+  items = live.items.map(((key, vouch)) => view(state, viewer, key, vouch, other_end: key.1))
+  Page { items, next: live.next }
 }
 
 fn received_by(
@@ -60,13 +71,23 @@ fn received_by(
   wanted: Wanted,
   now: Moment,
 ) -> Page<VouchView> {
+  claim every item in result.items {
+    suspensions.is_right_for(item.suspension, state, viewer, item.sponsor)
+  }
+
   rows = state.vouches.all_with_key(it => it.member, name)
-  Page(rows.page(wanted.from, wanted.limit, (key, vouch) => {
-    if vouch.is_live(now) { some(view(state, viewer, key, vouch, other_end: key.0)) } else { none }
-  }))
+  live = rows.page(wanted.from, wanted.limit, (key, vouch) => row_if_live(key, vouch, now))
+  items = live.items.map(((key, vouch)) => view(state, viewer, key, vouch, other_end: key.0))
+  Page { items, next: live.next }
 }
 
 fn list_given(caller: SignedIn<Text>, request: Request, wanted: Wanted) -> Page<VouchView> {
+  claim if succeeds {
+    any given_by(_, viewer, member, _, _) returned page {
+      page == result and viewer.stands_for(caller) and member == viewer.name
+    }
+  }
+
   now = Clock.now()
   database.read(request, state => {
     viewer = access.viewer_for(state, caller)
@@ -75,6 +96,12 @@ fn list_given(caller: SignedIn<Text>, request: Request, wanted: Wanted) -> Page<
 }
 
 fn list_received(caller: SignedIn<Text>, request: Request, wanted: Wanted) -> Page<VouchView> {
+  claim if succeeds {
+    any received_by(_, viewer, member, _, _) returned page {
+      page == result and viewer.stands_for(caller) and member == viewer.name
+    }
+  }
+
   now = Clock.now()
   database.read(request, state => {
     viewer = access.viewer_for(state, caller)
@@ -83,6 +110,10 @@ fn list_received(caller: SignedIn<Text>, request: Request, wanted: Wanted) -> Pa
 }
 
 fn trace_given(caller: Operator, request: Request, name: Str, wanted: Wanted) -> Page<VouchView> {
+  claim if succeeds {
+    any given_by(_, _, member, _, _) returned page { page == result and member == name }
+  }
+
   now = Clock.now()
   database.read(request, state => {
     _ = error.found(state.accounts.get(name))
@@ -96,6 +127,10 @@ fn trace_received(
   name: Str,
   wanted: Wanted,
 ) -> Page<VouchView> {
+  claim if succeeds {
+    any received_by(_, _, member, _, _) returned page { page == result and member == name }
+  }
+
   now = Clock.now()
   database.read(request, state => {
     _ = error.found(state.accounts.get(name))
