@@ -179,16 +179,21 @@ A preview works out everyone's level twice, and like any request gets 504 after 
 
 ## What's proved and what's tested
 
-The proofs trust the server library's sign-in and store, and the clock. They stop at the value that a handler returns, so its path and its JSON are only tested. src/community.stet says what a chain, a level and a bottleneck are, in terms of the stored rows.
+The proofs say which changes can never be saved, and which answers follow from the saved data. They trust the server library's sign-in and store, and the clock. src/community.stet says what a chain, a level and a bottleneck are.
+
+Unless a proof below covers them, these are only tested:
+- That a request saves what it asked for. For example, that a withdrawal removes the vouch, that an incident gets the `until` that was given, and that a single suspension goes on holding a member after their incident closes.
+- That an answer is worked out from the latest data, and which members or vouches are on a page.
+- Each route's path and JSON, and which of a member's reasons for suspension is shown.
 
 **Proved of every route and job:**
 - None deletes or renames an account, disables its login, or sets its password without the old one.
 - None gives a member the operator's role.
 - None makes an account under a reserved name, unless it acts for an operator. Which names are reserved is only tested.
 - Only its sponsor gives, renews or withdraws a vouch, and its expiry is always set 180 days ahead. A suspended member gives and renews none. A new vouch is always for another member who has an account.
-- Only an operator who isn't suspended changes who is a founder or is suspended, whether by their login or by a key. The one exception is that an incident's own holds may be lifted once its `until` has come, and its `until` never changes.
+- Only an operator who isn't suspended changes who is a founder or is suspended, whether by their login or by a key. The one exception is that an incident may close by itself once its `until` has come. That `until` never changes.
 - Every change to who is a founder, or to what holds a member, is saved together with an entry in the record. The entry has that action, that member, the time and whoever made the change. A change adds at most one entry, and none is changed or dropped. That an entry names nobody else, and that a request which changes nothing adds none, are only tested.
-- An incident is only ever saved together with its hold on every one of its members.
+- An incident that's opened holds all of its members, never just some.
 - A notice belongs to the member whose inbox it's in, and is read only for them. That it goes to the right inbox is only tested.
 
 **Proved of each answer** from `GET /members`, `/members/:name`, `/members/:name/support` and `/me`, as of the time that it's served:
@@ -196,18 +201,21 @@ The proofs trust the server library's sign-in and store, and the clock. They sto
 - The features are the ones in the table above for that level.
 - The chains that are shown are real and independent, and no larger set exists.
 - `narrows_to` has everyone who is in all of the member's chains, and nobody else. Its order is only tested.
-- Chains and `narrows_to` go only to that member and to operators who aren't suspended. The suspension that's shown with them is that member's. Which `reason` it has is only tested.
+- Chains and `narrows_to` go only to that member and to operators who aren't suspended. The suspension that's shown with them is that member's.
 - Accounts with no support from outside their circle are newcomers at most. A member whose support narrows to someone who isn't a founder is only `vouched`.
 
-That a handler works from the store's current rows, and which members are on a page of `GET /members`, are only tested.
+**Proved of the four lists of vouches:** a vouch has a `suspension` exactly when the person at its other end is suspended. Its `since` is that person's. If everything that holds them has an `until`, it shows the latest, and otherwise none. In `/me/vouches` and `/me/sponsors`, only an operator who isn't suspended is shown that person's `reason`. The reply to `PUT /vouches/:name` is only tested.
 
-**Proved of the four lists of vouches:** a vouch has a `suspension` exactly when the person at its other end is suspended. Its `since` is that person's. It has an `until` just if everything that holds them has one, and that's the latest. In a member's own lists, another's `reason` goes only to an operator who isn't suspended. Which vouches are on a page, that they come from the store's current rows, which `reason` is shown, and the reply to `PUT /vouches/:name` are only tested.
+**Proved of previews and incidents:**
+- Opening an incident suspends just its members, and changes no vouch and no other founder. Which requests are refused is only tested.
+- A preview lists exactly those whose level would change if the incident were opened at that moment, with their true levels and the features that they'd lose. That it lists each name once and in order is only tested.
+- Closing an incident never frees a member whom something else still holds. That it frees the others, and that it closes on time, are only tested.
 
-**Proved of previews and incidents:** opening an incident suspends just its members, and changes no vouch and no other founder. A preview has everyone whose level that would change at that moment, and nobody else, each with their true levels and the features that they'd lose. Closing an incident leaves everyone suspended whom something else holds. Which requests are refused, that a preview lists each name once and in order, and that an incident does close on time, are only tested.
+**Proved of keys:** an operator's key signs in with an operator's account and that account's role, and the computer's key with no role. So what's said of operators above holds for their keys. That a wrong key is refused, whose a right one is, and which routes it opens are only tested.
 
-**Proved of keys:** an operator's key signs in with an operator's account and that account's role, and the computer's key with no role. So what's said of operators above holds for their keys. Whose key it is, and which routes it opens, are only tested.
+**Proved of `support_weakened`:** its `level` is the one that the member had when the review began. Everyone in its `narrows_to` was in all of their chains then, and no such person is left out unless it names 20. Either may have changed by the time that the notice is sent.
 
-**Proved of `support_weakened`:** when a review looks at a member whose level is below the one that it last saved, it makes a notice. The notice has that level and their true one. Everyone in its `narrows_to` is in all of their chains, and no such person is left out unless it names 20. That a review runs, looks at everyone who isn't suspended whenever the network has changed, and saves the notice is only tested.
+That a member does get the notice is mostly only tested. It's proved that comparing their earlier level with a lower one makes a notice, with the earlier one as its `previous_level`. It's only tested that a review runs after each change, remembers and compares the level of everyone who isn't suspended, sees that support has newly narrowed, and delivers the notice.
 
 **Checked on every call:**
 - The search for chains isn't proved. The proofs above rest on a proved check of each of its answers, so if it ever went wrong, a request would get a 500 and not a wrong count, and a review would be tried again. That it never does is only tested.
