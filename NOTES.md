@@ -1,7 +1,7 @@
 # Notes
 
 ## Open questions about the spec
-- Should a member see why their sponsor, or someone whom they vouch for, is suspended? The ticket "Show a suspension beside the vouch that it stops" gives every caller the `reason`, but rule 7 keeps it from other members. Anyone may vouch for anyone, so anyone who joins could read every reason. Rule 7 is kept: a vouch's `suspension` has its `reason` only for an operator who isn't suspended, and everyone else gets just `since` and any `until`.
+None.
 
 ## Rules that must always hold
 1. My level is what my independent chains from the founders earn, no more and no less. Two chains that pass through the same member never both count.
@@ -23,6 +23,7 @@
 17. Every change to who is a founder or is suspended is in the record, under whoever made it, even after a crash. No entry is changed or dropped.
 18. A listed vouch has a `suspension` exactly when the person at its other end is suspended at that moment.
 19. That suspension's `since` and `until` are that person's own, and never promise an end while something with no end holds them.
+20. Beside a vouch, only an operator who isn't suspended gets a suspension's `reason`.
 
 ## Other rules
 - Two independent chains may begin at the same founder, so a founder alone can raise anyone to `trusted` through three accounts. A founder who begins all of a member's chains is shown as a place where that member's support narrows.
