@@ -1,5 +1,6 @@
 // These tests run the real server on a simulated network, disk and clock.
 import json
+import shlex
 import tasks
 import server/access_test { Customer }
 import server/request_search
@@ -577,6 +578,29 @@ test "the server doesn't start with a bad key, and names the setting but not the
 
     expect not since.was_logged("0123456789abcdef") and not since.was_logged("éé")
   })
+}
+
+test "pairs of keys need a comma between them, and may have a line break too" with scenarios {
+  with_keys(() => {
+    add_second_operator_with_key()
+    kill()
+    since = checkpoint()
+    refused = ["\n", " ", ";"].map(gap => ("OPERATOR_KEYS", "op:{op_key}{gap}op2:{other_key}"))
+    for (setting, value) in refused + [("COMPUTER_KEY", "{op_key} {computer_key}")] {
+      expect is_refused(setting, value)
+    }
+
+    expect not since.was_logged("0123456789abcdef")
+    start(["OPERATOR_KEYS=op:{op_key},\nop2:{other_key}"])
+    for key in [op_key, other_key] { expect bearer_of(key).get("/actions").status() == 200 }
+  })
+}
+
+// Starts a second server, and returns whether it stops at once with a message about this setting.
+fn is_refused(setting: Str, value: Str) -> Bool {
+  server = scenarios.start_command("{setting}={shlex.join([value])}")
+  wait(1s)
+  server.exit_code() == 2 and server.stderr().contains(setting)
 }
 
 type Target = op | ann | computer
