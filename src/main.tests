@@ -596,11 +596,52 @@ test "pairs of keys need a comma between them, and may have a line break too" wi
   })
 }
 
-// Starts a second server, and returns whether it stops at once with a message about this setting.
+// Starts the server, and returns whether it stops at once with a message about this setting.
 fn is_refused(setting: Str, value: Str) -> Bool {
   server = scenarios.start_command("{setting}={shlex.join([value])}")
   wait(1s)
   server.exit_code() == 2 and server.stderr().contains(setting)
+}
+
+// Expects the key to stop the start or else to sign in, and returns whether it signed in.
+fn is_key_accepted(is_operators: Bool, key: Str, padding: Str = "") -> Bool {
+  var is_accepted = false
+  scenarios.run(main, autostart: false, settings: operator_settings + ["PORT=8090"], () => {
+    padded = "{padding}{key}{padding}"
+    is_accepted = if is_operators {
+      not is_refused("OPERATOR_KEYS", "{padding}op{padding}:{padded}")
+    } else {
+      not is_refused("COMPUTER_KEY", padded)
+    }
+
+    if is_accepted { expect bearer_of(key).get("/members").status() == 200 }
+  })
+
+  is_accepted
+}
+
+test "if the server starts, its key signs in, whatever is in it" (is_operators: Bool, inside: Char)
+    with scenarios {
+  if inside == '\0' { return }  // No variable can hold this.
+  is_accepted = is_key_accepted(is_operators, "{op_key}{inside}{other_key}")
+  is_control = Int(inside) < 0x20 or 0x7f <= Int(inside) <= 0x9f
+  if inside.is_space() or is_control or inside == ':' { expect not is_accepted }
+  if inside is '!'..='~' and inside is not ':' | ',' { expect is_accepted }
+}
+
+test "a key with white space, a control character or a colon in it stops the start" with scenarios {
+  inside = each("\t", "\r", "\u{1}", "\u{7f}", "\u{9b}", "\u{a0}", "\u{2028}", ":")
+  expect not is_key_accepted(each(true, false), "{op_key}{inside}{other_key}")
+}
+
+test "white space around a name or a key is ignored" with scenarios {
+  padding = each(" ", "\t\r\n", "\u{b}", "\u{a0}")
+  expect is_key_accepted(each(true, false), "é{op_key};", padding)
+}
+
+test "if the server starts, its key signs in, however long it is" with scenarios {
+  size = each(31_000, 32_768)
+  expect is_key_accepted(each(true, false), "k".repeat(size)) == (size == 31_000)
 }
 
 type Target = op | ann | computer
