@@ -24,6 +24,7 @@ None.
 18. A listed vouch has a `suspension` exactly when the person at its other end is suspended at that moment.
 19. That suspension's `since` and `until` are that person's own, and never promise an end while something with no end holds them.
 20. Beside a vouch, only an operator who isn't suspended gets a suspension's `reason`.
+21. If the server starts, every key that it was given signs in.
 
 ## Other rules
 - Two independent chains may begin at the same founder, so a founder alone can raise anyone to `trusted` through three accounts. A founder who begins all of a member's chains is shown as a place where that member's support narrows.
@@ -48,7 +49,8 @@ None.
 - Nobody can delete or rename an account, even their own, so a name never passes to another person.
 - Joining under a reserved name gets `name_reserved` even if an account has it. The warning at each start also names an operator who has one.
 - `RESERVED_NAMES` is matched exactly, as logins are, so `Git` doesn't reserve `git`. Spaces around a name are ignored.
-- An empty `OPERATOR_KEYS` or `COMPUTER_KEY` counts as unset, and spaces around a name or a key are ignored.
+- An empty `OPERATOR_KEYS` or `COMPUTER_KEY` counts as unset.
+- In a key, white space is Unicode's. A mark that changes the direction of text, or a byte that isn't UTF-8, counts as a control character.
 - A suspended operator's key doesn't stop the server from starting. Like their login, it still reads levels and their own chains.
 - A start that's refused because a key isn't for an operator has already opened the data, and added any new `OPERATOR_NAME`. Its message gives the pair's number and not the name, which could be a misplaced key.
 - A route that needs no signing in ignores a key.

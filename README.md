@@ -65,6 +65,7 @@ Other users of a shared computer can see a command's arguments, so this gives cu
 - The computer is no member, so it isn't listed and can't be suspended.
 - A key doesn't expire, and a new password doesn't end it. To end it, restart the server without it. An operator may have several.
 - The server refuses to start, and names the setting, if a key has fewer than 32 characters, is given twice, or is for a name that isn't an operator's. An operator whom that start adds counts.
+- It also refuses a key that contains white space, a control character or a colon, or that has over 31 KiB, which wouldn't fit in a request's headers. So pairs need a comma between them, even on separate lines. White space around a name or a key is ignored, and no message shows a key.
 
 ## Handling a ring
 
@@ -227,7 +228,7 @@ That a member does get the notice is mostly only tested. It's proved that compar
 - Against that model on a simulated server: whom each incident holds, the record's entries, and each member's two lists of vouches.
 - On a simulated server with crashes and disk faults: that an incident's notices arrive exactly once, even between batches.
 - On a simulated server: the other notices, `nearest_loss`, and that a suspension's notices arrive exactly once despite crashes and disk faults, even between a review's batches.
-- On a simulated server, for every route that it serves: which ones each key opens, that the computer's key changes nothing, and that a suspended operator's key gets the same replies as their login. Also which keys stop a start, and that no key is logged or saved.
+- On a simulated server, for every route that it serves: which ones each key opens, that the computer's key changes nothing, and that a suspended operator's key gets the same replies as their login. Also which keys stop a start, that any other signs in, and that no key is logged or saved.
 - On generated floods of guesses, and on the built server by test/guessing.py: that a right key is never refused. Run by hand with 10,000 connections guessing and signing up, a suspension and a read by key took at most 0.05 s.
 - On generated floods: which notices a full inbox keeps.
 - By running a scene with and without the secret: that another member's replies don't depend on someone's notices, or on the reason for their suspension, and that the computer's don't depend on that reason or on who a member's sponsor is. That doesn't compare how long a reply takes.

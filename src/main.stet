@@ -23,6 +23,8 @@
 //   leaves no other way to a suspension's view.
 // - A guesser keeps an operator or the shared computer out. They have keys, which `access.sign_in`
 //   checks apart from logins, and which are too long for any limit on guesses to apply.
+// - A key is accepted at the start, and then doesn't sign in. `Keyring.add` refuses any that a
+//   request couldn't carry.
 // - A key does more than it should. A route refuses every key unless it's added under one of
 //   access.stet's `open_to_` options, and main.tests lists those routes. `State.rules` treats an
 //   operator's key as that operator, and lets no key vouch.
