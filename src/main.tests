@@ -101,11 +101,11 @@ test "nobody joins under a reserved name, and only whole names match" with scena
   })
 }
 
-// Restarts the server, and returns its warnings about reserved names.
-fn warnings_of_start(settings: [Text]) -> List<Text> {
+// Restarts the server, and returns its warnings about reserved names, or about something else.
+fn warnings_of_start(settings: [Text], about: Str = "reserved name") -> List<Text> {
   since = checkpoint()
   start(settings)
-  since.log_lines().filter(line => line.contains("reserved name"))
+  since.log_lines().filter(line => line.contains(about))
 }
 
 test "reserving a name takes nothing from its account, and each start warns of it" with scenarios {
@@ -133,6 +133,29 @@ test "an operator may have a reserved name" with scenarios {
     warnings = warnings_of_start(["OPERATOR_NAME=root", "OPERATOR_PASSWORD=root password"])
     expect warnings.size == 1 and warnings[0].contains("root")
     expect log_in("root").put("/founders/op", "").status() == 204
+  })
+}
+
+fn try_logging_in(name: Str, password: Str) -> Reply {
+  anonymous().post("/login", json.object().put("name", name).put("password", password).finish())
+}
+
+test "a start warns that it didn't use a new password, or didn't add an operator" with scenarios {
+  scenarios.run(main, autostart: false, settings: operator_settings, () => {
+    since = checkpoint()
+    expect warnings_of_start([], about: "OPERATOR_").is_empty()
+    fay = sign_up("fay")
+
+    unused = warnings_of_start(["OPERATOR_PASSWORD=a new secret"], about: "OPERATOR_")
+    expect unused.size == 1 and unused[0].contains("OPERATOR_PASSWORD")
+    expect unused[0].contains("PUT /me/password")
+    expect try_logging_in("op", "op password").status() == 200
+    expect try_logging_in("op", "a new secret").status() == 401
+
+    not_added = warnings_of_start(["OPERATOR_NAME=fay"], about: "OPERATOR_")
+    expect not_added.size == 1 and not_added[0].contains("OPERATOR_NAME added no operator")
+    expect fay.get("/actions").status() == 403
+    expect not since.was_logged("op password") and not since.was_logged("a new secret")
   })
 }
 
