@@ -159,6 +159,34 @@ test "a start warns that it didn't use a new password, or didn't add an operator
   })
 }
 
+test "a start either adds the operator whom it's given, or says once why it didn't" with scenarios {
+  (name, password) = (each("op", "second", "fay", "ann", "new"), each("a new secret", "short", ""))
+  spelling: Text = each(name, name.upper_ascii(), " {name} ")
+  with_server(() => {
+    add_second_operator()
+    people = community("fay", "ann", "")
+    for suspect in ["second", "ann"] { people.suspend(suspect) }
+    let_review_finish()
+    (since, accounts) = (checkpoint(), scenarios.stored_rows("accounts"))
+    settings = ["OPERATOR_NAME={spelling}", "OPERATOR_PASSWORD={password}"]
+    warnings = warnings_of_start(settings, about: "OPERATOR_")
+    expect not since.was_logged("a new secret")
+
+    login = try_logging_in(name, "a new secret")
+    if name == "new" and warnings.is_empty() {
+      expect as_user(name).with_login(login).get("/actions").status() == 200
+      return
+    }
+
+    expect warnings.size == 1 and login.status() == 401
+    expect scenarios.stored_rows("accounts") == accounts
+    if name == "new" { return }
+    expect warnings[0].contains("OPERATOR_PASSWORD wasn't used") == (name is "op" | "second")
+    expect warnings[0].contains("OPERATOR_NAME added no operator") == (name is "fay" | "ann")
+    expect log_in(name).get("/actions").status() == if name == "op" { 200 } else { 403 }
+  })
+}
+
 test "logging out ends one session, and a new password ends them all" with scenarios {
   with_server(() => {
     (first, second, third) = (sign_up("ann"), log_in("ann"), log_in("ann"))
