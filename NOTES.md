@@ -49,6 +49,7 @@ None.
 - Nobody can delete or rename an account, even their own, so a name never passes to another person.
 - Joining under a reserved name gets `name_reserved` even if an account has it. The warning at each start also names an operator who has one.
 - `RESERVED_NAMES` is matched exactly, as logins are, so `Git` doesn't reserve `git`. Spaces around a name are ignored.
+- `OPERATOR_NAME` finds an existing account whatever its case. That brings the warning even if the password is unchanged or isn't set, and a suspended operator gets the one for operators.
 - An empty `OPERATOR_KEYS` or `COMPUTER_KEY` counts as unset.
 - In a key, white space is Unicode's. A mark that changes the direction of text, or a byte that isn't UTF-8, counts as a control character.
 - A suspended operator's key doesn't stop the server from starting. Like their login, it still reads levels and their own chains.

@@ -20,6 +20,10 @@ A vouch lasts 180 days unless it's renewed. The service only says who may use wh
 
 It listens on `HOST` and `PORT` (127.0.0.1:8080), and keeps its data in the folder `DATA` (data/). To add another operator, restart it with a name that nobody has.
 
+If `OPERATOR_NAME` already has an account, the server starts, leaves that account alone and logs one warning:
+- For an operator, `OPERATOR_PASSWORD` wasn't used, and the old password still works. **To replace a leaked password, call `PUT /me/password`,** which also ends its sessions. Once the operator exists, both settings can be left out.
+- For anyone else, `OPERATOR_NAME` added no operator.
+
 Here the operator makes Fay a founder, and Fay vouches for Ann and then withdraws:
 
     api() { curl -s -X "$2" "127.0.0.1:8080$3" -H "Authorization: Bearer $1"; echo; }
@@ -229,6 +233,7 @@ That a member does get the notice is mostly only tested. It's proved that compar
 - On a simulated server with crashes and disk faults: that an incident's notices arrive exactly once, even between batches.
 - On a simulated server: the other notices, `nearest_loss`, and that a suspension's notices arrive exactly once despite crashes and disk faults, even between a review's batches.
 - On a simulated server, for every route that it serves: which ones each key opens, that the computer's key changes nothing, and that a suspended operator's key gets the same replies as their login. Also which keys stop a start, that any other signs in, and that no key is logged or saved.
+- On a simulated server: that a start adds its operator or warns that it didn't, and logs no password.
 - On generated floods of guesses, and on the built server by test/guessing.py: that a right key is never refused. Run by hand with 10,000 connections guessing and signing up, a suspension and a read by key took at most 0.05 s.
 - On generated floods: which notices a full inbox keeps.
 - By running a scene with and without the secret: that another member's replies don't depend on someone's notices, or on the reason for their suspension, and that the computer's don't depend on that reason or on who a member's sponsor is. That doesn't compare how long a reply takes.

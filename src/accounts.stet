@@ -1,10 +1,13 @@
 // Signing up, logging in and out, and changing a password.
 import error
 import json { Json }
+import logging
+import settings
 import server/account { Password }
 import server/http { Anyone, NoLimit, Request, Response, SignedIn }
 import server/members
 import server/verbs { Verbs }
+import ./access
 import ./reserved_names
 import ./state { Account, database, operator_role }
 
@@ -45,8 +48,21 @@ fn check_not_reserved(name: Str) {
   }
 }
 
-// Adds the operator whom the settings name, unless an earlier start has.
+// Adds the operator whom the settings name. An account that has that name is left alone.
 pub fn add_operator() {
+  if settings.text("OPERATOR_NAME") is some(name)
+      and database.members().by_name(name.trim()) is some(member) {
+    if access.operator_named(member.name) is none {
+      logging.warn("OPERATOR_NAME added no operator, since a member already has that name")
+    } else {
+      logging.warn(
+        "OPERATOR_PASSWORD wasn't used, since that operator exists. PUT /me/password changes a password"
+      )
+    }
+
+    return
+  }
+
   members.add_admin_from_env_with(
     "OPERATOR_NAME",
     "OPERATOR_PASSWORD",

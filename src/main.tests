@@ -169,7 +169,8 @@ test "a start either adds the operator whom it's given, or says once why it didn
     let_review_finish()
     (since, accounts) = (checkpoint(), scenarios.stored_rows("accounts"))
     settings = ["OPERATOR_NAME={spelling}", "OPERATOR_PASSWORD={password}"]
-    warnings = warnings_of_start(settings, about: "OPERATOR_")
+    start(settings)
+    warnings = since.log_lines().filter(line => line.lower_ascii().contains("warn"))
     expect not since.was_logged("a new secret")
 
     login = try_logging_in(name, "a new secret")
