@@ -1906,15 +1906,25 @@ test "a reinstatement at once puts the lists back as they were" with scenarios {
   })
 }
 
-test "a repeated renewal gets its first reply, with the suspension as it was" with scenarios {
+test "a vouch that's repeated under one idempotency key runs again, but an incident doesn't"
+    with scenarios {
   with_server(() => {
-    people = around_ann()
+    people = community("fay", "ann", "")
     people.suspend("ann")
-    fay = people.named("fay").with_header("idempotency-key", "renewal")
-    first = fay.put("/vouches/ann", "")
+    fay = people.named("fay").with_header("idempotency-key", "a")
+    expect fields_at(fay.put("/vouches/ann", ""), "suspension") == "since"
     people.reinstate("ann")
-    expect fields_at(first, "suspension") == "since"
-    expect fay.put("/vouches/ann", "").body == first.body
+    people.withdraw("fay", "ann")
+    repeat = fay.put("/vouches/ann", "")
+    expect repeat.status() == 200 and fields_at(repeat, "") == plain_vouch
+    expect people.level("ann") == "vouched"
+
+    operator = people.named("op").with_header("idempotency-key", "a")
+    for _ in 0..2 {
+      expect operator.post("/incidents", incident_for("ann")).int_at("id") == 1
+    }
+
+    expect operator.get("/incidents").int_at("items.size") == 1
   })
 }
 
