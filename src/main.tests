@@ -1928,6 +1928,33 @@ test "a vouch that's repeated under one idempotency key runs again, but an incid
   })
 }
 
+// This finds each route by itself, so it also covers those that are added later.
+test "no member's request is stored under its idempotency key, or refused for it" with scenarios {
+  key: Text = each("a", "", "é", "k".repeat(5_000))
+  with_server(() => {
+    _ = community("", "ann bo", "")
+    password = `{"old_password":"ann password","password":"ann password"}`
+    var writes = Set<Text>()
+    for (method, pattern) in scenarios.served_routes() {
+      route = "{method} {pattern}"
+      if public_routes.has(route) or operator_routes.has(route) { continue }
+      body = if pattern == "/me/password" { password } else { body_for(route) }
+      for path in paths_of(pattern, ["bo"]) {
+        expect log_in("ann").put("/vouches/bo", "").status() == 200
+        reply = log_in("ann").with_header("idempotency-key", key).call(method, path, body)
+        if pattern == "/vouches/:name" or key == "a" { expect reply.status() is 200 | 204 }
+        expect scenarios.stored_rows("kit_keys_used").is_empty()
+        if method != "GET" { writes.add(route) }
+      }
+    }
+
+    expect writes.size >= 4
+    operator = log_in("op").with_header("idempotency-key", "a")
+    expect operator.put("/founders/ann", "").status() == 204
+    expect scenarios.stored_rows("kit_keys_used").size == 1
+  })
+}
+
 test "a list that's read as an incident opens shows all of its suspensions or none" with scenarios {
   set_time_limit(5m)
   with_server(() => {
