@@ -38,7 +38,6 @@ None.
 - An incident outlasts the suspension of the operator who opened it, and any operator may close it. Its `until` is still shown once it's closed.
 - An incident's notices go to those whom its members vouched for as it opened or closed, even if they're sent later. A notice's `at` is when it was sent.
 - A member gets 403 from `/members/:name/vouches` and `/members/:name/sponsors` even for their own name.
-- A `PUT /vouches/:name` that repeats an `idempotency-key` gets the first reply again, with the `suspension` that the caller was shown then.
 - Being an operator gives no trust, and being a founder gives no power to suspend.
 - An operator can suspend another operator, who then loses their powers, but not themselves.
 - A notice is a message, and gives no grace period. Only an expiry is announced ahead.

@@ -157,6 +157,8 @@ An account that already has a reserved name stays as it is, and each start logs 
 
 A list is `{"items": […], "next": …}`. Pass `next` as `?from=` for the following page, and `?limit=` for up to 100 items. An error is `{"error": CODE, "message": …}`.
 
+An operator's write that repeats an `idempotency-key` header within a day gets its first reply, and isn't run again. Giving, renewing and withdrawing a vouch ignore that header, so each request runs, and a repeated withdrawal gets 404.
+
 The five routes that show a level, including `POST /previews`, serve two of an account's requests at a time. Its others wait their turn, and get 429 after 20 s. An operator's key shares their account's two, and the computer's key has two of its own.
 
 ## Notices

@@ -3,6 +3,7 @@ import error
 import json { Json }
 import server/http { Request, Response, SignedIn }
 import server/jobs
+import server/rules
 import server/saved_state { Tx }
 import server/verbs { Verbs }
 import ./access { Operator, Viewer }
@@ -138,9 +139,14 @@ fn trace_received(
   })
 }
 
+// A reply that's kept under an idempotency key takes memory for a day, and anyone may send these.
+fn without_key(caller: SignedIn<Text>) -> rules.Actor<Text> {
+  rules.caller(caller).ignore_idempotency_key()
+}
+
 // Vouching again renews the vouch.
 fn give(caller: SignedIn<Text>, request: Request, name: Str) -> Response {
-  database.write(request, caller, (state, tx) => {
+  database.write(request, without_key(caller), (state, tx) => {
     sponsor = access.writer_for(state, tx)
     sponsor.permit_acting()
     _ = error.found(state.accounts.get(name))
@@ -155,7 +161,7 @@ fn give(caller: SignedIn<Text>, request: Request, name: Str) -> Response {
 }
 
 fn withdraw(caller: SignedIn<Text>, request: Request, name: Str) -> Response {
-  database.write(request, caller, (state, tx) => {
+  database.write(request, without_key(caller), (state, tx) => {
     tx.allow_when_full()
     sponsor = access.writer_for(state, tx).name
     _ = error.found(state.vouches.get((sponsor, name)))
