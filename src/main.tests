@@ -788,6 +788,104 @@ test "a stranger can't erase the notice of a real sponsor's withdrawal" with sce
   })
 }
 
+const hundred = List.filled_by(100, at => "r{at}").join(" ")
+
+// Those 100 accounts join and vouch for Vic. Any `gate` vouches for each of them.
+fn People.add_ring(edit self, gate: Str? = none) {
+  for name in hundred.words() {
+    @clients[name] = sign_up(name)
+    if gate is some(sponsor) { @vouch(sponsor, name) }
+    @vouch(name, "vic")
+  }
+
+  let_review_finish()
+}
+
+// Whose vouches the member's notices of this type are about, newest first.
+fn sponsors_in(client: TestClient, kind: Str) -> List<Text> {
+  var sponsors = List<Text>(), from = ""
+  loop {
+    page = json.parse(client.get("/me/notices?limit=100&from={from}").body)
+    for item in page.at("items").items() {
+      if item.at("type").text() == kind { sponsors.push(item.at("sponsor").text()) }
+    }
+
+    from = page.at("next").opt_text() else return sponsors
+  }
+}
+
+// Takes these steps while a review is saving a long line of members, one at a time.
+fn People.during_a_review(self, steps: fn()) {
+  var last = sign_up("head")
+  for at in 0..250 {
+    next = sign_up("line{at}")
+    expect last.put("/vouches/line{at}", "").status() == 200
+    last = next
+  }
+
+  start(["REVIEW_BATCH_SIZE=1"])
+  scenarios.set_disk_fault(:slow(50ms))
+  expect @named("op").put("/founders/head", "").status() == 204
+  wait(1s)
+  steps()
+  expect not scenarios.stored_rows("summaries").any(row => row.key.contains("line249"))
+  scenarios.set_disk_fault(:ok)
+  wait(1m)
+}
+
+fn People.suspend_ring_and_withdraw(self, pause: Duration) {
+  @open(hundred)
+  wait(pause)
+  for name in "sam {hundred}".words() { @withdraw(name, "vic") }
+}
+
+test "a suspended ring's withdrawals don't erase a real sponsor's" with scenarios {
+  is_reviewed = each(false, true)
+  with_server(() => {
+    var people = community("fay", "sam gate vic", "fay>sam fay>gate sam>vic")
+    people.add_ring("gate")
+    if is_reviewed {
+      people.suspend_ring_and_withdraw(pause: 2s)
+    } else {
+      people.during_a_review(() => people.suspend_ring_and_withdraw(pause: 0s))
+    }
+
+    expect sponsors_in(people.named("vic"), "vouch_withdrawn").has("sam")
+  })
+}
+
+test "a suspended ring's reminders don't erase a real sponsor's" with scenarios {
+  with_server(() => {
+    var people = community("fay", "sam gate vic", "fay>sam fay>gate sam>vic")
+    move_clock(day)
+    people.add_ring("gate")
+    people.open(hundred)
+    let_review_finish()
+    move_clock(day * 20)
+    people.vouch("fay", "sam")
+    for (days, kind) in [(145, "vouch_expiring"), (2, "vouch_expiring"), (14, "vouch_expired")] {
+      move_clock(day * days)
+      wait(10s)
+      expect sponsors_in(log_in("vic"), kind).has("sam")
+    }
+  })
+}
+
+test "strangers don't erase a withdrawal that came just after its sponsor gained support"
+    with scenarios {
+  with_server(() => {
+    var people = community("fay", "sam vic", "sam>vic")
+    people.add_ring()
+    people.during_a_review(() => {
+      people.vouch("fay", "sam")
+      people.withdraw("sam", "vic")
+    })
+
+    for name in hundred.words() { people.withdraw(name, "vic") }
+    expect sponsors_in(people.named("vic"), "vouch_withdrawn").has("sam")
+  })
+}
+
 test "both sides are warned before each expiry, and told when it comes" with scenarios {
   with_server(() => {
     _ = community("", "ann bo", "ann>bo")
