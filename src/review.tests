@@ -1,7 +1,7 @@
 import random
 import server/saved_state
 import ./model
-import ./news { AboutMember }
+import ./news { AboutMember, News, Reminder }
 import ./state { Account, Suspension, Vouch }
 
 const today = Moment.epoch()
@@ -31,9 +31,12 @@ fn withdraw(edit state: State, sponsor: Str, member: Str) {
 }
 
 // Returns what each member was told before the review ended or was cut off.
-fn run_review(edit state: State, max_steps: Size = 1_000) -> Map<Text, Weakening> {
-  var tx = saved_state.fake_tx("", today), told = Map<Text, Weakening>()
-  state.notices.clear()
+fn run_review(
+  edit state: State,
+  max_steps: Size = 1_000,
+  saved_at: Moment = today,
+) -> Map<Text, Weakening> {
+  var tx = saved_state.fake_tx("", saved_at), told = Map<Text, Weakening>()
   steps = plan(state, today)
   for step in steps.first_items(max_steps) {
     save(edit state, edit tx, step)
@@ -252,4 +255,124 @@ test "support that returns before a cut-off review is run again isn't a weakenin
   // The network is as it was at first, but that review still had to mend the summaries.
   withdraw(edit state, "0", "1")
   expect run_review(edit state).size == 3
+}
+
+type Kind = expiring | expired | withdrawn | suspended | reinstated | retired
+
+// Sends Vic this kind of news of the sponsor, and returns the notice's key.
+fn tell_vic(edit state: State, kind: Kind, sponsor: Str, at: Moment) -> (Text, Text) {
+  (vouch, person) = (AboutVouch { sponsor, member: "vic" }, AboutMember { member: sponsor })
+  news: News = match kind {
+    :expiring => :vouch_expiring(Reminder { sponsor, member: "vic", expires_at: today })
+    :expired => :vouch_expired(vouch)
+    :withdrawn => :vouch_withdrawn(vouch)
+    :suspended => :member_suspended(person)
+    :reinstated => :member_reinstated(person)
+    :retired => :founder_retired(person)
+  }
+
+  var tx = saved_state.fake_tx("", at)
+  notices.send(edit state, edit tx, "vic", news)
+  state.notices.all().under("vic").reversed().limit(1).keys()[0]
+}
+
+fn suspend(edit state: State, name: Str, since: Moment = today) {
+  suspension = Suspension { since, holds: [:single("spam")] }
+  _ = state.accounts.update(name, account => { account.suspension = suspension })
+  record(edit state, :member_suspended(AboutMember { member: name }))
+}
+
+const ring = List.filled_by(100, at => "r{at}")
+
+// Adds Vic, and a ring for which a founder called Gate may vouch.
+fn with_ring(take state: State, has_support: Bool) -> State {
+  for name in ring + ["vic", "gate"] {
+    state.accounts.insert(name, Account { id: name, is_founder: name == "gate" })
+  }
+
+  if has_support {
+    for name in ring { state.vouches.put(("gate", name), live) }
+  }
+
+  state
+}
+
+// How a ring comes to have no support.
+type Fate = never_had_any | cut_off | suspended | just_suspended | reinstated_but_cut_off
+
+fn meet_fate(edit state: State, fate: Fate) {
+  for name in ring {
+    if fate is :suspended | :just_suspended | :reinstated_but_cut_off { suspend(edit state, name) }
+    if fate is :cut_off | :reinstated_but_cut_off { withdraw(edit state, "gate", name) }
+  }
+
+  if fate is not :just_suspended { _ = run_review(edit state) }
+  if fate is :reinstated_but_cut_off {
+    for name in ring {
+      _ = state.accounts.update(name, account => { account.suspension = none })
+    }
+  }
+}
+
+// A review may run at any point, or at none, between a change and the notice.
+test "no accounts without support push out news of a sponsor who had some when it was sent" (
+  seed: u64,
+  kind: Kind,
+  fate: Fate,
+) {
+  // The notices of those suspensions would be about real sponsors too.
+  if kind is :suspended and fate is :just_suspended { return }
+
+  var rng = random.new(seed), state = with_ring(state_of(size, []), fate is not :never_had_any)
+  for _ in 0..3 {
+    _ = run_review(edit state, saved_at: today - 2h)
+    for _ in 0..rng.below(16) { change_at_random(edit state, edit rng) }
+  }
+
+  expected = as_model(state)
+  real = List.filled_by(size, at => at).filter(member => expected.level(member) != "newcomer")
+  sponsor = "{rng.choice(real) else return}"
+  if kind is :suspended { suspend(edit state, sponsor, since: today - 1h) }
+  key = tell_vic(edit state, kind, sponsor, at: today - 1h)
+  for _ in 0..2 {
+    for _ in 0..rng.below(16) { change_at_random(edit state, edit rng) }
+    _ = run_review(edit state)
+  }
+
+  meet_fate(edit state, fate)
+  for name in ring + List.filled_by(150, at => "stranger{at}") {
+    if not state.accounts.has(name) { state.accounts.insert(name, Account { id: name }) }
+    _ = tell_vic(edit state, kind, name, at: today + 1h)
+  }
+
+  expect state.notices.has(key) and state.notices.count_under("vic") <= 201
+}
+
+test "strangers don't push out a reminder once its sponsor has support" {
+  var state = with_ring(state_of(2, []), has_support: false)
+  is_reinstated = each(false, true)
+  if is_reinstated {
+    state.vouches.put(("0", "1"), live)
+    _ = run_review(edit state, saved_at: today - 3h)
+    suspend(edit state, "1", since: today - 2h)
+  }
+
+  _ = run_review(edit state, saved_at: today - 2h)
+  key = tell_vic(edit state, :expiring, "1", at: today - 1h)
+  state.vouches.put(("0", "1"), live)
+  state.accounts.put("1", Account { id: "1" })
+  _ = run_review(edit state)
+  for name in ring { _ = tell_vic(edit state, :expiring, name, at: today + 1h) }
+  expect state.notices.has(key)
+}
+
+test "strangers who are reinstated along with a real sponsor don't push out the news of it" {
+  var state = with_ring(state_of(2, [(0, 1)]), has_support: false)
+  _ = run_review(edit state)
+  suspend(edit state, "1")
+  _ = run_review(edit state)
+  state.accounts.put("1", Account { id: "1" })
+  key = tell_vic(edit state, :reinstated, "1", at: today + 1h)
+  for name in ring { _ = tell_vic(edit state, :reinstated, name, at: today + 1h) }
+  expect state.notices.has(key)
 }
