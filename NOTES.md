@@ -12,7 +12,7 @@ None.
 6. Nobody else gives, renews or withdraws my vouches, and only an operator suspends someone or names a founder.
 7. Only I read my notices, and only I and the operators are shown my chains or why I'm suspended. No reply to another member depends on my notices or on that reason.
 8. While I'm suspended, I can't give or renew a vouch, or use an operator's powers.
-9. No account without support can push the notice about a real sponsor out of my inbox.
+9. No account without support, suspended or not, can push the notice about a real sponsor out of my inbox, apart from README.md's limit for support that no review has seen yet.
 10. Nobody joins under a reserved name, and reserving a name takes nothing from an account that has it.
 11. Nobody who guesses passwords or keys can keep an operator who has a key from suspending them.
 12. A key never does more than its operator's login could, and the computer's key changes nothing and sees only levels and features.
@@ -44,6 +44,8 @@ None.
 - A loss upstream brings notice only if it costs a level, or a way around one person, so four chains becoming three brings none. Nor does a gain in support.
 - Changes that come during a review are reviewed together. They bring one `support_weakened` notice, or none if they cancel out, as when a level is gained and lost. Its `nearest_loss` is then the closest of the losses and not always the one that mattered. It's never traced through a founder, or through someone who was already suspended.
 - For a member with over 20 bottlenecks, "newly narrows" means that they have more than before. So they aren't told if one replaces another between two reviews.
+- A sponsor who has lost their support counts as a stranger in later notices, even if they had some once. A notice that was sent while they had it stays one about a real sponsor.
+- If gains and losses come between the same two reviews, their order isn't known, so an account counts as having had support if any order would have given it some.
 - A notice's id is unique only within its inbox.
 - Nobody can delete or rename an account, even their own, so a name never passes to another person.
 - Joining under a reserved name gets `name_reserved` even if an account has it. The warning at each start also names an operator who has one.

@@ -176,11 +176,17 @@ Levels change at once. `support_weakened` follows from a background review, whic
 
 Of each type, an inbox keeps 100 notices about the member and the vouches that they gave, 100 about sponsors who had support, and 100 about sponsors who had none. When one of those is full, the oldest makes room, but the latest notice about each person goes last.
 
+A sponsor has no support from the moment that they're suspended, though the `member_suspended` about one who had some counts as about a sponsor who had support. Otherwise, an inbox goes by the last review. If a later review finds that a sponsor has gained support, or had some in between, the earlier notices about them stop competing with those about strangers, and such notices get room for 100 of their own. So do those about sponsors who have just been reinstated, until a review has looked at them.
+
+**Support that was only just gained or lost isn't known until a review has run,** which usually takes under a second, and about a minute in the largest network. Until then:
+- Accounts that have just been cut off, but aren't suspended themselves, still count as having support. So to stop a ring at once, suspend the ring, and not only its way in.
+- A sponsor who has just gained support still counts as having none, so 100 strangers who all act in that time can push out a notice about them.
+
 ## Limits
 
 Ordinary members have no keys, so on a shared address a guesser can still hold up a member's login. The sessions that the member already has go on working, and an operator can suspend the guesser.
 
-Anyone may join, without an invitation, at 600 an hour from an address. So one vouch lets someone attach a ring of any size. The ring gains no more than that one chain, but it slows every read of a level, and every review and so its `support_weakened` notices, until an operator suspends its way in. The times for 10,000 accounts are at the end of this page. Many accounts that read at once can also crowd out others' reads, and 100 that have support can push a real sponsor's notice out of an inbox.
+Anyone may join, without an invitation, at 600 an hour from an address. So one vouch lets someone attach a ring of any size. The ring gains no more than that one chain, but it slows every read of a level, and every review and so its `support_weakened` notices, until an operator suspends its way in. The times for 10,000 accounts are at the end of this page. Many accounts that read at once can also crowd out others' reads, and 100 that have support, or that gain it after their notices, can push a real sponsor's notice out of an inbox.
 
 A preview works out everyone's level twice, and like any request gets 504 after 30 s. It took 0.2 s for 2,000 members who each vouch for 20, 5 s for 10,000 who vouch for 20, and 7 s for 5,000 who vouch for 100, but ran out of time for 10,000 who vouch for 100. Opening an incident needs no preview, and doesn't go through the network.
 
@@ -237,7 +243,7 @@ That a member does get the notice is mostly only tested. It's proved that compar
 - On a simulated server, for every route that it serves: which ones each key opens, that the computer's key changes nothing, and that a suspended operator's key gets the same replies as their login. Also which keys stop a start, that any other signs in, and that no key is logged or saved.
 - On a simulated server: that a start adds its operator or warns that it didn't, and logs no password.
 - On generated floods of guesses, and on the built server by test/guessing.py: that a right key is never refused. Run by hand with 10,000 connections guessing and signing up, a suspension and a read by key took at most 0.05 s.
-- On generated floods: which notices a full inbox keeps.
+- On generated floods and histories, and on a simulated server: which notices a full inbox keeps, and that accounts with no support don't push out a real sponsor's.
 - By running a scene with and without the secret: that another member's replies don't depend on someone's notices, or on the reason for their suspension, and that the computer's don't depend on that reason or on who a member's sponsor is. That doesn't compare how long a reply takes.
 - On the built server, by test/crowding.py: that one account's reads don't crowd out another's or the computer's, and that a stranger's vouch doesn't cost a whole review.
 - On the built server, by test/incident.py, with 2,000 members: that suspensions and the computer's reads are answered during a preview of 200, and that an incident for 200 who each vouch for 100 brings each notice once, though the server is killed as it answers. Opening or closing it took 0.01 s. With 100 such incidents open, a page of 100 vouches that are all stopped took 0.05 s.

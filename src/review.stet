@@ -11,6 +11,7 @@ import server/rules
 import server/saved_state { Tx }
 import ./announcements
 import ./community
+import ./history
 import ./levels
 import ./news { AboutVouch, Loss, Weakening }
 import ./notices
@@ -71,6 +72,7 @@ data Finding { name: Text, summary: Summary, weakening: Weakening? }
 
 type Step =
   | report(Finding)
+  | note_past_support(name: Text)
   | forget_loss(id: Text)
   | forget_summary(name: Text)
   | set_aside(name: Text)
@@ -81,11 +83,20 @@ type Step =
 fn plan(state: State, now: Moment) -> List<Step> {
   network = Network(state, now)
   fingerprint = network.fingerprint()
-  losses = state.unreviewed_losses.all().keys().map(id => Step.forget_loss(id))
+  losses = past_support(state, network).map(name => Step.note_past_support(name))
+    + state.unreviewed_losses.all().keys().map(id => Step.forget_loss(id))
+
   if state.reviewed_network == fingerprint { return losses }
 
   findings = look_at_everyone(state, network, nearest_losses(state, now))
   [Step.mark_reviewed(none)] + findings + losses + [Step.mark_reviewed(fingerprint)]
+}
+
+// Those who may have gained support since the last review, and have lost it again.
+fn past_support(state: State, network: Network) -> List<Text> {
+  history.reached_but_for_losses(state).keys().filter(name => {
+    not network.roster.numbers.has(name) and not had_support(state, name)
+  })
 }
 
 // A loss is traced downstream by the members' summaries. So nothing is forgotten or set aside until
@@ -113,11 +124,13 @@ fn look_at_everyone(state: State, network: Network, causes: Map<Text, Loss>) -> 
 fn save(edit state: State, edit tx: Tx, step: Step) {
   match step {
     :report(finding) => {
+      if finding.summary.has_support() { history.note_support(edit state, finding.name, tx.now) }
       state.summaries.put(finding.name, finding.summary)
       if finding.weakening is some(weakening) {
         notices.send(edit state, edit tx, finding.name, :support_weakened(weakening))
       }
     }
+    :note_past_support(name) => history.note_support(edit state, name, tx.now)
     :forget_loss(id) => state.unreviewed_losses.remove(id)
     :forget_summary(name) => state.summaries.remove(name)
     :set_aside(name) => _ = state.summaries.update(name, summary => { summary.is_set_aside = true })

@@ -88,7 +88,7 @@ pub VouchIndexes is store.Indexes<VouchKey, Vouch> {
 // The name of the member whom a notice is for, and its id.
 pub type NoticeKey = (Text, Text)
 
-// A stranger is someone whom no founder's trust reached, as of the review before the notice.
+// A stranger is someone who had no support, as far as was known when the notice was sent.
 pub data Notice { at: Moment, news: News, is_about_stranger: Bool = false }
 
 // Notices only compete for room with those on the same shelf. That's the inbox's name, the kind of
@@ -104,14 +104,14 @@ pub fn Notice.shelf(self, inbox: Str) -> Shelf {
   )
 }
 
-// This finds a notice by its shelf and then its subject.
-pub data NoticeIndexes { shelf: store.Index<(Text, Text, Text, Text)> }
+// This finds a notice by its shelf, and then its subject and its time.
+pub data NoticeIndexes { shelf: store.Index<(Text, Text, Text, Text, Moment)> }
 
 pub NoticeIndexes is store.Indexes<NoticeKey, Private<Notice>> {
   fn add_keys(edit self, key: NoticeKey, stored: Private<Notice>) {
     notice = stored.read_for_index(@shelf)
     (inbox, kind, source) = notice.shelf(key.0)
-    @shelf.add((inbox, kind, source, notice.news.subject() else inbox))
+    @shelf.add((inbox, kind, source, notice.news.subject() else inbox, notice.at))
   }
 }
 
@@ -128,6 +128,9 @@ pub data Summary {
 }
 
 pub fn Summary.has_support(self) -> Bool { not @level.is_below(:vouched) }
+
+// The latest time that a review found support for a member who had none at the review before.
+pub data Gain { at: Moment }
 
 // Its members' accounts say whom it still holds. If that's nobody, it's closed.
 pub data Incident {
@@ -165,6 +168,7 @@ pub type State {
   pub incidents: store.Table<Int, Incident, store.InMemory, IncidentIndexes> = store.Table(),
   pub record: store.Table<Int, Entry> = store.Table(),  // Its entries are numbered from 0.
   pub summaries: store.Table<Text, Summary> = store.Table(),
+  pub gains: store.Table<Text, Gain> = store.Table(),
   pub unreviewed_losses: store.Table<Text, Loss> = store.Table(),
   pub revision: Int = 0,  // This counts the changes that may affect someone's support.
 
@@ -220,6 +224,7 @@ pub State is saved_state.Stored {
       incidents,
       record,
       summaries: _,
+      gains: _,
       unreviewed_losses: _,
       revision: _,
       unsent_announcements: _,

@@ -1,0 +1,58 @@
+// What the reviews have seen of each member's support. It decides which notices are kept, and never
+// what a member may do. A change can't go through the whole network to find that out for itself.
+import ./standing
+import ./state { Gain, State }
+
+// The member may have lost it since, or been suspended.
+pub fn had_support_at_last_review(state: State, name: Str) -> Bool {
+  state.summaries.get(name) is some(summary) and summary.has_support() and not summary.is_set_aside
+}
+
+// What has become of someone who wasn't known to have support.
+pub type Outcome = no_support | awaits_review | has_gained
+
+// A gain may be support that they already had at that time, and that no review had yet seen.
+pub fn outcome_since(state: State, name: Str, time: Moment) -> Outcome {
+  if state.gains.get(name) is some(gain) and time <= gain.at { return :has_gained }
+
+  // They had support until a suspension, which has just ended.
+  is_back = state.summaries.has(name) and state.account(name).suspension is none
+  if is_back { :awaits_review } else { :no_support }
+}
+
+// Saves that a review has found support for the member, if the one before it found none.
+pub fn note_support(edit state: State, name: Str, now: Moment) {
+  if not had_support_at_last_review(state, name) { state.gains.put(name, Gain { at: now }) }
+}
+
+// Those whom trust would reach if none of the losses since the last review had happened. That
+// includes everyone who had support at any moment in between.
+pub fn reached_but_for_losses(state: State) -> Set<Text> {
+  var roots = standing.founders(state), suspended = standing.suspended_members(state)
+  var lost_vouches = Map<Text, List<Text>>()
+  for row in state.unreviewed_losses.all() {
+    match row.value() {
+      :vouch_expired(vouch) | :vouch_withdrawn(vouch) => {
+        lost_vouches.get_or_insert(vouch.sponsor, []).push(vouch.member)
+      }
+      :founder_retired(about) => roots.push(about.member)
+      :member_suspended(about) => {
+        _ = suspended.swap_remove(about.member)
+        if state.account(about.member).is_founder { roots.push(about.member) }
+      }
+    }
+  }
+
+  var waiting = roots.filter(name => not suspended.has(name)), reached = Set.of(waiting)
+  while waiting.pop() is some(sponsor) {
+    // This takes in the vouches that have expired but that their job hasn't removed yet.
+    members = state.vouches.all().under(sponsor).keys().map(key => key.1)
+    for member in members + (lost_vouches.swap_remove(sponsor) else []) {
+      if reached.has(member) or suspended.has(member) { continue }
+      reached.add(member)
+      waiting.push(member)
+    }
+  }
+
+  reached
+}
