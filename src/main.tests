@@ -909,6 +909,45 @@ test "both sides are warned before each expiry, and told when it comes" with sce
   })
 }
 
+// slow/memory.py runs this with 3,000 accounts, and a limit on memory.
+test "the expiry of strangers' vouches for one another stores no notices" with scenarios {
+  with_server(() => {
+    strangers = List.filled_by(6, at => "s{at}")
+    pairs = strangers.flat_map(one => {
+      strangers.filter(other => other != one).map(other => "{one}>{other}")
+    })
+
+    _ = community("fay", "ann {strangers.join(" ")}", "fay>ann {pairs.join(" ")}")
+    move_clock(day * 167)
+    wait(10s)
+    for name in ["fay", "ann"] { expect notice_types(log_in(name)) == ["vouch_expiring"] }
+    expect scenarios.stored_rows("notices").size == 2
+    expect log_in("fay").put("/vouches/ann", "").status() == 200
+
+    move_clock(day * 14)
+    wait(10s)
+    expect log_in("ann").get("/me").text_at("level") == "vouched"
+    expect scenarios.stored_rows("notices").size == 2 and scenarios.stored_rows("vouches").size == 1
+  })
+}
+
+test "a member and a sponsor who once had support are still warned" with scenarios {
+  is_suspended = each(false, true)
+  with_server(() => {
+    _ = community("fay", "sam vic", "fay>sam sam>vic")
+    move_clock(day * 100)
+    people = People { clients: Map.of(["op", "fay"], name => (name, log_in(name))) }
+    if is_suspended { people.suspend("sam") } else { people.withdraw("fay", "sam") }
+    let_review_finish()
+    expect people.level("vic") == "newcomer"
+    move_clock(day * 66)
+    wait(10s)
+    for name in ["sam", "vic"] {
+      expect sponsors_in(log_in(name), "vouch_expiring").count(sponsor => sponsor == "sam") == 1
+    }
+  })
+}
+
 // Dee is two vouches downstream of Bo, and has one chain through Ann and one through him.
 fn two_branches() -> People {
   community("fay gus", "ann bo cy dee", "fay>ann gus>ann gus>bo bo>cy cy>dee ann>dee")
