@@ -948,6 +948,20 @@ test "a member and a sponsor who once had support are still warned" with scenari
   })
 }
 
+test "support that comes and goes before a review sees it still brings a warning" with scenarios {
+  with_server(() => {
+    people = community("fay", "sam vic", "sam>vic")
+    people.during_a_review(() => {
+      people.vouch("fay", "sam")
+      people.withdraw("fay", "sam")
+    })
+
+    move_clock(day * 166)
+    wait(10s)
+    for name in ["sam", "vic"] { expect notice_types(log_in(name)).has("vouch_expiring") }
+  })
+}
+
 // Dee is two vouches downstream of Bo, and has one chain through Ann and one through him.
 fn two_branches() -> People {
   community("fay gus", "ann bo cy dee", "fay>ann gus>ann gus>bo bo>cy cy>dee ann>dee")
@@ -1330,6 +1344,85 @@ test "the server's levels, bottlenecks, vouches and notices agree with the model
         expect notice_types(client).count(kind => kind == "support_weakened") == told[at]
         expect_same_vouches(client, ledger, person)
       }
+    }
+  })
+}
+
+type Event =
+  | vouch(Person, Person)
+  | withdraw(Person, Person)
+  | set_founder(Person, Bool)
+  | set_suspended(Person, Bool)
+  | pass_7_days
+  | pass_166_days
+
+type Events = List<Event> where it.size <= 8
+
+// What each member should have been told of expiries, as "reader type sponsor member".
+data Expiries {
+  ever_supported: Set<Person> = Set(),
+  warned: Set<(Person, Person, Person)> = Set(),  // Who was warned of which vouch's present term.
+  told: List<Text> = [],
+}
+
+fn Expiries.catch_up(edit self, edit ledger: Ledger) {
+  for (sponsor, member), days_left in ledger.vouches {
+    for reader in [sponsor, member] {
+      if days_left > 14 { _ = @warned.swap_remove((reader, sponsor, member)) }
+      if not @ever_supported.has(reader) and not @ever_supported.has(sponsor) { continue }
+      if days_left <= 0 {
+        @told.push("{reader} vouch_expired {sponsor} {member}")
+      } else if days_left <= 14 and not @warned.has((reader, sponsor, member)) {
+        @warned.add((reader, sponsor, member))
+        @told.push("{reader} vouch_expiring {sponsor} {member}")
+      }
+    }
+  }
+
+  ledger.vouches.retain((_, days_left) => days_left > 0)
+}
+
+fn pass_days(edit people: People, edit ledger: Ledger, days: Int) {
+  move_clock(day * days)
+  for key in ledger.vouches.keys() { ledger.vouches[key] -= days }
+  for name in people.clients.keys() { people.clients[name] = log_in(name) }
+}
+
+test "a member hears once of each expiry just if they or its sponsor ever had support" (
+  events: Events,
+) with scenarios {
+  set_time_limit(5m)
+  with_server(() => {
+    var people = community("", "ann bo cy dee", ""), ledger = Ledger {}, expiries = Expiries {}
+
+    // Nobody has support yet, and these vouches have just come due for their reminders.
+    opening: List<Event> = [:vouch(:ann, :bo), :vouch(:bo, :cy), :vouch(:dee, :cy), :pass_166_days]
+    for event in opening + events {
+      match event {
+        :vouch(sponsor, member) => act(edit people, edit ledger, :vouch(sponsor, member))
+        :withdraw(sponsor, member) => act(edit people, edit ledger, :withdraw(sponsor, member))
+        :set_founder(person, is_on) => act(edit people, edit ledger, :set_founder(person, is_on))
+        :set_suspended(person, is_on) =>
+          act(edit people, edit ledger, :set_suspended(person, is_on))
+        :pass_7_days => pass_days(edit people, edit ledger, 7)
+        :pass_166_days => pass_days(edit people, edit ledger, 166)
+      }
+
+      wait(5s)
+      if event is not :pass_7_days | :pass_166_days {
+        supported =
+          Person.all.filter(person => ledger.level(person) is not "newcomer" | "suspended")
+        expiries.ever_supported.extend(supported)
+      }
+
+      expiries.catch_up(edit ledger)
+      told = Person.all.flat_map(person => {
+        inbox = people.named(person.name).get("/me/notices?limit=100")
+        lines = lines_of(inbox, "items", "type sponsor member")
+        lines.filter(line => line.starts_with("vouch_expir")).map(line => "{person} {line}")
+      })
+
+      expect told.sorted() == expiries.told.sorted()
     }
   })
 }
