@@ -25,6 +25,7 @@ None.
 19. That suspension's `since` and `until` are that person's own, and never promise an end while something with no end holds them.
 20. Beside a vouch, only an operator who isn't suspended gets a suspension's `reason`.
 21. If the server starts, every key that it was given signs in.
+22. If I or my sponsor ever had support, I'm warned before that vouch expires.
 
 ## Other rules
 - Two independent chains may begin at the same founder, so a founder alone can raise anyone to `trusted` through three accounts. A founder who begins all of a member's chains is shown as a place where that member's support narrows.
@@ -46,6 +47,8 @@ None.
 - For a member with over 20 bottlenecks, "newly narrows" means that they have more than before. So they aren't told if one replaces another between two reviews.
 - A sponsor who has lost their support counts as a stranger in later notices, even if they had some once. A notice that was sent while they had it stays one about a real sponsor.
 - If gains and losses come between the same two reviews, their order isn't known, so an account counts as having had support if any order would have given it some.
+- An account that never had support gets no notice of the expiry of a vouch that it gave, or that it got from another such account, however much memory is free.
+- Data from before support was remembered shows that a sponsor once had some by their `support_weakened` notice. That doesn't clash with rule 7, since it only stands for a level that every member could see.
 - A notice's id is unique only within its inbox.
 - Nobody can delete or rename an account, even their own, so a name never passes to another person.
 - Joining under a reserved name gets `name_reserved` even if an account has it. The warning at each start also names an operator who has one.

@@ -165,10 +165,12 @@ The five routes that show a level, including `POST /previews`, serve two of an a
 
 | `type` | Goes to |
 |-|-|
-| `vouch_expiring`, 14 days ahead, and `vouch_expired` | The sponsor and the member |
+| `vouch_expiring`, 14 days ahead, and `vouch_expired` | The sponsor and the member, if the sponsor has ever had support. Otherwise just the member, if they ever have |
 | `vouch_withdrawn` | The member |
 | `member_suspended`, `member_reinstated`, `founder_retired` | That member, and those whom they vouch for |
 | `support_weakened` | Everyone, however far downstream, whose level has fallen or whose support newly narrows to someone. It has `previous_level`, `level`, the nearest 20 of `narrows_to`, and the `nearest_loss` upstream |
+
+If such support first comes during a vouch's last 14 days, `vouch_expiring` is sent then. For data from before this rule, "ever" goes by a member's present support, what they had when they were suspended, and any `support_weakened` notice.
 
 Levels change at once. `support_weakened` follows from a background review, which survives a restart. It saves `REVIEW_BATCH_SIZE` (1,000) steps in each change, and other writers wait for a change, so lower that if they wait too long.
 
@@ -181,6 +183,7 @@ A sponsor has no support from the moment that they're suspended, though the `mem
 **Support that was only just gained or lost isn't known until a review has run,** which usually takes under a second, and about a minute in the largest network. Until then:
 - Accounts that have just been cut off, but aren't suspended themselves, still count as having support. So to stop a ring at once, suspend the ring, and not only its way in.
 - A sponsor who has just gained support still counts as having none, so 100 strangers who all act in that time can push out a notice about them.
+- A vouch that expires before a review has seen anyone's first support brings that person no notice.
 
 ## Limits
 
@@ -189,6 +192,29 @@ Ordinary members have no keys, so on a shared address a guesser can still hold u
 Anyone may join, without an invitation, at 600 an hour from an address. So one vouch lets someone attach a ring of any size. The ring gains no more than that one chain, but it slows every read of a level, and every review and so its `support_weakened` notices, until an operator suspends its way in. The times for 10,000 accounts are at the end of this page. Many accounts that read at once can also crowd out others' reads, and 100 that have support, or that gain it after their notices, can push a real sponsor's notice out of an inbox.
 
 A preview works out everyone's level twice, and like any request gets 504 after 30 s. It took 0.2 s for 2,000 members who each vouch for 20, 5 s for 10,000 who vouch for 20, and 7 s for 5,000 who vouch for 100, but ran out of time for 10,000 who vouch for 100. Opening an incident needs no preview, and doesn't go through the network.
+
+## Memory
+
+All of the data is kept in memory, and `STET_MEMORY` sets the limit, which is otherwise the machine's. **Anyone may join, so strangers can still fill any memory,** with accounts, vouches and the notices of withdrawals. The limit on joining lets one address add 600 accounts and 60,000 vouches an hour, which is about 15 MB. So watch the server's memory, and suspend a ring while there's room.
+
+These were measured with names of 32 characters:
+
+| Data | Takes about |
+|-|-|
+| The server with none | 14 MB |
+| An account, with one session | 1 KB |
+| A vouch, or a notice | 0.25 KB |
+| 3,000 strangers who each vouch for 100 of the others, through the reminders, an incident for 200 and the expiries | 80 MB, which fits in `STET_MEMORY=128M` |
+| What fills `STET_MEMORY=128M` | 8,000 accounts and 365,000 vouches, or 4,000 accounts and 365,000 notices |
+
+Set the limit to twice what the data takes. A member with support who vouches for 100 can collect 400 notices of expiries, so allow 256 KB for each member, and 128M for the server and for strangers. That's 384M for 1,000 members, and 3G for 10,000.
+
+The memory is full at three quarters of the limit, which each start logs:
+- Giving or renewing a vouch gets 507, joining gets 503, and a large incident may get 507. Reminders and other notices may be held up. Vouches go on expiring, so **members lose their levels if it stays full.**
+- Reads, withdrawals, single suspensions and logins go on working at first. As it fills further, logging in gets 503, and a suspension gets 507. Keys still read.
+- If the data alone nearly fills the limit, the server refuses to start, and says how much it needs.
+
+To recover, restart with a larger `STET_MEMORY`. A restart alone frees very little, and no route removes accounts or notices. Then suspend the accounts that filled it, so that they give no more vouches. Theirs are removed as they expire. Members whose renewals were refused have to send them again.
 
 ## What's proved and what's tested
 
@@ -237,7 +263,8 @@ That a member does get the notice is mostly only tested. It's proved that compar
 
 **Only tested:**
 - Against a slow model that tries every chain, both directly and on a simulated server with expiries and crashes: who is told that their support has weakened. A review sees new bottlenecks by an unproved dominator tree.
-- Against that model on a simulated server: whom each incident holds, the record's entries, and each member's two lists of vouches.
+- Against a model on a simulated server: who is told of each vouch's expiry, and that they're warned once, even if their support comes late.
+- Against the slow model on a simulated server: whom each incident holds, the record's entries, and each member's two lists of vouches.
 - On a simulated server with crashes and disk faults: that an incident's notices arrive exactly once, even between batches.
 - On a simulated server: the other notices, `nearest_loss`, and that a suspension's notices arrive exactly once despite crashes and disk faults, even between a review's batches.
 - On a simulated server, for every route that it serves: which ones each key opens, that the computer's key changes nothing, and that a suspended operator's key gets the same replies as their login. Also which keys stop a start, that any other signs in, and that no key is logged or saved.
@@ -247,4 +274,5 @@ That a member does get the notice is mostly only tested. It's proved that compar
 - By running a scene with and without the secret: that another member's replies don't depend on someone's notices, or on the reason for their suspension, and that the computer's don't depend on that reason or on who a member's sponsor is. That doesn't compare how long a reply takes.
 - On the built server, by test/crowding.py: that one account's reads don't crowd out another's or the computer's, and that a stranger's vouch doesn't cost a whole review.
 - On the built server, by test/incident.py, with 2,000 members: that suspensions and the computer's reads are answered during a preview of 200, and that an incident for 200 who each vouch for 100 brings each notice once, though the server is killed as it answers. Opening or closing it took 0.01 s. With 100 such incidents open, a page of 100 vouches that are all stopped took 0.05 s.
+- On the built server, by slow/memory.py, which is run by hand: that 3,000 strangers' vouches come due and expire within `STET_MEMORY=128M`, and that 200,000 renewals under new idempotency keys fit in 96M. It uses a build in which a vouch lasts minutes.
 - On the built server, by test/large.py. Each read of a level goes through the whole network. Run by hand with 10,000 members who each vouch for 100, one member's level took 0.15 s, their 100 chains 0.3 s, a page of 100 members 0.5 s, and a review 24 s. With all of them behind one member, a page took 1 s and a review 40 s, or 66 s if it told everyone. A review's time grows with the members times the vouches.

@@ -1,11 +1,18 @@
-// What the reviews have seen of each member's support. It decides which notices are kept, and never
-// what a member may do. A change can't go through the whole network to find that out for itself.
+// What the reviews have seen of each member's support. It decides which notices are sent and kept,
+// and never what a member may do. A change has no time to go through the whole network for itself.
 import ./standing
 import ./state { Gain, State }
 
 // The member may have lost it since, or been suspended.
 pub fn had_support_at_last_review(state: State, name: Str) -> Bool {
   state.summaries.get(name) is some(summary) and summary.has_support() and not summary.is_set_aside
+}
+
+// Data from before there were `gains` only shows support by a summary, or by the notice of its
+// loss.
+pub fn has_ever_had_support(state: State, name: Str) -> Bool {
+  weakenings = state.notices.all_by(it => it.shelf).under((name, "support_weakened"))
+  state.gains.has(name) or state.summaries.has(name) or weakenings.count() > 0
 }
 
 // What has become of someone who wasn't known to have support.
@@ -22,7 +29,9 @@ pub fn outcome_since(state: State, name: Str, time: Moment) -> Outcome {
 
 // Saves that a review has found support for the member, if the one before it found none.
 pub fn note_support(edit state: State, name: Str, now: Moment) {
-  if not had_support_at_last_review(state, name) { state.gains.put(name, Gain { at: now }) }
+  if not had_support_at_last_review(state, name) {
+    state.gains.put(name, Gain { at: now, catch_up_at: now })
+  }
 }
 
 // Those whom trust would reach if none of the losses since the last review had happened. That

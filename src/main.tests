@@ -888,7 +888,7 @@ test "strangers don't erase a withdrawal that came just after its sponsor gained
 
 test "both sides are warned before each expiry, and told when it comes" with scenarios {
   with_server(() => {
-    _ = community("", "ann bo", "ann>bo")
+    _ = community("ann bo", "", "ann>bo")
     move_clock(day * 166 - 1m)
     wait(10s)
     expect notice_types(log_in("bo")).is_empty()
@@ -959,6 +959,26 @@ test "support that comes and goes before a review sees it still brings a warning
     move_clock(day * 166)
     wait(10s)
     for name in ["sam", "vic"] { expect notice_types(log_in(name)).has("vouch_expiring") }
+  })
+}
+
+test "whatever fails, support that comes after a reminder was due brings it once" with scenarios {
+  set_time_limit(5m)
+  with_server(() => {
+    _ = community("", "sam vic", "sam>vic")
+    move_clock(day * 166 - 1s)
+    operator = log_in("op")
+
+    // The reminder comes due just as Sam gains support, or just before.
+    wait(each(0s, 10s))
+    simulate(only: [:crash, :power_loss], () => {
+      _ = operator.put("/founders/sam", "")
+      let_review_finish()
+    })
+
+    expect operator.put("/founders/sam", "").status() == 204  // in case that one was cut off
+    wait(1m)
+    for name in ["sam", "vic"] { expect notice_types(log_in(name)) == ["vouch_expiring"] }
   })
 }
 

@@ -70,7 +70,11 @@ pub AccountIndexes is store.Indexes<Text, Account> {
 // The sponsor's name, and then the name of the member whom they vouch for.
 pub type VouchKey = (Text, Text)
 
-pub data Vouch { expires_at: Moment, is_reminder_sent: Bool = false }
+// Who is told of a vouch's expiry.
+pub type Audience = nobody | member | both
+
+// `reminded` says who has had the reminder, once it's sent.
+pub data Vouch { expires_at: Moment, is_reminder_sent: Bool = false, reminded: Audience = :both }
 
 pub fn Vouch.is_live(self, now: Moment) -> Bool { now < @expires_at }
 
@@ -130,7 +134,14 @@ pub data Summary {
 pub fn Summary.has_support(self) -> Bool { not @level.is_below(:vouched) }
 
 // The latest time that a review found support for a member who had none at the review before.
-pub data Gain { at: Moment }
+// `catch_up_at` is when to send any reminders that were held back for want of that support.
+pub data Gain { at: Moment, catch_up_at: Moment? }
+
+pub data GainIndexes { due: store.Due }
+
+pub GainIndexes is store.Indexes<Text, Gain> {
+  fn add_keys(edit self, _name: Text, gain: Gain) { @due.add(gain.catch_up_at) }
+}
 
 // Its members' accounts say whom it still holds. If that's nobody, it's closed.
 pub data Incident {
@@ -168,7 +179,7 @@ pub type State {
   pub incidents: store.Table<Int, Incident, store.InMemory, IncidentIndexes> = store.Table(),
   pub record: store.Table<Int, Entry> = store.Table(),  // Its entries are numbered from 0.
   pub summaries: store.Table<Text, Summary> = store.Table(),
-  pub gains: store.Table<Text, Gain> = store.Table(),
+  pub gains: store.Table<Text, Gain, store.InMemory, GainIndexes> = store.Table(),
   pub unreviewed_losses: store.Table<Text, Loss> = store.Table(),
   pub revision: Int = 0,  // This counts the changes that may affect someone's support.
 

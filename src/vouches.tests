@@ -1,0 +1,64 @@
+import server/saved_state
+import ./news { Weakening }
+import ./state { Account, Summary }
+
+const today = Moment.epoch()
+const expiring = Vouch { expires_at: today + 1h }
+
+fn with_members(names: [Text]) -> State {
+  var state = State {}
+  for name in names { state.accounts.insert(name, Account { id: name }) }
+  state
+}
+
+test "a member with many sponsors who gains support is reminded of each, in several changes" {
+  sponsors = List.filled_by(2 * catch_up_batch_size + 1, at => "s{at}")
+  var state = with_members(sponsors + ["vic"]), tx = saved_state.fake_tx("", today)
+  for sponsor in sponsors {
+    state.vouches.insert((sponsor, "vic"), expiring)
+    remind_or_expire(edit state, edit tx, (sponsor, "vic"))
+  }
+
+  expect state.notices.size() == 0
+  history.note_support(edit state, "vic", today)
+  for is_last in [false, false, true] {
+    catch_up(edit state, edit tx, "vic")
+    expect (state.gains.get("vic")?.catch_up_at is none) == is_last
+  }
+
+  // A notice's id counts those that were sent to its inbox.
+  expect state.notices.all().keys().last() == ("vic", sponsors.size.hex(14))
+  expect state.notices.size() == state.notices.count_under("vic")
+}
+
+test "data from before there were gains is reminded by the support that it shows" {
+  var state = with_members(["sam", "vic"]), tx = saved_state.fake_tx("", today)
+  shown_by = each("summary", "set-aside summary", "notice of its loss")
+  if shown_by == "notice of its loss" {
+    loss = Weakening {
+      previous_level: :vouched,
+      level: :newcomer,
+      narrows_to: [],
+      nearest_loss: none,
+    }
+
+    notices.send(edit state, edit tx, "sam", :support_weakened(loss))
+  } else {
+    is_set_aside = shown_by == "set-aside summary"
+    summary = Summary { level: :vouched, narrows_to: [], bottleneck_count: 0, is_set_aside }
+    state.summaries.insert("sam", summary)
+  }
+
+  before = state.notices.size()
+  state.vouches.insert(("sam", "vic"), expiring)
+  remind_or_expire(edit state, edit tx, ("sam", "vic"))
+  expect state.notices.size() == before + 2 and state.notices.count_under("vic") == 1
+}
+
+test "a reminder from before any were held back isn't sent again" {
+  var state = with_members(["sam", "vic"]), tx = saved_state.fake_tx("", today)
+  state.vouches.insert(("sam", "vic"), Vouch { ..expiring, is_reminder_sent: true })
+  history.note_support(edit state, "sam", today)
+  catch_up(edit state, edit tx, "sam")
+  expect state.notices.size() == 0
+}
