@@ -25,7 +25,7 @@ None.
 19. That suspension's `since` and `until` are that person's own, and never promise an end while something with no end holds them.
 20. Beside a vouch, only an operator who isn't suspended gets a suspension's `reason`.
 21. If the server starts, every key that it was given signs in.
-22. If I or my sponsor ever had support, I'm warned before that vouch expires.
+22. If I or my sponsor ever had support, I'm warned before that vouch expires, unless it expires before a review has seen that support.
 
 ## Other rules
 - Two independent chains may begin at the same founder, so a founder alone can raise anyone to `trusted` through three accounts. A founder who begins all of a member's chains is shown as a place where that member's support narrows.

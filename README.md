@@ -170,7 +170,7 @@ The five routes that show a level, including `POST /previews`, serve two of an a
 | `member_suspended`, `member_reinstated`, `founder_retired` | That member, and those whom they vouch for |
 | `support_weakened` | Everyone, however far downstream, whose level has fallen or whose support newly narrows to someone. It has `previous_level`, `level`, the nearest 20 of `narrows_to`, and the `nearest_loss` upstream |
 
-If such support first comes during a vouch's last 14 days, `vouch_expiring` is sent then. For data from before this rule, "ever" goes by a member's present support, what they had when they were suspended, and any `support_weakened` notice.
+If such support first comes during a vouch's last 14 days, `vouch_expiring` is sent then. For data from before this rule, "ever" goes by a member's present support, what they had when they were suspended, and any `support_weakened` notice. The older program can't open the data afterward, so take a backup first.
 
 Levels change at once. `support_weakened` follows from a background review, which survives a restart. It saves `REVIEW_BATCH_SIZE` (1,000) steps in each change, and other writers wait for a change, so lower that if they wait too long.
 
@@ -183,7 +183,7 @@ A sponsor has no support from the moment that they're suspended, though the `mem
 **Support that was only just gained or lost isn't known until a review has run,** which usually takes under a second, and about a minute in the largest network. Until then:
 - Accounts that have just been cut off, but aren't suspended themselves, still count as having support. So to stop a ring at once, suspend the ring, and not only its way in.
 - A sponsor who has just gained support still counts as having none, so 100 strangers who all act in that time can push out a notice about them.
-- A vouch that expires before a review has seen anyone's first support brings that person no notice.
+- An account that has just gained its first support still counts as never having had any, so a vouch that expires in that time may bring no notice.
 
 ## Limits
 

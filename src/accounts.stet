@@ -55,9 +55,7 @@ pub fn add_operator() {
     if access.operator_named(member.name) is none {
       logging.warn("OPERATOR_NAME added no operator, since a member already has that name")
     } else {
-      logging.warn(
-        "OPERATOR_PASSWORD wasn't used, since that operator exists. PUT /me/password changes a password"
-      )
+      logging.warn("OPERATOR_PASSWORD wasn't used. PUT /me/password changes an operator's password")
     }
 
     return

@@ -29,9 +29,10 @@
 //   access.stet's `open_to_` options, and main.tests lists those routes. `State.rules` treats an
 //   operator's key as that operator, and lets no key vouch.
 // - A stranger's flood erases a notice about a real sponsor. `notices.send` only makes room on the
-//   new notice's own shelf, and among those whose senders history.stet says have turned out alike.
-// - Strangers' reminders fill the memory, or someone who ever had support isn't warned of an expiry.
-//   `vouches.audience_of` decides who is told, and `vouches.catch_up` follows each gain in support.
+//   new notice's own shelf, and among those whose sponsors history.stet says have turned out alike.
+// - Strangers' reminders fill the memory, or someone who ever had support isn't warned of an
+//   expiry. `vouches.audience_of` decides who is told, and `vouches.catch_up` follows each gain in
+//   support.
 // - One account takes the server's time from the rest. `profiles.read_in_turn` limits its reads,
 //   and `review.plan` skips a network that hasn't changed.
 
