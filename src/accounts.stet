@@ -83,7 +83,7 @@ fn join(_: Anyone<NoLimit>, request: Request, given: Credentials) -> Response {
   check_not_reserved(given.name)  // This comes before server/members can say that it's taken.
   login = members.Login(given.name, given.password)
   members.sign_up_and_log_in(request, login, database, (draft, member) => {
-    check_not_reserved(member.name)  // `State.rules` is about the name that's saved.
+    check_not_reserved(member.name)  // The rule in rules.stet is about the name that's saved.
     draft.state.accounts.insert(member.name, Account { id: member.id })
     http.json_of(201, Session { name: member.name })
   })

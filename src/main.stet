@@ -5,13 +5,13 @@
 //   suspended sponsor still counts. The claims in profiles.stet and trust.stet tie each answer to
 //   what community.stet says the rows mean. They rest on evidence.stet's check of each search.
 // - An account is deleted, someone changes another's vouch, a member suspends someone or names a
-//   founder, or a suspended member vouches or uses an operator's powers. `State.rules` refuses
+//   founder, or a suspended member vouches or uses an operator's powers. rules.stet refuses
 //   those, whichever route or job tries.
-// - Someone joins under a reserved name. `State.rules` refuses that too.
+// - Someone joins under a reserved name. rules.stet refuses that too.
 // - A founder or a suspension changes off the record or under another's name, or an entry is
-//   changed or dropped. `State.rules` refuses those too.
+//   changed or dropped. rules.stet refuses those too.
 // - An incident is half applied, or a suspension ends without an operator before its time.
-//   `State.rules` refuses those too.
+//   rules.stet refuses those too.
 // - A preview differs from its incident, or a closing frees someone whom something else holds. The
 //   claims in previews.stet and incidents.stet rule those out.
 // - Support weakens without notice. `State.add_to_change` asks for a review after every change that
@@ -26,7 +26,7 @@
 // - A key is accepted at the start, and then doesn't sign in. `Keyring.add` refuses any that a
 //   request couldn't carry.
 // - A key does more than it should. A route refuses every key unless it's added under one of
-//   access.stet's `open_to_` options, and main.tests lists those routes. `State.rules` treats an
+//   access.stet's `open_to_` options, and main.tests lists those routes. rules.stet treats an
 //   operator's key as that operator, and lets no key vouch.
 // - A stranger's flood erases a notice about a real sponsor. `notices.send` only makes room on the
 //   new notice's own shelf, and among those whose sponsors history.stet says have turned out alike.
@@ -82,7 +82,7 @@ claim never uses suspensions.view except [
   suspensions.shown_to,
 ]
 
-// `State.rules` keeps an account's row, and this keeps its login.
+// rules.stet keeps an account's row, and this keeps its login.
 claim never uses members.remove_account
 claim never uses members.delete_account
 claim never uses members.disable

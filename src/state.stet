@@ -1,4 +1,4 @@
-// The stored data, and the rules that every change to it follows.
+// The stored data. rules.stet has the rules that every change to it follows.
 import server/jobs
 import server/private_rows { Private }
 import server/saved_state { Tx }
@@ -6,7 +6,7 @@ import server/store
 import ./actions { Action }
 import ./levels { Level }
 import ./news { Loss, News }
-import ./reserved_names
+import ./rules
 
 pub const operator_role = 1
 pub const vouch_lifetime = 24h * 180
@@ -227,157 +227,5 @@ pub State is saved_state.Stored {
     if Reviews {}.count_for(tx, "") == 0 { Reviews {}.add(edit tx, "", "") }
   }
 
-  fn rules(before: State, after: State, edit tx: Tx) {
-    State {
-      accounts,
-      vouches,
-      notices,
-      incidents,
-      record,
-      summaries: _,
-      gains: _,
-      unreviewed_losses: _,
-      revision: _,
-      unsent_announcements: _,
-      reviewed_network: _,
-    } = after
-
-    accounts_stay = accounts.all_changes(before.accounts, (_, earlier, later) => {
-      earlier is none or later?.id == earlier?.id
-    })
-
-    kept_accounts_stay = tx.keeps_rule("an account is never deleted or given away", accounts_stay)
-    proved require kept_accounts_stay
-
-    // An operator's account comes from the server's settings, and may have any name.
-    names_are_free = tx.role >= operator_role
-      or accounts.all_changes(before.accounts, (name, earlier, _) => {
-        earlier is not none or not reserved_names.is_reserved(name)
-      })
-
-    kept_names_are_free = tx.keeps_rule("nobody joins under a reserved name", names_are_free)
-    proved require kept_names_are_free
-
-    only_sign_ups = accounts.all_changes(before.accounts, (_, earlier, later) => {
-      earlier is none and later is some(Account { is_founder: false, suspension: none, .. })
-    })
-
-    // An operator set this closing's time, and `is_recorded` below lets it do nothing else.
-    new_entry = record.get(before.record.size())
-    is_timed_closing = tx.user_id == ""
-      and new_entry is some(Entry { action: :incident_closed(closing), .. })
-      and before.incidents.get(closing.incident)?.until is some(until)
-      and until <= tx.now
-
-    by_operator = only_sign_ups or is_timed_closing or tx.role >= operator_role
-    kept_by_operator =
-      tx.keeps_rule("only an operator changes who is a founder or is suspended", by_operator)
-    proved require kept_by_operator
-
-    // This looks at the account as it was, or a suspended operator could reinstate themselves.
-    in_good_standing = only_sign_ups
-      or is_timed_closing
-      or before.accounts.find(it => it.id, account_id_of(tx.user_id))
-        is some((_, Account { suspension: none, .. }))
-
-    kept_in_good_standing = tx.keeps_rule("a suspended operator has no powers", in_good_standing)
-    proved require kept_in_good_standing
-
-    is_recorded = only_sign_ups or accounts.all_changes(before.accounts, (name, earlier, later) => {
-      new_entry is some(entry)
-        and entry.members.has(name)
-        and earlier is some(account)
-        and later == entry.action.applied_to(account, entry.at)
-    })
-
-    kept_is_recorded = tx.keeps_rule("the record says what was done to each account", is_recorded)
-    proved require kept_is_recorded
-
-    only_grows = record.all_changes(before.record, (number, earlier, _) => {
-      earlier is none and number == before.record.size()
-    })
-
-    kept_only_grows = tx.keeps_rule("the record only grows, by one entry at a time", only_grows)
-    proved require kept_only_grows
-
-    is_signed = record.all_changes(before.record, (_, _, later) => {
-      author = before.accounts.find(it => it.id, account_id_of(tx.user_id))
-      later is some(entry) and entry.operator == author?.0 and entry.at == tx.now
-    })
-
-    kept_is_signed = tx.keeps_rule("an entry says who made the change, and when", is_signed)
-    proved require kept_is_signed
-
-    holds_all = incidents.all_changes(before.incidents, (id, earlier, later) => {
-      earlier is not none
-        or (later is some(incident) and incident.members.all(name => {
-          accounts.get(name) is some(account) and account.holds().has(:incident(id))
-        }))
-    })
-
-    kept_holds_all = tx.keeps_rule("an incident begins by holding all of its members", holds_all)
-    proved require kept_holds_all
-
-    terms_stay = incidents.all_changes(before.incidents, (_, earlier, later) => {
-      earlier is none
-        or later == earlier.map(incident => Incident { ..incident, has_timer_run: true })
-    })
-
-    kept_terms_stay = tx.keeps_rule("an incident's terms never change", terms_stay)
-    proved require kept_terms_stay
-
-    by_sponsor = vouches.all_changes(before.vouches, ((sponsor, _), earlier, later) => {
-      has_expired = later is none and earlier is some(vouch) and vouch.expires_at <= tx.now
-      has_same_term = later?.expires_at == earlier?.expires_at
-      accounts.get(sponsor)?.id == tx.user_id or has_expired or has_same_term
-    })
-
-    kept_by_sponsor =
-      tx.keeps_rule("only its sponsor gives, renews or withdraws a vouch", by_sponsor)
-    proved require kept_by_sponsor
-
-    may_vouch = vouches.all_changes(before.vouches, ((sponsor, _), earlier, later) => {
-      later is none
-        or later?.expires_at == earlier?.expires_at
-        or before.accounts.get(sponsor) is some(Account { suspension: none, .. })
-    })
-
-    kept_may_vouch = tx.keeps_rule("a suspended member gives and renews no vouches", may_vouch)
-    proved require kept_may_vouch
-
-    // A vouch for a free name would go to whichever stranger took it.
-    for_another_member = vouches.all_changes(before.vouches, ((sponsor, member), earlier, _) => {
-      earlier is not none or (member != sponsor and accounts.has(member))
-    })
-
-    kept_for_another_member = tx.keeps_rule("a vouch is for another member", for_another_member)
-    proved require kept_for_another_member
-
-    all_expire = vouches.all_new_values(
-      before.vouches,
-      vouch => vouch.expires_at,
-      time => time == tx.now + vouch_lifetime,
-    )
-    kept_all_expire =
-      tx.keeps_rule("a vouch lasts one term from when it's given or renewed", all_expire)
-    proved require kept_all_expire
-
-    in_own_inbox = notices.all_changes(before.notices, ((name, _), _, later) => {
-      later is none or later?.owner == accounts.get(name)?.id
-    })
-
-    kept_in_own_inbox =
-      tx.keeps_rule("a notice belongs to the member whose inbox it's in", in_own_inbox)
-    proved require kept_in_own_inbox
-
-    within_quota = vouches.all_changes(before.vouches, ((sponsor, _), earlier, _) => {
-      earlier is not none or vouches.count_under(sponsor) <= max_vouches_given
-    })
-
-    tx.guard_rule(
-      "a member's vouches are within their quota",
-      within_quota,
-      message: "You vouch for too many members. Withdraw a vouch first.",
-    )
-  }
+  fn rules(before: State, after: State, edit tx: Tx) { rules.enforce(before, after, edit tx) }
 }
