@@ -7,15 +7,13 @@ import server/private_rows { Private, Reader }
 import server/saved_state { Tx }
 import server/verbs
 import ./actions { Action }
+import ./caller_ids { account_id_of, computer_id, key_id_for }
 import ./keyring { Holder, Keyring }
-import ./state { Account, Notice, State, account_id_of, database, key_id_for, operator_role }
+import ./state { Account, Notice, State, database, operator_role }
 
 // A route takes no key unless it's added under one of these. "_" stands for a login.
 pub const open_to_operator_keys = http.Options { caller_kinds: ["_", "operator_key"] }
 pub const open_to_all_keys = http.Options { caller_kinds: ["_", "operator_key", "computer_key"] }
-
-// No account has this id, since theirs are generated and have no colon.
-const computer_id = "computer:shared"
 
 pub fn sign_in(keys: Keyring, request: http.SignInRequest) -> auth.SignIn<Text> {
   holder = keys.holder_of(request.bearer())

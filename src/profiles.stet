@@ -5,10 +5,11 @@ import server/http { Request, SignedIn }
 import server/slots
 import server/verbs { Verbs }
 import ./access { Viewer }
+import ./caller_ids { account_id_of }
 import ./community
 import ./levels { Feature, Level }
 import ./paging { Page, Wanted }
-import ./state { State, account_id_of, database }
+import ./state { State, database }
 import ./suspensions { SuspensionView }
 import ./trust { Network }
 

@@ -4,10 +4,9 @@
 // that ends with `proved require` is also proved of every route and job, and has to be `inline` so
 // that the proof can see the change.
 import server/saved_state { Tx }
+import ./caller_ids { account_id_of }
 import ./reserved_names
-import ./state {
-  Account, Entry, Incident, State, account_id_of, max_vouches_given, operator_role, vouch_lifetime,
-}
+import ./state { Account, Entry, Incident, State, max_vouches_given, operator_role, vouch_lifetime }
 
 pub inline fn enforce(before: State, after: State, edit tx: Tx) {
   // This names every field, so that whoever adds one has to decide whether it needs a rule.

@@ -3,9 +3,10 @@
 import settings
 import server/private_rows { Private }
 import ./actions { Action, Closing, Grounds, Opening }
+import ./caller_ids { key_id_for }
 import ./news
 import ./reserved_names { ReservedNames }
-import ./state { Notice, Suspension, Vouch, key_id_for }
+import ./state { Notice, Suspension, Vouch }
 
 with settings.Given = settings.give(ReservedNames { names: Set.of(["git", "sid"]) })
 

@@ -4,6 +4,7 @@ import server/private_rows { Private }
 import server/saved_state { Tx }
 import server/store
 import ./actions { Action }
+import ./caller_ids { account_id_of }
 import ./levels { Level }
 import ./news { Loss, News }
 import ./rules
@@ -37,18 +38,6 @@ pub SuspensionV1 is store.Row
 pub data Account { id: Text, is_founder: Bool = false, suspension: Suspension? = none }
 
 pub fn Account.holds(self) -> List<Hold> { @suspension?.holds else [] }
-
-// The store only accepts an account's id from that member's own session. So an operator's key signs
-// in under the same id with this before it. No account's id has a colon.
-const key_prefix = "operator-key:"
-
-pub fn key_id_for(account_id: Str) -> Text { key_prefix + account_id }
-
-// The id of the account that a caller acts as, whether they came by a login or by a key.
-pub fn account_id_of(caller_id: Str) -> Str { caller_id.trim_prefix(key_prefix) }
-
-claim every id: Text { account_id_of(key_id_for(id)) == id }
-claim every id: Text { id.has(':') or account_id_of(id) == id }
 
 pub data AccountIndexes {
   id: store.Index<Text>,
