@@ -1,35 +1,38 @@
 // What the reviews have seen of each member's support. It decides which notices are sent and kept,
 // and never what a member may do. A change has no time to go through the whole network for itself.
+import ./news { Kind }
 import ./standing
 import ./state { Gain, State }
 
-// The member may have lost it since, or been suspended.
-pub fn had_support_at_last_review(state: State, name: Str) -> Bool {
-  state.summaries.get(name) is some(summary) and summary.has_support() and not summary.is_set_aside
+// What the last review saw of a member's support. They may have gained or lost some since, or been
+// suspended or reinstated.
+pub type Seen =
+  | no_support
+  | supported
+  | just_lost  // They've been told of their loss, by a review that hasn't finished.
+  | set_aside  // They were suspended, and had support before that.
+
+pub fn last_seen(state: State, name: Str) -> Seen {
+  summary = state.summaries.get(name) else return :no_support
+  if summary.is_set_aside { return :set_aside }
+  if summary.has_support() { :supported } else { :just_lost }
+}
+
+// A gain may be support that they already had at that time, and that no review had yet seen.
+pub fn has_gained_since(state: State, name: Str, time: Moment) -> Bool {
+  state.gains.get(name) is some(gain) and time <= gain.at
 }
 
 // Data from before there were `gains` only shows support by a summary, or by the notice of its
 // loss.
 pub fn has_ever_had_support(state: State, name: Str) -> Bool {
-  weakenings = state.notices.all_by(it => it.shelf).under((name, "support_weakened"))
-  state.gains.has(name) or state.summaries.has(name) or weakenings.count() > 0
-}
-
-// What has become of someone who wasn't known to have support.
-pub type Outcome = no_support | awaits_review | has_gained
-
-// A gain may be support that they already had at that time, and that no review had yet seen.
-pub fn outcome_since(state: State, name: Str, time: Moment) -> Outcome {
-  if state.gains.get(name) is some(gain) and time <= gain.at { return :has_gained }
-
-  // They had support until a suspension, which has just ended.
-  is_back = state.summaries.has(name) and state.account(name).suspension is none
-  if is_back { :awaits_review } else { :no_support }
+  weakenings = state.notices.all_by(it => it.shelf).under((name, Kind.support_weakened.name))
+  state.gains.has(name) or last_seen(state, name) is not :no_support or weakenings.count() > 0
 }
 
 // Saves that a review has found support for the member, if the one before it found none.
 pub fn note_support(edit state: State, name: Str, now: Moment) {
-  if not had_support_at_last_review(state, name) {
+  if last_seen(state, name) is not :supported {
     state.gains.put(name, Gain { at: now, catch_up_at: now })
   }
 }

@@ -28,8 +28,8 @@
 // - A key does more than it should. A route refuses every key unless it's added under one of
 //   access.stet's `open_to_` options, and main.tests lists those routes. rules.stet treats an
 //   operator's key as that operator, and lets no key vouch.
-// - A stranger's flood erases a notice about a real sponsor. `notices.send` only makes room on the
-//   new notice's own shelf, and among those whose sponsors history.stet says have turned out alike.
+// - A stranger's flood erases a notice about a real sponsor. shelves.stet only makes room on the
+//   new notice's own shelf, and among those whose sponsors have turned out alike.
 // - Strangers' reminders fill the memory, or someone who ever had support isn't warned of an
 //   expiry. `vouches.audience_of` decides who is told, and `vouches.catch_up` follows each gain in
 //   support.

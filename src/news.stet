@@ -45,15 +45,25 @@ pub type News =
 
 pub News is Json { tag = :member("type") }
 
-pub fn News.kind(self) -> Text {
+// A notice's `type`.
+pub type Kind =
+  | vouch_expiring
+  | vouch_expired
+  | vouch_withdrawn
+  | member_suspended
+  | member_reinstated
+  | founder_retired
+  | support_weakened
+
+pub fn News.kind(self) -> Kind {
   match self {
-    :vouch_expiring(_) => "vouch_expiring"
-    :vouch_expired(_) => "vouch_expired"
-    :vouch_withdrawn(_) => "vouch_withdrawn"
-    :member_suspended(_) => "member_suspended"
-    :member_reinstated(_) => "member_reinstated"
-    :founder_retired(_) => "founder_retired"
-    :support_weakened(_) => "support_weakened"
+    :vouch_expiring(_) => :vouch_expiring
+    :vouch_expired(_) => :vouch_expired
+    :vouch_withdrawn(_) => :vouch_withdrawn
+    :member_suspended(_) => :member_suspended
+    :member_reinstated(_) => :member_reinstated
+    :founder_retired(_) => :founder_retired
+    :support_weakened(_) => :support_weakened
   }
 }
 

@@ -83,19 +83,19 @@ type Step =
 fn plan(state: State, now: Moment) -> List<Step> {
   network = Network(state, now)
   fingerprint = network.fingerprint()
-  losses = past_support(state, network).map(name => Step.note_past_support(name))
-    + state.unreviewed_losses.all().keys().map(id => Step.forget_loss(id))
+  gains = past_support(state, network).map(name => Step.note_past_support(name))
+  forgetting = state.unreviewed_losses.all().keys().map(id => Step.forget_loss(id))
+  if state.reviewed_network == fingerprint { return gains + forgetting }
 
-  if state.reviewed_network == fingerprint { return losses }
-
+  // The losses are forgotten last, since a review that's cut off needs them to start again.
   findings = look_at_everyone(state, network, nearest_losses(state, now))
-  [Step.mark_reviewed(none)] + findings + losses + [Step.mark_reviewed(fingerprint)]
+  [Step.mark_reviewed(none)] + findings + gains + forgetting + [Step.mark_reviewed(fingerprint)]
 }
 
 // Those who may have gained support since the last review, and have lost it again.
 fn past_support(state: State, network: Network) -> List<Text> {
   history.reached_but_for_losses(state).keys().filter(name => {
-    not network.roster.numbers.has(name) and not had_support(state, name)
+    not network.roster.numbers.has(name) and not had_support_before_losses(state, name)
   })
 }
 
@@ -107,7 +107,7 @@ fn look_at_everyone(state: State, network: Network, causes: Map<Text, Loss>) -> 
   for name in Set.of(state.summaries.all().keys() + network.roster.names) {
     (earlier, summary) = (state.summaries.get(name), summarize(network, dominators, name))
     if summary.level is :suspended {
-      if had_support(state, name) { tidying.push(:set_aside(name)) }
+      if had_support_before_losses(state, name) { tidying.push(:set_aside(name)) }
       continue
     }
 
@@ -197,14 +197,15 @@ fn has_weakened(before: Summary, after: Summary) -> Bool {
     or (names_all and after.narrows_to.any(person => not before.narrows_to.has(person)))
 }
 
-// Whether trust reached this member when a review last finished, or in one that was cut off since.
-fn had_support(state: State, name: Str) -> Bool {
-  state.summaries.get(name) is some(summary) and not summary.is_set_aside
+// Whether the member had support before the losses that are under review. One whose loss was
+// reported by a review that was cut off still counts, so that the next can trace it past them.
+fn had_support_before_losses(state: State, name: Str) -> Bool {
+  history.last_seen(state, name) is :supported | :just_lost
 }
 
 // A loss only spreads through such members. A founder has nobody upstream.
 fn relied_on_vouches(state: State, name: Str) -> Bool {
-  had_support(state, name)
+  had_support_before_losses(state, name)
     and state.accounts.get(name) is not some(Account { is_founder: true, suspension: none, .. })
 }
 
@@ -213,7 +214,7 @@ fn nearest_losses(state: State, now: Moment) -> Map<Text, Loss> {
   var nearest = Map<Text, Loss>(), queue = Deque<(Text, Loss)>()
   for loss in recent_losses(state, now) {
     (giver, receiver) = loss.ends()
-    if had_support(state, giver)
+    if had_support_before_losses(state, giver)
         and relied_on_vouches(state, receiver)
         and not nearest.has(receiver) {
       nearest[receiver] = loss

@@ -8,6 +8,7 @@ import ./caller_ids { account_id_of }
 import ./levels { Level }
 import ./news { Loss, News }
 import ./rules
+import ./shelves
 
 pub const operator_role = 1
 pub const vouch_lifetime = 24h * 180
@@ -84,27 +85,14 @@ pub type NoticeKey = (Text, Text)
 // A stranger is someone who had no support, as far as was known when the notice was sent.
 pub data Notice { at: Moment, news: News, is_about_stranger: Bool = false }
 
-// Notices only compete for room with those on the same shelf. That's the inbox's name, the kind of
-// news, and what sort of person it's about.
-pub type Shelf = (Text, Text, Text)
-
-pub fn Notice.shelf(self, inbox: Str) -> Shelf {
-  is_own = (@news.subject() else inbox) == inbox
-  (
-    inbox,
-    @news.kind(),
-    if is_own { "own" } else if @is_about_stranger { "stranger" } else { "sponsor" },
-  )
-}
-
 // This finds a notice by its shelf, and then its subject and its time.
 pub data NoticeIndexes { shelf: store.Index<(Text, Text, Text, Text, Moment)> }
 
 pub NoticeIndexes is store.Indexes<NoticeKey, Private<Notice>> {
   fn add_keys(edit self, key: NoticeKey, stored: Private<Notice>) {
     notice = stored.read_for_index(@shelf)
-    (inbox, kind, source) = notice.shelf(key.0)
-    @shelf.add((inbox, kind, source, notice.news.subject() else inbox, notice.at))
+    (inbox, kind, topic) = shelves.shelf_for(key.0, notice).key()
+    @shelf.add((inbox, kind, topic, notice.news.subject() else inbox, notice.at))
   }
 }
 
