@@ -1,67 +1,86 @@
 // The rules that every change to the stored data follows, whichever route or job makes it.
 //
-// Each rule is a function, and `enforce` lists them. A change that breaks one saves nothing. A rule
-// that ends with `proved require` is also proved of every route and job, and has to be `inline` so
-// that the proof can see the change.
-import server/saved_state { Tx }
-import ./caller_ids { account_id_of }
-import ./reserved_names
-import ./state { Account, Entry, Incident, State, max_vouches_given, operator_role, vouch_lifetime }
+// Each rule is a function, and `State.rules` lists them. A change that breaks one saves nothing. A
+// rule that ends with `proved require` is also proved of every route and job.
+part of state
 
-pub inline fn enforce(before: State, after: State, edit tx: Tx) {
-  // This names every field, so that whoever adds one has to decide whether it needs a rule.
-  State {
-    accounts: _,
-    record: _,
-    incidents: _,
-    vouches: _,
-    notices: _,
-    summaries: _,
-    gains: _,
-    unreviewed_losses: _,
-    revision: _,
-    unsent_announcements: _,
-    reviewed_network: _,
-  } = after
+pub State is saved_state.Stored {
+  keeps_members = true
+  keeps_jobs = true
 
-  accounts_stay(before, after, edit tx)
-  names_are_not_reserved(before, after, edit tx)
-  only_operators_change_accounts(before, after, edit tx)
-  suspended_operators_have_no_powers(before, after, edit tx)
+  // A key only ends at a restart, so it can't have been revoked since its request began.
+  fn check_caller(self, _user: saved_state.AppUser, _now: Moment) {}
 
-  account_changes_are_recorded(before, after, edit tx)
-  record_only_grows(before, after, edit tx)
-  entries_are_signed(before, after, edit tx)
+  // Asking for a review here means that no route or job can forget to.
+  fn add_to_change(before: State, edit after: State, edit tx: Tx) {
+    has_same_support = after.accounts.all_old_rows(before.accounts, _ => false)
+      and after.vouches.all_changes(
+        before.vouches,
+        (_, earlier, later) => later?.expires_at == earlier?.expires_at,
+      )
 
-  incidents_begin_whole(before, after, edit tx)
-  incident_terms_stay(before, after, edit tx)
+    if has_same_support { return }
+    after.revision += 1
+    if Reviews {}.count_for(tx, "") == 0 { Reviews {}.add(edit tx, "", "") }
+  }
 
-  only_sponsors_change_vouches(before, after, edit tx)
-  suspended_members_give_no_vouches(before, after, edit tx)
-  vouches_are_for_other_members(before, after, edit tx)
-  vouches_last_one_term(before, after, edit tx)
-  vouches_are_within_quota(before, after, edit tx)
+  fn rules(before: State, after: State, edit tx: Tx) {
+    // This names every field, so that whoever adds one has to decide whether it needs a rule.
+    State {
+      accounts: _,
+      record: _,
+      incidents: _,
+      vouches: _,
+      notices: _,
+      summaries: _,
+      gains: _,
+      unreviewed_losses: _,
+      revision: _,
+      unsent_announcements: _,
+      reviewed_network: _,
+    } = after
 
-  notices_belong_to_their_readers(before, after, edit tx)
+    accounts_stay(before, after, edit tx)
+    names_are_not_reserved(before, after, edit tx)
+    only_operators_change_accounts(before, after, edit tx)
+    suspended_operators_have_no_powers(before, after, edit tx)
+
+    account_changes_are_recorded(before, after, edit tx)
+    record_only_grows(before, after, edit tx)
+    entries_are_signed(before, after, edit tx)
+
+    incidents_begin_whole(before, after, edit tx)
+    incident_terms_stay(before, after, edit tx)
+
+    only_sponsors_change_vouches(before, after, edit tx)
+    suspended_members_give_no_vouches(before, after, edit tx)
+    vouches_are_for_other_members(before, after, edit tx)
+    vouches_last_one_term(before, after, edit tx)
+    vouches_are_within_quota(before, after, edit tx)
+
+    notices_belong_to_their_readers(before, after, edit tx)
+
+    // A function only hands its callees' `proved require` lines on to its callers if it has one too
+    // (`stet doc 18.2`). Without this, the rules would have to hold of any two states.
+    proved require true
+  }
 }
 
 // What several rules ask about a change
 
 // It does nothing to the accounts but add ordinary ones, if that.
-inline fn has_only_sign_ups(before: State, after: State) -> Bool {
+fn has_only_sign_ups(before: State, after: State) -> Bool {
   after.accounts.all_changes(before.accounts, (_, earlier, later) => {
     earlier is none and later is some(Account { is_founder: false, suspension: none, .. })
   })
 }
 
 // The entry that it adds to the record. `record_only_grows` allows no second one.
-inline fn new_entry(before: State, after: State) -> Entry? {
-  after.record.get(before.record.size())
-}
+fn new_entry(before: State, after: State) -> Entry? { after.record.get(before.record.size()) }
 
 // A job is closing an incident at the time that an operator set. `account_changes_are_recorded`
 // lets such a change do nothing else to an account.
-inline fn is_timed_closing(before: State, after: State, tx: Tx) -> Bool {
+fn is_timed_closing(before: State, after: State, tx: Tx) -> Bool {
   tx.user_id == ""
     and new_entry(before, after) is some(Entry { action: :incident_closed(closing), .. })
     and before.incidents.get(closing.incident)?.until is some(until)
@@ -69,13 +88,13 @@ inline fn is_timed_closing(before: State, after: State, tx: Tx) -> Bool {
 }
 
 // The name and the account of whoever makes it, as they were before it. A job has none.
-inline fn author(before: State, tx: Tx) -> (Text, Account)? {
+fn author(before: State, tx: Tx) -> (Text, Account)? {
   before.accounts.find(it => it.id, account_id_of(tx.user_id))
 }
 
 // Accounts
 
-inline fn accounts_stay(before: State, after: State, edit tx: Tx) {
+fn accounts_stay(before: State, after: State, edit tx: Tx) {
   holds = after.accounts.all_changes(before.accounts, (_, earlier, later) => {
     earlier is none or later?.id == earlier?.id
   })
@@ -85,7 +104,7 @@ inline fn accounts_stay(before: State, after: State, edit tx: Tx) {
 }
 
 // An operator's account comes from the server's settings, and may have any name.
-inline fn names_are_not_reserved(before: State, after: State, edit tx: Tx) {
+fn names_are_not_reserved(before: State, after: State, edit tx: Tx) {
   holds = tx.role >= operator_role
     or after.accounts.all_changes(before.accounts, (name, earlier, _) => {
       earlier is not none or not reserved_names.is_reserved(name)
@@ -95,7 +114,7 @@ inline fn names_are_not_reserved(before: State, after: State, edit tx: Tx) {
   proved require kept
 }
 
-inline fn only_operators_change_accounts(before: State, after: State, edit tx: Tx) {
+fn only_operators_change_accounts(before: State, after: State, edit tx: Tx) {
   holds = has_only_sign_ups(before, after)
     or is_timed_closing(before, after, tx)
     or tx.role >= operator_role
@@ -105,7 +124,7 @@ inline fn only_operators_change_accounts(before: State, after: State, edit tx: T
 }
 
 // This looks at the account as it was, or a suspended operator could reinstate themselves.
-inline fn suspended_operators_have_no_powers(before: State, after: State, edit tx: Tx) {
+fn suspended_operators_have_no_powers(before: State, after: State, edit tx: Tx) {
   holds = has_only_sign_ups(before, after)
     or is_timed_closing(before, after, tx)
     or author(before, tx) is some((_, Account { suspension: none, .. }))
@@ -116,7 +135,7 @@ inline fn suspended_operators_have_no_powers(before: State, after: State, edit t
 
 // The record
 
-inline fn account_changes_are_recorded(before: State, after: State, edit tx: Tx) {
+fn account_changes_are_recorded(before: State, after: State, edit tx: Tx) {
   added = new_entry(before, after)
   holds = has_only_sign_ups(before, after)
     or after.accounts.all_changes(before.accounts, (name, earlier, later) => {
@@ -130,7 +149,7 @@ inline fn account_changes_are_recorded(before: State, after: State, edit tx: Tx)
   proved require kept
 }
 
-inline fn record_only_grows(before: State, after: State, edit tx: Tx) {
+fn record_only_grows(before: State, after: State, edit tx: Tx) {
   holds = after.record.all_changes(before.record, (number, earlier, _) => {
     earlier is none and number == before.record.size()
   })
@@ -139,7 +158,7 @@ inline fn record_only_grows(before: State, after: State, edit tx: Tx) {
   proved require kept
 }
 
-inline fn entries_are_signed(before: State, after: State, edit tx: Tx) {
+fn entries_are_signed(before: State, after: State, edit tx: Tx) {
   holds = after.record.all_changes(before.record, (_, _, later) => {
     later is some(entry) and entry.operator == author(before, tx)?.0 and entry.at == tx.now
   })
@@ -150,7 +169,7 @@ inline fn entries_are_signed(before: State, after: State, edit tx: Tx) {
 
 // Incidents
 
-inline fn incidents_begin_whole(before: State, after: State, edit tx: Tx) {
+fn incidents_begin_whole(before: State, after: State, edit tx: Tx) {
   holds = after.incidents.all_changes(before.incidents, (id, earlier, later) => {
     earlier is not none
       or (later is some(incident) and incident.members.all(name => {
@@ -162,7 +181,7 @@ inline fn incidents_begin_whole(before: State, after: State, edit tx: Tx) {
   proved require kept
 }
 
-inline fn incident_terms_stay(before: State, after: State, edit tx: Tx) {
+fn incident_terms_stay(before: State, after: State, edit tx: Tx) {
   holds = after.incidents.all_changes(before.incidents, (_, earlier, later) => {
     earlier is none
       or later == earlier.map(incident => Incident { ..incident, has_timer_run: true })
@@ -174,7 +193,7 @@ inline fn incident_terms_stay(before: State, after: State, edit tx: Tx) {
 
 // Vouches
 
-inline fn only_sponsors_change_vouches(before: State, after: State, edit tx: Tx) {
+fn only_sponsors_change_vouches(before: State, after: State, edit tx: Tx) {
   holds = after.vouches.all_changes(before.vouches, ((sponsor, _), earlier, later) => {
     has_expired = later is none and earlier is some(vouch) and vouch.expires_at <= tx.now
     has_same_term = later?.expires_at == earlier?.expires_at
@@ -185,7 +204,7 @@ inline fn only_sponsors_change_vouches(before: State, after: State, edit tx: Tx)
   proved require kept
 }
 
-inline fn suspended_members_give_no_vouches(before: State, after: State, edit tx: Tx) {
+fn suspended_members_give_no_vouches(before: State, after: State, edit tx: Tx) {
   holds = after.vouches.all_changes(before.vouches, ((sponsor, _), earlier, later) => {
     later is none
       or later?.expires_at == earlier?.expires_at
@@ -197,7 +216,7 @@ inline fn suspended_members_give_no_vouches(before: State, after: State, edit tx
 }
 
 // A vouch for a free name would go to whichever stranger took it.
-inline fn vouches_are_for_other_members(before: State, after: State, edit tx: Tx) {
+fn vouches_are_for_other_members(before: State, after: State, edit tx: Tx) {
   holds = after.vouches.all_changes(before.vouches, ((sponsor, member), earlier, _) => {
     earlier is not none or (member != sponsor and after.accounts.has(member))
   })
@@ -206,7 +225,7 @@ inline fn vouches_are_for_other_members(before: State, after: State, edit tx: Tx
   proved require kept
 }
 
-inline fn vouches_last_one_term(before: State, after: State, edit tx: Tx) {
+fn vouches_last_one_term(before: State, after: State, edit tx: Tx) {
   holds = after.vouches.all_new_values(
     before.vouches,
     vouch => vouch.expires_at,
@@ -218,7 +237,7 @@ inline fn vouches_last_one_term(before: State, after: State, edit tx: Tx) {
 }
 
 // The route leaves this refusal to the rule, so it has a message and no proof.
-inline fn vouches_are_within_quota(before: State, after: State, edit tx: Tx) {
+fn vouches_are_within_quota(before: State, after: State, edit tx: Tx) {
   holds = after.vouches.all_changes(before.vouches, ((sponsor, _), earlier, _) => {
     earlier is not none or after.vouches.count_under(sponsor) <= max_vouches_given
   })
@@ -232,7 +251,7 @@ inline fn vouches_are_within_quota(before: State, after: State, edit tx: Tx) {
 
 // Notices
 
-inline fn notices_belong_to_their_readers(before: State, after: State, edit tx: Tx) {
+fn notices_belong_to_their_readers(before: State, after: State, edit tx: Tx) {
   holds = after.notices.all_changes(before.notices, ((name, _), _, later) => {
     later is none or later?.owner == after.accounts.get(name)?.id
   })

@@ -1,16 +1,11 @@
 // These tests break each rule on purpose. The routes never do, so nothing else would notice if a
 // rule were weakened or removed.
 import settings
-import server/private_rows { Private }
-import ./actions { Action, Closing, Grounds, Opening }
+import ./actions { Closing, Grounds, Opening }
 import ./caller_ids { key_id_for }
-import ./news
 import ./reserved_names { ReservedNames }
-import ./state { Notice, Suspension, Vouch }
 
 with settings.Given = settings.give(ReservedNames { names: Set.of(["git", "sid"]) })
-
-const today = Moment.epoch()
 
 const for_spam = Suspension {
   since: today,

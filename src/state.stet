@@ -1,4 +1,6 @@
-// The stored data. rules.stet has the rules that every change to it follows.
+// The stored data. Its part rules.stet has the rules that every change to it follows.
+part rules
+
 import server/jobs
 import server/private_rows { Private }
 import server/saved_state { Tx }
@@ -7,7 +9,7 @@ import ./actions { Action }
 import ./caller_ids { account_id_of }
 import ./levels { Level }
 import ./news { Loss, News }
-import ./rules
+import ./reserved_names
 import ./shelves
 
 pub const operator_role = 1
@@ -183,26 +185,3 @@ pub fn State.name_of(self, caller_id: Str) -> Text? {
 }
 
 pub const database = saved_state.Database<State>.new()
-
-pub State is saved_state.Stored {
-  keeps_members = true
-  keeps_jobs = true
-
-  // A key only ends at a restart, so it can't have been revoked since its request began.
-  fn check_caller(self, _user: saved_state.AppUser, _now: Moment) {}
-
-  // Asking for a review here means that no route or job can forget to.
-  fn add_to_change(before: State, edit after: State, edit tx: Tx) {
-    has_same_support = after.accounts.all_old_rows(before.accounts, _ => false)
-      and after.vouches.all_changes(
-        before.vouches,
-        (_, earlier, later) => later?.expires_at == earlier?.expires_at,
-      )
-
-    if has_same_support { return }
-    after.revision += 1
-    if Reviews {}.count_for(tx, "") == 0 { Reviews {}.add(edit tx, "", "") }
-  }
-
-  fn rules(before: State, after: State, edit tx: Tx) { rules.enforce(before, after, edit tx) }
-}
