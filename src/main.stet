@@ -19,7 +19,7 @@
 // - Someone reads another's notices or chains. access.stet refuses that, and the claims below leave
 //   no other way to them.
 // - A vouch hides or misdates the suspension at its other end, or tells another member its reason.
-//   The claims in suspensions.stet and vouches.stet rule those out of each list, and one below
+//   The claims in suspensions.stet and vouch_lists.stet rule those out of each list, and one below
 //   leaves no other way to a suspension's view.
 // - A guesser keeps an operator or the shared computer out. They have keys, which `access.sign_in`
 //   checks apart from logins, and which are too long for any limit on guesses to apply.
@@ -31,7 +31,7 @@
 // - A stranger's flood erases a notice about a real sponsor. shelves.stet only makes room on the
 //   new notice's own shelf, and among those whose sponsors have turned out alike.
 // - Strangers' reminders fill the memory, or someone who ever had support isn't warned of an
-//   expiry. `vouches.audience_of` decides who is told, and `vouches.catch_up` follows each gain in
+//   expiry. `expiry.audience_of` decides who is told, and `expiry.catch_up` follows each gain in
 //   support.
 // - One account takes the server's time from the rest. `profiles.read_in_turn` limits its reads,
 //   and `review.plan` skips a network that hasn't changed.
@@ -47,6 +47,7 @@ import server/saved_state
 import server/slots
 import ./access
 import ./accounts
+import ./expiry
 import ./incidents
 import ./keyring
 import ./notices
@@ -59,6 +60,7 @@ import ./review
 import ./state { database, operator_role }
 import ./suspensions
 import ./trust
+import ./vouch_lists
 import ./vouches
 
 // With the claims in src/access.stet, this means that a notice is only read for its own member.
@@ -103,7 +105,9 @@ fn add_routes(edit router: http.Router<Text>, review_batch_size: Int) {
   profiles.add_routes(edit router)
   record.add_routes(edit router)
   suspensions.add_routes(edit router)
+  vouch_lists.add_routes(edit router)
   vouches.add_routes(edit router)
+  expiry.add_jobs(edit router)
   review.add_job(edit router, review_batch_size)
   router.health("/healthz", () => true)
 }
