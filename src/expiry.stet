@@ -51,8 +51,8 @@ fn remind_or_expire(edit state: State, edit tx: Tx, key: VouchKey) {
 fn remind(edit state: State, edit tx: Tx, key: VouchKey) {
   vouch = state.vouches.get(key) else panic("only a vouch that's there is reminded of")
   audience = audience_of(state, key)
-  told = if vouch.is_reminder_sent { names_in(vouch.reminded, key) } else { [] }
-  state.vouches.put(key, Vouch { ..vouch, is_reminder_sent: true, reminded: audience })
+  told = names_in(vouch.reminded else :nobody, key)
+  state.vouches.put(key, Vouch { ..vouch, reminded: audience })
   reminder = Reminder { sponsor: key.0, member: key.1, expires_at: vouch.expires_at }
   for name in names_in(audience, key) {
     if not told.has(name) {
@@ -61,20 +61,23 @@ fn remind(edit state: State, edit tx: Tx, key: VouchKey) {
   }
 }
 
+// Whether the reminder has come due, and has missed someone who should now have it.
+fn is_reminder_owed(state: State, key: VouchKey, vouch: Vouch, now: Moment) -> Bool {
+  told = vouch.reminded else return false
+  told is not :both and told != audience_of(state, key) and vouch.is_live(now)
+}
+
 // Sends the reminders that were held back before this member gained support. They may have any
 // number of sponsors, so it goes on in later changes.
 fn catch_up(edit state: State, edit tx: Tx, name: Text) {
   vouches = state.vouches.all().under(name).to_list()
     + state.vouches.all_with_key(it => it.member, name).to_list()
 
-  owed = vouches.filter(((key, vouch)) => {
-    vouch.reminded is not :both
-      and vouch.reminded != audience_of(state, key)
-      and vouch.is_live(tx.now)
-  })
-
+  owed = vouches.filter(((key, vouch)) => is_reminder_owed(state, key, vouch, tx.now))
   for (key, _) in owed.first_items(catch_up_batch_size) { remind(edit state, edit tx, key) }
 
+  // `jobs.when_due` saves nothing unless a step changes its row's time. The smallest change leaves
+  // the next batch due at once.
   _ = state.gains.update(name, gain => {
     gain.catch_up_at = if owed.size > catch_up_batch_size {
       gain.catch_up_at.map(time => time + 1ms)

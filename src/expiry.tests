@@ -55,9 +55,10 @@ test "data from before there were gains is reminded by the support that it shows
   expect state.notices.size() == before + 2 and state.notices.count_under("vic") == 1
 }
 
-test "a reminder from before any were held back isn't sent again" {
+test "a gain in support brings no reminder that's been sent, or that isn't due yet" {
+  reminded: Audience? = each(some(Audience.both), none)
   var state = with_members(["sam", "vic"]), tx = saved_state.fake_tx("", today)
-  state.vouches.insert(("sam", "vic"), Vouch { ..expiring, is_reminder_sent: true })
+  state.vouches.insert(("sam", "vic"), Vouch { ..expiring, reminded })
   history.note_support(edit state, "sam", today)
   catch_up(edit state, edit tx, "sam")
   expect state.notices.size() == 0

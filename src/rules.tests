@@ -136,7 +136,7 @@ test "a suspended member's vouch can be withdrawn or reminded of, but not given 
   expect not is_allowed("sid", state => state.vouches.put(("sid", member), vouch))
   expect is_allowed("sid", state => state.vouches.remove(("sid", "bo")))
 
-  reminded = Vouch { expires_at: today + 1h, is_reminder_sent: true }
+  reminded = Vouch { expires_at: today + 1h, reminded: :both }
   expect is_allowed("", state => state.vouches.put(("sid", "bo"), reminded))
 }
 

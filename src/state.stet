@@ -65,8 +65,21 @@ pub type VouchKey = (Text, Text)
 // Who is told of a vouch's expiry.
 pub type Audience = nobody | member | both
 
-// `reminded` says who has had the reminder, once it's sent.
-pub data Vouch { expires_at: Moment, is_reminder_sent: Bool = false, reminded: Audience = :both }
+// `reminded` is none until the reminder comes due, and then says who has had it.
+pub data Vouch { expires_at: Moment, reminded: Audience? = none }
+
+pub Vouch is store.Row {
+  version = 2
+
+  fn upgrade(take old: VouchV1) -> Vouch {
+    reminded = if old.is_reminder_sent { some(old.reminded) } else { none }
+    Vouch { expires_at: old.expires_at, reminded }
+  }
+}
+
+// A vouch as it was saved before. The oldest have no `reminded`, since both ends were always told.
+data VouchV1 { expires_at: Moment, is_reminder_sent: Bool = false, reminded: Audience = :both }
+pub VouchV1 is store.Row
 
 pub fn Vouch.is_live(self, now: Moment) -> Bool { now < @expires_at }
 
@@ -76,7 +89,7 @@ pub VouchIndexes is store.Indexes<VouchKey, Vouch> {
   fn add_keys(edit self, key: VouchKey, vouch: Vouch) {
     @member.add(key.1)
     @due.add(
-      if vouch.is_reminder_sent { vouch.expires_at } else { vouch.expires_at - expiry_warning }
+      if vouch.reminded is none { vouch.expires_at - expiry_warning } else { vouch.expires_at }
     )
   }
 }
