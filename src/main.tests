@@ -10,69 +10,19 @@ import server/scenarios {
 }
 import server/two_worlds
 import ./model
-
-const operator_settings: [Str] = ["OPERATOR_NAME=op", "OPERATOR_PASSWORD=op password"]
-
-fn with_server(scenario: fn()) { scenarios.run(main, settings: operator_settings, scenario) }
-
-fn credentials(name: Str) -> Text {
-  json.object().put("name", name).put("password", "{name} password").finish()
+import ./scenes/helpers/communities {
+  People, bad_suspects, community, fooled_by_a_ring, incident_for, preview_for, two_branches,
 }
-
-fn sign_up(name: Str) -> TestClient {
-  as_user(name).with_login(anonymous().post("/join", credentials(name)))
+import ./scenes/helpers/replies {
+  column, fields_at, lines_of, names_in, notice_types, sponsors_in, subjects_of,
 }
-
-fn log_in(name: Str) -> TestClient {
-  as_user(name).with_login(anonymous().post("/login", credentials(name)))
+import ./scenes/helpers/routes {
+  abuse_routes, body_for, computer_routes, operator_routes, paths_of, public_routes,
 }
-
-// The operator and some members, all signed in.
-data People { clients: Map<Text, TestClient> }
-
-// The names are separated by spaces, and "ann>bo" is Ann's vouch for Bo.
-fn community(founders: Str, others: Str, vouches: Str) -> People {
-  var people = People { clients: Map.of_pairs([("op", log_in("op"))]) }
-  for name in "{founders} {others}".words() { people.clients[name] = sign_up(name) }
-  for name in founders.words() {
-    expect people.named("op").put("/founders/{name}", "").status() == 204
-  }
-
-  for vouch in vouches.words() {
-    (sponsor, member) = vouch.cut('>')
-    people.vouch(sponsor, member else panic("a vouch has two names"))
-  }
-
-  let_review_finish()
-  people
-}
-
-fn let_review_finish() { wait(2s) }
-
-fn People.named(self, name: Str) -> TestClient { @clients.get(name) else panic("no such person") }
-
-fn People.vouch(self, sponsor: Str, member: Str) {
-  expect @named(sponsor).put("/vouches/{member}", "").status() == 200
-}
-
-fn People.withdraw(self, sponsor: Str, member: Str) {
-  expect @named(sponsor).delete("/vouches/{member}").status() == 204
-}
-
-fn People.suspend(self, name: Str) {
-  expect @named("op").put("/suspensions/{name}", `{"reason":"spam"}`).status() == 204
-}
-
-fn People.reinstate(self, name: Str) {
-  expect @named("op").delete("/suspensions/{name}").status() == 204
-}
-
-fn People.level(self, name: Str) -> Text { @named("op").get("/members/{name}").text_at("level") }
-
-// The types of the member's notices, oldest first.
-fn notice_types(client: TestClient) -> List<Text> {
-  inbox = client.get("/me/notices")
-  List.filled_by(inbox.int_at("items.size"), at => inbox.text_at("items.{at}.type")).reversed()
+import ./scenes/helpers/setup {
+  add_second_operator, add_second_operator_with_key, bearer_of, computer_key, credentials, from_now,
+  let_review_finish, log_in, op_key, other_key, sign_up, try_joining, try_logging_in, with_keys,
+  with_server, with_settings,
 }
 
 test "an account survives a crash, and its name can't be taken" with scenarios {
@@ -87,10 +37,8 @@ test "an account survives a crash, and its name can't be taken" with scenarios {
   })
 }
 
-fn try_joining(name: Str) -> Reply { anonymous().post("/join", credentials(name)) }
-
 test "nobody joins under a reserved name, and only whole names match" with scenarios {
-  scenarios.run(main, settings: operator_settings + ["RESERVED_NAMES=git, backup"], () => {
+  with_settings(["RESERVED_NAMES=git, backup"], () => {
     for name in "root admin nobody www-data daemon postmaster git backup".words() {
       reply = try_joining(name)
       expect reply.status() == 409 and reply.text_at("error") == "name_reserved"
@@ -109,7 +57,7 @@ fn warnings_of_start(settings: [Text], about: Str = "reserved name") -> List<Tex
 }
 
 test "reserving a name takes nothing from its account, and each start warns of it" with scenarios {
-  scenarios.run(main, settings: operator_settings + ["RESERVED_NAMES=git,backup"], () => {
+  with_settings(["RESERVED_NAMES=git,backup"], () => {
     people = community("fay", "ann", "fay>ann")
     before = people.named("fay").get("/me").body
     for _ in 0..2 {
@@ -136,12 +84,8 @@ test "an operator may have a reserved name" with scenarios {
   })
 }
 
-fn try_logging_in(name: Str, password: Str) -> Reply {
-  anonymous().post("/login", json.object().put("name", name).put("password", password).finish())
-}
-
 test "a start warns that it didn't use a new password, or didn't add an operator" with scenarios {
-  scenarios.run(main, autostart: false, settings: operator_settings, () => {
+  with_settings([], autostart: false, () => {
     since = checkpoint()
     expect warnings_of_start([], about: "OPERATOR_").is_empty()
     fay = sign_up("fay")
@@ -290,11 +234,6 @@ test "a suspended member sees why, and can withdraw a vouch but not give one" wi
   })
 }
 
-fn add_second_operator() {
-  kill()
-  start(["OPERATOR_NAME=second", "OPERATOR_PASSWORD=second password"])
-}
-
 test "a new operator can take away an old one's powers" with scenarios {
   with_server(() => {
     (first, _) = (log_in("op"), sign_up("ann"))
@@ -329,21 +268,6 @@ test "every route that refuses a member also refuses a suspended operator" with 
   })
 }
 
-// The first is as short as a key may be.
-const op_key = "op-0123456789abcdefghijklmnopqrs"
-const computer_key = "computer-0123456789abcdefghijklmnopqrstuvwxyz"
-const other_key = "other-0123456789abcdefghijklmnopqrstuvwxyz"
-
-const key_settings: [Str] = ["OPERATOR_KEYS=op:{op_key}", "COMPUTER_KEY={computer_key}"]
-
-fn with_keys(scenario: fn()) {
-  scenarios.run(main, settings: operator_settings + key_settings, scenario)
-}
-
-fn bearer_of(key: Str, from: TestClient = anonymous()) -> TestClient {
-  from.with_header("authorization", "Bearer {key}")
-}
-
 fn guess_password(name: Str, from: TestClient = anonymous()) -> Reply {
   from.post("/login", json.object().put("name", name).put("password", "a guess").finish())
 }
@@ -373,42 +297,6 @@ test "an operator's key manages members, and the computer's key reads their leve
     expect operator.delete("/founders/fay").status() == 204
     expect computer.get("/members/ann").text_at("level") == "newcomer"
   })
-}
-
-const public_routes: List<Text> = ["POST /join", "POST /login", "GET /healthz"]
-const computer_routes: List<Text> = ["GET /members", "GET /members/:name"]
-
-// These are for operators alone, even where a member asks about themselves.
-const abuse_routes: List<Text> = [
-  "GET /members/:name/vouches",
-  "GET /members/:name/sponsors",
-  "POST /previews",
-  "POST /incidents",
-  "GET /incidents",
-  "GET /incidents/:id",
-  "DELETE /incidents/:id",
-  "GET /suspensions",
-  "GET /actions",
-]
-
-const operator_routes: List<Text> = computer_routes + abuse_routes + [
-  "GET /members/:name/support",
-  "PUT /founders/:name",
-  "DELETE /founders/:name",
-  "PUT /suspensions/:name",
-  "DELETE /suspensions/:name",
-]
-
-// The paths that a route serves, for these members or for the first incident.
-fn paths_of(pattern: Str, names: List<Text>) -> List<Text> {
-  scenarios.fill_in_path(pattern, if pattern.contains(":id") { ["1"] } else { names })
-}
-
-table body_for(route: Str) -> Str {
-  "POST /previews"         => `{"members":["bo"]}`
-  "PUT /suspensions/:name" => `{"reason":"x"}`
-  "POST /incidents"        => `{"members":["bo"],"reason":"x"}`
-  else                     => ""
 }
 
 // This finds each route by itself, so it fails for a new one that takes a key and isn't listed.
@@ -469,11 +357,6 @@ test "the computer can't tell who vouches for Ann, or why Bo is suspended" with 
     let_review_finish()
     worlds.also_get(["/members/ann", "/members/ann/support", "/members/bo/support"])
   })
-}
-
-fn add_second_operator_with_key() {
-  keys = "OPERATOR_KEYS=op:{op_key}, op2:{other_key}"
-  start(["OPERATOR_NAME=op2", "OPERATOR_PASSWORD=op2 password", keys])
 }
 
 test "a suspended operator's key is refused wherever their login is, until they're reinstated"
@@ -658,7 +541,7 @@ fn is_refused(setting: Str, value: Str) -> Bool {
 // Expects the key to stop the start or else to sign in, and returns whether it signed in.
 fn is_key_accepted(is_operators: Bool, key: Str, padding: Str = "") -> Bool {
   var is_accepted = false
-  scenarios.run(main, autostart: false, settings: operator_settings + ["PORT=8090"], () => {
+  with_settings(["PORT=8090"], autostart: false, () => {
     padded = "{padding}{key}{padding}"
     is_accepted = if is_operators {
       not is_refused("OPERATOR_KEYS", "{padding}op{padding}:{padded}")
@@ -799,38 +682,6 @@ fn People.add_ring(edit self, gate: Str? = none) {
   }
 
   let_review_finish()
-}
-
-// Whose vouches the member's notices of this type are about, newest first.
-fn sponsors_in(client: TestClient, kind: Str) -> List<Text> {
-  var sponsors = List<Text>(), from = ""
-  loop {
-    page = json.parse(client.get("/me/notices?limit=100&from={from}").body)
-    for item in page.at("items").items() {
-      if item.at("type").text() == kind { sponsors.push(item.at("sponsor").text()) }
-    }
-
-    from = page.at("next").opt_text() else return sponsors
-  }
-}
-
-// Takes these steps while a review is saving a long line of members, one at a time.
-fn People.during_a_review(self, steps: fn()) {
-  var last = sign_up("head")
-  for at in 0..250 {
-    next = sign_up("line{at}")
-    expect last.put("/vouches/line{at}", "").status() == 200
-    last = next
-  }
-
-  start(["REVIEW_BATCH_SIZE=1"])
-  scenarios.set_disk_fault(:slow(50ms))
-  expect @named("op").put("/founders/head", "").status() == 204
-  wait(1s)
-  steps()
-  expect not scenarios.stored_rows("summaries").any(row => row.key.contains("line249"))
-  scenarios.set_disk_fault(:ok)
-  wait(1m)
 }
 
 fn People.suspend_ring_and_withdraw(self, pause: Duration) {
@@ -982,11 +833,6 @@ test "whatever fails, support that comes after a reminder was due brings it once
   })
 }
 
-// Dee is two vouches downstream of Bo, and has one chain through Ann and one through him.
-fn two_branches() -> People {
-  community("fay gus", "ann bo cy dee", "fay>ann gus>ann gus>bo bo>cy cy>dee ann>dee")
-}
-
 test "a loss upstream brings notice of where support now narrows" with scenarios {
   (actor, method, path, loss) = each(
     ("op", "PUT", "/suspensions/bo", `{"type":"member_suspended","member":"bo"}`),
@@ -1103,7 +949,7 @@ test "whatever fails, a suspension that was saved brings each notice exactly onc
 test "a review that's cut off between batches still tells each member once, and why"
     with scenarios {
   set_time_limit(5m)
-  scenarios.run(main, settings: operator_settings + ["REVIEW_BATCH_SIZE=1"], () => {
+  with_settings(["REVIEW_BATCH_SIZE=1"], () => {
     people = community("fay", "ann bo", "fay>ann ann>bo")
     simulate(only: [:crash, :power_loss], () => {
       _ = people.named("op").put("/suspensions/fay", `{"reason":"spam"}`)
@@ -1535,19 +1381,6 @@ test "no sequence of requests breaks a rule" (seed: request_search.Seed) with sc
   request_search.run(with_server, seed, set_up_customer)
 }
 
-const ring_vouches = "r1>r2 r1>r3 r1>r4 r2>r1 r2>r3 r2>r4 r3>r1 r3>r2 r3>r4 r4>r1 r4>r2 r4>r3"
-
-// A ring of four has fooled Ann, Bob and Cat, and is trusted. Dan is a bystander.
-fn fooled_by_a_ring() -> People {
-  vouches = "fay>ann fay>bob fay>cat ann>r1 bob>r2 cat>r3 ann>dan bob>dan {ring_vouches}"
-  community("fay", "ann bob cat dan r1 r2 r3 r4", vouches)
-}
-
-// One field of each of a page's items.
-fn column(page: Reply, field: Str) -> List<Text> {
-  List.filled_by(page.int_at("items.size"), at => page.text_at("items.{at}.{field}"))
-}
-
 test "an operator traces a member's vouches and sponsors, as that member sees them" with scenarios {
   with_keys(() => {
     people = fooled_by_a_ring()
@@ -1566,19 +1399,6 @@ test "an operator traces a member's vouches and sponsors, as that member sees th
       expect operator.get("/members/zed/sponsors").status() == 404
     }
   })
-}
-
-// Each item of a list in the reply, as the values of those of these fields that it has.
-fn lines_of(reply: Reply, list: Str, fields: Str) -> List<Text> {
-  body = json.parse(reply.body)
-  body.at(list).items().map(item => {
-    values = fields.words().filter_map(field => item.get(field)?.json())
-    values.join(" ").replace(`"`, "")
-  })
-}
-
-fn People.record(self) -> List<Text> {
-  lines_of(@named("op").get("/actions"), "items", "operator action members reason incident")
 }
 
 test "each request that changes something adds one entry to the record" with scenarios {
@@ -1613,29 +1433,6 @@ test "each request that changes something adds one entry to the record" with sce
     next = people.named("op").get("/actions?limit=4").text_at("next")
     expect column(people.named("op").get("/actions?from={next}"), "action") == ["founder_named"]
   })
-}
-
-fn names_in(text: Str) -> List<Text> { text.words().map(name => copy name) }
-
-fn incident_for(names: Str, reason: Str = "ring", until: Text? = none) -> Text {
-  body = json.object().put("members", names_in(names)).put("reason", reason)
-  if until is some(time) { body.put("until", time).finish() } else { body.finish() }
-}
-
-fn People.open(self, names: Str, reason: Str = "ring", until: Text? = none) {
-  expect @named("op").post("/incidents", incident_for(names, reason, until)).status() == 201
-}
-
-fn from_now(time: Duration) -> Text { "{Moment.from_ms(checkpoint().at) + time}" }
-
-fn People.close(self, id: Int) {
-  expect @named("op").delete("/incidents/{id}").status() == 204
-}
-
-fn People.holds(self, id: Int) -> Text { @named("op").get("/incidents/{id}").json_at("holds") }
-
-fn People.told(self, name: Str, kind: Str) -> Int {
-  notice_types(@named(name)).count(each => each == kind)
 }
 
 test "an incident suspends a whole ring, and closing it undoes that" with scenarios {
@@ -1681,24 +1478,6 @@ test "an incident suspends a whole ring, and closing it undoes that" with scenar
       start([])
     }
   })
-}
-
-// Lists of names that are refused, each with its status. Bad input comes before an unknown name,
-// and that before the caller's own.
-fn bad_suspects() -> List<(Text, Int)> {
-  strangers = List.filled_by(200, at => "x{at}").join(" ")
-  [
-    ("", 400),
-    ("r1 r1", 400),
-    ("op zed zed", 400),
-    ("r1 {strangers}", 400),
-    (strangers, 404),
-    ("r1 zed", 404),
-    ("op zed", 404),
-    ("r1 R2", 404),
-    ("x".repeat(60_000), 404),
-    ("r1 op", 409),
-  ]
 }
 
 test "an incident that's refused changes nothing, and uses no id" with scenarios {
@@ -1856,17 +1635,6 @@ test "an incident closes at its time, or at the next start, and never early" wit
   })
 }
 
-// Whom the member's notices of this type are about, oldest first.
-fn subjects_of(client: TestClient, kind: Str) -> List<Text> {
-  inbox = client.get("/me/notices?limit=100")
-  var subjects = List<Text>()
-  for at, each in reverse column(inbox, "type") {
-    if each == kind { subjects.push(inbox.text_at("items.{at}.member")) }
-  }
-
-  subjects
-}
-
 test "an `until` may be finer than a millisecond, in another zone or far away" with scenarios {
   with_server(() => {
     people = community("", "ann bo", "")
@@ -1937,14 +1705,6 @@ test "whatever fails, an incident is whole and recorded, and each of its notices
     expect people.told("ann", "support_weakened") == Int(is_saved)
     if is_saved { expect notice_types(ann)[2] == "support_weakened" }
   })
-}
-
-fn preview_for(names: Str) -> Text { json.object().put("members", names_in(names)).finish() }
-
-fn People.preview(self, names: Str) -> List<Text> {
-  reply = @named("op").post("/previews", preview_for(names))
-  expect reply.status() == 200
-  lines_of(reply, "changes", "name level new_level loses")
 }
 
 test "a preview shows who would lose what, and changes nothing" with scenarios {
@@ -2018,11 +1778,6 @@ test "an incident that's closed twice at once, as another opens, frees only its 
 }
 
 fn around_ann() -> People { community("fay", "ann bob", "fay>ann op>ann ann>bob ann>op") }
-
-// The names of the fields of an object in the reply.
-fn fields_at(reply: Reply, path: Str) -> Text {
-  json.parse(reply.json_at(path)).root().entries().map(field => field.name).join(" ")
-}
 
 const plain_vouch = "sponsor member expires_at"
 
