@@ -13,16 +13,14 @@ import ./model
 import ./scenes/helpers/communities {
   People, bad_suspects, community, fooled_by_a_ring, incident_for, preview_for, two_branches,
 }
-import ./scenes/helpers/replies {
-  column, fields_at, lines_of, names_in, notice_types, sponsors_in, subjects_of,
-}
+import ./scenes/helpers/replies { column, fields_at, lines_of, names_in, notice_types, subjects_of }
 import ./scenes/helpers/routes {
   abuse_routes, body_for, computer_routes, operator_routes, paths_of, public_routes,
 }
 import ./scenes/helpers/setup {
-  add_second_operator, add_second_operator_with_key, bearer_of, computer_key, credentials, from_now,
-  let_review_finish, log_in, op_key, other_key, sign_up, try_joining, try_logging_in, with_keys,
-  with_server, with_settings,
+  add_second_operator, bearer_of, computer_key, from_now, let_review_finish, log_in, op_key,
+  other_key, password_of, sign_up, try_joining, try_logging_in, with_keys, with_server,
+  with_settings,
 }
 
 test "an account survives a crash, and its name can't be taken" with scenarios {
@@ -31,8 +29,8 @@ test "an account survives a crash, and its name can't be taken" with scenarios {
     kill()
     start([])
     expect log_in("ann").get("/me").text_at("name") == "ann"
-    expect anonymous().post("/join", credentials("ann")).status() == 409
-    expect anonymous().post("/join", credentials("Ann")).text_at("error") == "bad_name"
+    expect try_joining("ann").status() == 409
+    expect try_joining("Ann").text_at("error") == "bad_name"
     expect anonymous().get("/me").status() == 401
   })
 }
@@ -42,7 +40,7 @@ test "nobody joins under a reserved name, and only whole names match" with scena
     for name in "root admin nobody www-data daemon postmaster git backup".words() {
       reply = try_joining(name)
       expect reply.status() == 409 and reply.text_at("error") == "name_reserved"
-      expect anonymous().post("/login", credentials(name)).status() == 401
+      expect try_logging_in(name, password_of(name)).status() == 401
     }
 
     for name in "rooted git2 www gi my-admin".words() { expect try_joining(name).status() == 201 }
@@ -104,12 +102,12 @@ test "a start warns that it didn't use a new password, or didn't add an operator
 }
 
 test "a start either adds the operator whom it's given, or says once why it didn't" with scenarios {
-  (name, password) = (each("op", "second", "fay", "ann", "new"), each("a new secret", "short", ""))
+  (name, password) = (each("op", "op2", "fay", "ann", "new"), each("a new secret", "short", ""))
   spelling: Text = each(name, name.upper_ascii(), " {name} ")
   with_server(() => {
     add_second_operator()
     people = community("fay", "ann", "")
-    for suspect in ["second", "ann"] { people.suspend(suspect) }
+    for suspect in ["op2", "ann"] { people.suspend(suspect) }
     let_review_finish()
     (since, accounts) = (checkpoint(), scenarios.stored_rows("accounts"))
     settings = ["OPERATOR_NAME={spelling}", "OPERATOR_PASSWORD={password}"]
@@ -126,7 +124,7 @@ test "a start either adds the operator whom it's given, or says once why it didn
     expect warnings.size == 1 and login.status() == 401
     expect scenarios.stored_rows("accounts") == accounts
     if name == "new" { return }
-    expect warnings[0].contains("OPERATOR_PASSWORD wasn't used") == (name is "op" | "second")
+    expect warnings[0].contains("OPERATOR_PASSWORD wasn't used") == (name is "op" | "op2")
     expect warnings[0].contains("OPERATOR_NAME added no operator") == (name is "fay" | "ann")
     expect log_in(name).get("/actions").status() == if name == "op" { 200 } else { 403 }
   })
@@ -239,9 +237,9 @@ test "a new operator can take away an old one's powers" with scenarios {
     (first, _) = (log_in("op"), sign_up("ann"))
     expect first.put("/suspensions/op", `{"reason":"oops"}`).text_at("error") == "own_account"
     add_second_operator()
-    expect log_in("second").put("/suspensions/op", `{"reason":"stolen"}`).status() == 204
+    expect log_in("op2").put("/suspensions/op", `{"reason":"stolen"}`).status() == 204
     expect first.delete("/suspensions/op").status() == 403
-    expect first.put("/suspensions/second", `{"reason":"revenge"}`).status() == 403
+    expect first.put("/suspensions/op2", `{"reason":"revenge"}`).status() == 403
     expect first.put("/founders/ann", "").status() == 403
     expect first.get("/members/ann/support").status() == 403
   })
@@ -252,7 +250,7 @@ test "every route that refuses a member also refuses a suspended operator" with 
   with_server(() => {
     people = community("fay", "ann bo", "fay>ann")
     add_second_operator()
-    expect log_in("second").put("/suspensions/op", `{"reason":"stolen"}`).status() == 204
+    expect log_in("op2").put("/suspensions/op", `{"reason":"stolen"}`).status() == 204
 
     var refusals = 0
     for (method, pattern) in scenarios.served_routes() {
@@ -266,10 +264,6 @@ test "every route that refuses a member also refuses a suspended operator" with 
 
     expect refusals >= 10
   })
-}
-
-fn guess_password(name: Str, from: TestClient = anonymous()) -> Reply {
-  from.post("/login", json.object().put("name", name).put("password", "a guess").finish())
 }
 
 fn suspend_ann_by_key(from: TestClient = anonymous()) {
@@ -364,7 +358,7 @@ test "a suspended operator's key is refused wherever their login is, until they'
   with_keys(() => {
     people = community("fay", "ann", "fay>ann")
     people.suspend("ann")
-    add_second_operator_with_key()
+    add_second_operator()
     (first, second) = (bearer_of(op_key), bearer_of(other_key))
     expect second.put("/suspensions/op", `{"reason":"stolen"}`).status() == 204
 
@@ -397,7 +391,7 @@ test "when two operators' keys suspend each other at once, one of them keeps its
     with scenarios {
   set_time_limit(5m)
   with_keys(() => {
-    add_second_operator_with_key()
+    add_second_operator()
     requests = [(bearer_of(op_key), "/suspensions/op2"), (bearer_of(other_key), "/suspensions/op")]
     statuses = simulate(only: [], () => tasks.map(requests, ((operator, path)) => {
       operator.put(path, `{"reason":"stolen"}`).status()
@@ -465,7 +459,7 @@ test "an operator suspends a guesser who goes on guessing from the same address"
     (session, _) = (log_in("op"), sign_up("ann"))
     began = Clock.monotonic()
     checked = tasks.map_index(6, at => match at {
-      0..=3 => guess_for(25s, () => guess_password("op"))
+      0..=3 => guess_for(25s, () => try_logging_in("op", "a guess"))
       4 => guess_for(25s, () => bearer_of("a-guess").get("/members"))
       else => {
         wait(20s)
@@ -517,7 +511,7 @@ test "the server doesn't start with a bad key, and names the setting but not the
 
 test "pairs of keys need a comma between them, and may have a line break too" with scenarios {
   with_keys(() => {
-    add_second_operator_with_key()
+    add_second_operator()
     kill()
     since = checkpoint()
     refused = ["\n", " ", ";"].map(gap => ("OPERATOR_KEYS", "op:{op_key}{gap}op2:{other_key}"))
@@ -590,7 +584,7 @@ type Guess =
 
 fn Guess.send(self, from: TestClient) -> Reply {
   match self {
-    :password(target) => guess_password(target.name, from)
+    :password(target) => try_logging_in(target.name, "a guess", from)
     :short_or_long_key(size) => bearer_of("k".repeat(size), from).delete("/suspensions/ann")
     :start_of_right_key(is_operator, size) => {
       key = if is_operator { op_key } else { computer_key }
@@ -701,7 +695,7 @@ test "a suspended ring's withdrawals don't erase a real sponsor's" with scenario
       people.during_a_review(() => people.suspend_ring_and_withdraw(pause: 0s))
     }
 
-    expect sponsors_in(people.named("vic"), "vouch_withdrawn").has("sam")
+    expect subjects_of(people.named("vic"), "vouch_withdrawn").has("sam")
   })
 }
 
@@ -717,7 +711,7 @@ test "a suspended ring's reminders don't erase a real sponsor's" with scenarios 
     for (days, kind) in [(145, "vouch_expiring"), (2, "vouch_expiring"), (14, "vouch_expired")] {
       move_clock(day * days)
       wait(10s)
-      expect sponsors_in(log_in("vic"), kind).has("sam")
+      expect subjects_of(log_in("vic"), kind).has("sam")
     }
   })
 }
@@ -733,7 +727,7 @@ test "strangers don't erase a withdrawal that came just after its sponsor gained
     })
 
     for name in hundred.words() { people.withdraw(name, "vic") }
-    expect sponsors_in(people.named("vic"), "vouch_withdrawn").has("sam")
+    expect subjects_of(people.named("vic"), "vouch_withdrawn").has("sam")
   })
 }
 
@@ -794,7 +788,7 @@ test "a member and a sponsor who once had support are still warned" with scenari
     move_clock(day * 66)
     wait(10s)
     for name in ["sam", "vic"] {
-      expect sponsors_in(log_in(name), "vouch_expiring").count(sponsor => sponsor == "sam") == 1
+      expect subjects_of(log_in(name), "vouch_expiring").count(sponsor => sponsor == "sam") == 1
     }
   })
 }
@@ -972,7 +966,7 @@ test "when two operators suspend each other at once, one of them keeps their pow
   set_time_limit(5m)
   with_server(() => {
     add_second_operator()
-    requests = [(log_in("op"), "/suspensions/second"), (log_in("second"), "/suspensions/op")]
+    requests = [(log_in("op"), "/suspensions/op2"), (log_in("op2"), "/suspensions/op")]
     statuses = simulate(only: [], () => tasks.map(requests, ((operator, path)) => {
       operator.put(path, `{"reason":"stolen"}`).status()
     }))
@@ -1345,7 +1339,7 @@ fn set_up_customer(name: Str) -> Customer {
   incident = people.named("op").post("/incidents", incident_for("{name} {friend}"))
   people.close(incident.int_at("id"))
 
-  password = "{name} password"
+  password = password_of(name)
   change = json.object().put("old_password", password).put("password", password).finish()
   expect people.named(name).put("/me/password", change).status() == 200
 
@@ -1404,7 +1398,7 @@ test "an operator traces a member's vouches and sponsors, as that member sees th
 test "each request that changes something adds one entry to the record" with scenarios {
   with_keys(() => {
     people = community("", "ann", "")
-    add_second_operator_with_key()
+    add_second_operator()
     requests = [
       (people.named("op"), "PUT", "/founders/ann", ""),
       (bearer_of(other_key), "PUT", "/suspensions/ann", `{"reason":"spam"}`),
@@ -1585,7 +1579,7 @@ test "an incident takes away a founder's and an operator's powers, as any suspen
     with scenarios {
   with_keys(() => {
     people = fooled_by_a_ring()
-    add_second_operator_with_key()
+    add_second_operator()
     second = bearer_of(other_key)
     before = second.get("/members").body
     expect second.post("/incidents", incident_for("op fay")).text_at("operator") == "op2"
@@ -1748,7 +1742,7 @@ test "when two operators open incidents for each other at once, just one is open
   set_time_limit(5m)
   with_keys(() => {
     _ = sign_up("ann")
-    add_second_operator_with_key()
+    add_second_operator()
     requests = [(bearer_of(op_key), "ann op2"), (bearer_of(other_key), "ann op")]
     statuses = simulate(only: [], () => tasks.map(requests, ((operator, names)) => {
       operator.post("/incidents", incident_for(names)).status()
@@ -1841,7 +1835,7 @@ test "a suspended operator isn't shown why the other end is suspended" with scen
   with_keys(() => {
     people = around_ann()
     people.suspend("ann")
-    add_second_operator_with_key()
+    add_second_operator()
     expect bearer_of(other_key).put("/suspensions/op", `{"reason":"stolen"}`).status() == 204
     for path in ["/me/sponsors", "/me/vouches"] {
       expect fields_at(people.named("op").get(path), "items.0.suspension") == "since"

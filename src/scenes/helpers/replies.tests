@@ -23,32 +23,29 @@ pub fn fields_at(reply: Reply, path: Str) -> Text {
   json.parse(reply.json_at(path)).root().entries().map(field => field.name).join(" ")
 }
 
-// The types of the member's notices, oldest first.
-pub fn notice_types(client: TestClient) -> List<Text> {
-  inbox = client.get("/me/notices")
-  List.filled_by(inbox.int_at("items.size"), at => inbox.text_at("items.{at}.type")).reversed()
-}
+// `subject` is the sponsor whose vouch a notice is about, or the member whose account it's about.
+data Heard { kind: Text, subject: Text? }
 
-// Whose vouches the member's notices of this type are about, newest first.
-pub fn sponsors_in(client: TestClient, kind: Str) -> List<Text> {
-  var sponsors = List<Text>(), from = ""
+// All of the member's notices, oldest first.
+fn inbox_of(client: TestClient) -> List<Heard> {
+  var inbox = List<Heard>(), from = ""
   loop {
     page = json.parse(client.get("/me/notices?limit=100&from={from}").body)
     for item in page.at("items").items() {
-      if item.at("type").text() == kind { sponsors.push(item.at("sponsor").text()) }
+      kind = item.at("type").text()
+      subject = item.at(if kind.starts_with("vouch_") { "sponsor" } else { "member" }).opt_text()
+      inbox.push(Heard { kind, subject })
     }
 
-    from = page.at("next").opt_text() else return sponsors
+    from = page.at("next").opt_text() else return inbox.reversed()
   }
 }
 
+// The types of the member's notices, oldest first.
+pub fn notice_types(client: TestClient) -> List<Text> { inbox_of(client).map(heard => heard.kind) }
+
 // Whom the member's notices of this type are about, oldest first.
 pub fn subjects_of(client: TestClient, kind: Str) -> List<Text> {
-  inbox = client.get("/me/notices?limit=100")
-  var subjects = List<Text>()
-  for at, each in reverse column(inbox, "type") {
-    if each == kind { subjects.push(inbox.text_at("items.{at}.member")) }
-  }
-
-  subjects
+  notices = inbox_of(client).filter(heard => heard.kind == kind)
+  notices.map(heard => heard.subject else panic("this type of notice names somebody"))
 }

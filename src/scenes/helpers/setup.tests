@@ -22,30 +22,31 @@ pub fn with_settings(settings: [Str], autostart: Bool = true, scene: fn()) {
   scenarios.run(main.main, autostart, settings: operator_settings + settings, scene)
 }
 
+// Restarts the server with the operator `op2`, whose key is `other_key`. `op` has `op_key`.
 pub fn add_second_operator() {
   kill()
-  start(["OPERATOR_NAME=second", "OPERATOR_PASSWORD=second password"])
-}
-
-pub fn add_second_operator_with_key() {
   keys = "OPERATOR_KEYS=op:{op_key}, op2:{other_key}"
   start(["OPERATOR_NAME=op2", "OPERATOR_PASSWORD=op2 password", keys])
 }
 
-pub fn credentials(name: Str) -> Text {
-  json.object().put("name", name).put("password", "{name} password").finish()
+pub fn password_of(name: Str) -> Text { "{name} password" }
+
+fn credentials(name: Str, password: Str) -> Text {
+  json.object().put("name", name).put("password", password).finish()
 }
 
-pub fn try_joining(name: Str) -> Reply { anonymous().post("/join", credentials(name)) }
+pub fn try_joining(name: Str) -> Reply {
+  anonymous().post("/join", credentials(name, password_of(name)))
+}
 
-pub fn try_logging_in(name: Str, password: Str) -> Reply {
-  anonymous().post("/login", json.object().put("name", name).put("password", password).finish())
+pub fn try_logging_in(name: Str, password: Str, from: TestClient = anonymous()) -> Reply {
+  from.post("/login", credentials(name, password))
 }
 
 pub fn sign_up(name: Str) -> TestClient { as_user(name).with_login(try_joining(name)) }
 
 pub fn log_in(name: Str) -> TestClient {
-  as_user(name).with_login(anonymous().post("/login", credentials(name)))
+  as_user(name).with_login(try_logging_in(name, password_of(name)))
 }
 
 pub fn bearer_of(key: Str, from: TestClient = anonymous()) -> TestClient {
