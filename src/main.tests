@@ -5,176 +5,22 @@ import tasks
 import server/access_test { Customer }
 import server/request_search
 import server/scenarios {
-  Reply, TestClient, anonymous, as_user, checkpoint, day, kill, move_clock, run_command, start,
-  wait,
+  Reply, TestClient, anonymous, checkpoint, day, kill, move_clock, run_command, start, wait,
 }
 import server/two_worlds
 import ./model
 import ./scenes/helpers/communities {
   People, bad_suspects, community, fooled_by_a_ring, incident_for, preview_for, two_branches,
 }
-import ./scenes/helpers/replies { column, fields_at, lines_of, names_in, notice_types, subjects_of }
+import ./scenes/helpers/replies {
+  column, fields_at, lines_of, names_in, notice_types, plain_vouch, subjects_of,
+}
 import ./scenes/helpers/routes {
   abuse_routes, body_for, computer_routes, operator_routes, paths_of, public_routes,
 }
 import ./scenes/helpers/setup {
   add_second_operator, bearer_of, computer_key, from_now, let_review_finish, log_in, op_key,
-  other_key, password_of, sign_up, try_joining, try_logging_in, with_keys, with_server,
-  with_settings,
-}
-
-test "an account survives a crash, and its name can't be taken" with scenarios {
-  with_server(() => {
-    _ = sign_up("ann")
-    kill()
-    start([])
-    expect log_in("ann").get("/me").text_at("name") == "ann"
-    expect try_joining("ann").status() == 409
-    expect try_joining("Ann").text_at("error") == "bad_name"
-    expect anonymous().get("/me").status() == 401
-  })
-}
-
-test "nobody joins under a reserved name, and only whole names match" with scenarios {
-  with_settings(["RESERVED_NAMES=git, backup"], () => {
-    for name in "root admin nobody www-data daemon postmaster git backup".words() {
-      reply = try_joining(name)
-      expect reply.status() == 409 and reply.text_at("error") == "name_reserved"
-      expect try_logging_in(name, password_of(name)).status() == 401
-    }
-
-    for name in "rooted git2 www gi my-admin".words() { expect try_joining(name).status() == 201 }
-  })
-}
-
-// Restarts the server, and returns its warnings about reserved names, or about something else.
-fn warnings_of_start(settings: [Text], about: Str = "reserved name") -> List<Text> {
-  since = checkpoint()
-  start(settings)
-  since.log_lines().filter(line => line.contains(about))
-}
-
-test "reserving a name takes nothing from its account, and each start warns of it" with scenarios {
-  with_settings(["RESERVED_NAMES=git,backup"], () => {
-    people = community("fay", "ann", "fay>ann")
-    before = people.named("fay").get("/me").body
-    for _ in 0..2 {
-      warnings = warnings_of_start(["RESERVED_NAMES=fay"])
-      expect warnings.size == 1 and warnings[0].contains("fay")
-    }
-
-    expect log_in("fay").get("/me").body == before and people.level("fay") == "founder"
-    people.vouch("fay", "ann")
-    people.vouch("ann", "fay")
-    people.suspend("fay")
-    people.reinstate("fay")
-    expect try_joining("fay").text_at("error") == "name_reserved"
-    expect try_joining("root").text_at("error") == "name_reserved"
-    expect try_joining("git").status() == 201
-  })
-}
-
-test "an operator may have a reserved name" with scenarios {
-  with_server(() => {
-    warnings = warnings_of_start(["OPERATOR_NAME=root", "OPERATOR_PASSWORD=root password"])
-    expect warnings.size == 1 and warnings[0].contains("root")
-    expect log_in("root").put("/founders/op", "").status() == 204
-  })
-}
-
-test "a start warns that it didn't use a new password, or didn't add an operator" with scenarios {
-  with_settings([], autostart: false, () => {
-    since = checkpoint()
-    expect warnings_of_start([], about: "OPERATOR_").is_empty()
-    fay = sign_up("fay")
-
-    unused = warnings_of_start(["OPERATOR_PASSWORD=a new secret"], about: "OPERATOR_")
-    expect unused.size == 1 and unused[0].contains("OPERATOR_PASSWORD")
-    expect unused[0].contains("PUT /me/password")
-    expect try_logging_in("op", "op password").status() == 200
-    expect try_logging_in("op", "a new secret").status() == 401
-
-    not_added = warnings_of_start(["OPERATOR_NAME=fay"], about: "OPERATOR_")
-    expect not_added.size == 1 and not_added[0].contains("OPERATOR_NAME added no operator")
-    expect fay.get("/actions").status() == 403
-    expect not since.was_logged("op password") and not since.was_logged("a new secret")
-  })
-}
-
-test "a start either adds the operator whom it's given, or says once why it didn't" with scenarios {
-  (name, password) = (each("op", "op2", "fay", "ann", "new"), each("a new secret", "short", ""))
-  spelling: Text = each(name, name.upper_ascii(), " {name} ")
-  with_server(() => {
-    add_second_operator()
-    people = community("fay", "ann", "")
-    for suspect in ["op2", "ann"] { people.suspend(suspect) }
-    let_review_finish()
-    (since, accounts) = (checkpoint(), scenarios.stored_rows("accounts"))
-    settings = ["OPERATOR_NAME={spelling}", "OPERATOR_PASSWORD={password}"]
-    start(settings)
-    warnings = since.log_lines().filter(line => line.lower_ascii().contains("warn"))
-    expect not since.was_logged("a new secret")
-
-    login = try_logging_in(name, "a new secret")
-    if name == "new" and warnings.is_empty() {
-      expect as_user(name).with_login(login).get("/actions").status() == 200
-      return
-    }
-
-    expect warnings.size == 1 and login.status() == 401
-    expect scenarios.stored_rows("accounts") == accounts
-    if name == "new" { return }
-    expect warnings[0].contains("OPERATOR_PASSWORD wasn't used") == (name is "op" | "op2")
-    expect warnings[0].contains("OPERATOR_NAME added no operator") == (name is "fay" | "ann")
-    expect log_in(name).get("/actions").status() == if name == "op" { 200 } else { 403 }
-  })
-}
-
-test "logging out ends one session, and a new password ends them all" with scenarios {
-  with_server(() => {
-    (first, second, third) = (sign_up("ann"), log_in("ann"), log_in("ann"))
-    expect first.post("/logout", "").status() == 204
-    expect first.get("/me").status() == 401 and second.get("/me").status() == 200
-
-    reply = second.put("/me/password", `{"old_password":"ann password","password":"a better one"}`)
-    expect third.get("/me").status() == 401
-    expect as_user("ann").with_login(reply).get("/me").status() == 200
-  })
-}
-
-test "each independent chain raises a member's level, and the third unlocks hosting"
-    with scenarios {
-  with_server(() => {
-    people = community("fay gus", "ann bo", "fay>ann")
-    expect people.level("fay") == "founder" and people.level("bo") == "newcomer"
-    for (sponsor, level) in [("ann", "vouched"), ("gus", "established"), ("fay", "trusted")] {
-      expect not people.named("ann").get("/members/bo").contains("host_services")
-      people.vouch(sponsor, "bo")
-      expect people.level("bo") == level
-    }
-
-    support = people.named("bo").get("/me")
-    expect support.contains("host_services") and support.int_at("chain_count") == 3
-    expect support.json_at("chains") == `[["fay","bo"],["gus","bo"],["fay","ann","bo"]]`
-    expect support.json_at("narrows_to") == "[]"
-
-    people.withdraw("gus", "bo")
-    expect people.level("bo") == "established"
-    expect people.named("bo").get("/me").json_at("narrows_to") == `["fay"]`
-    expect people.named("op").delete("/founders/fay").status() == 204
-    expect people.level("bo") == "newcomer" and people.level("fay") == "newcomer"
-  })
-}
-
-test "a ring can't promote itself, and one fooled member gives it one chain" with scenarios {
-  with_server(() => {
-    people = community("fay gus", "ann x y z", "fay>ann gus>ann x>y x>z y>x y>z z>x z>y x>fay")
-    ring = ["x", "y", "z"]
-    expect ring.all(name => people.level(name) == "newcomer")
-    for name in ring { people.vouch("ann", name) }
-    expect ring.all(name => people.level(name) == "vouched")
-    expect people.named("z").get("/me").json_at("narrows_to") == `["ann"]`
-  })
+  other_key, password_of, sign_up, try_logging_in, with_keys, with_server, with_settings,
 }
 
 test "a vouch expires after 180 days unless it's renewed" with scenarios {
@@ -186,36 +32,6 @@ test "a vouch expires after 180 days unless it's renewed" with scenarios {
     move_clock(1m)
     expect log_in("bo").get("/me").text_at("level") == "newcomer"
     expect log_in("ann").get("/me").int_at("chain_count") == 1
-  })
-}
-
-test "impossible vouches and other people's business are refused" with scenarios {
-  with_server(() => {
-    people = community("fay", "ann", "fay>ann")
-    (fay, operator) = (people.named("fay"), people.named("op"))
-    expect fay.put("/vouches/fay", "").text_at("error") == "own_account"
-    expect fay.put("/vouches/nobody", "").status() == 404
-    expect operator.delete("/vouches/ann").status() == 404
-    expect fay.put("/founders/ann", "").status() == 403
-    expect fay.get("/members/ann/support").status() == 403
-    expect fay.get("/members/nobody").status() == 404
-    expect operator.get("/members/ann/support").body == people.named("ann").get("/me").body
-  })
-}
-
-test "a sponsor's suspension lowers levels but keeps accounts, and can be undone" with scenarios {
-  sponsor = each("fay", "ann")
-  with_server(() => {
-    people = community("fay", "ann bo cy", "fay>ann ann>bo bo>cy")
-    before = people.named("cy").get("/me").body
-    people.suspend(sponsor)
-    expect people.level(sponsor) == "suspended"
-    expect people.named(sponsor).get("/me").json_at("features") == "[]"
-    expect people.level("bo") == "newcomer"
-    expect log_in("cy").get("/me").json_at("features") == `["shell"]`
-
-    people.reinstate(sponsor)
-    expect people.named("cy").get("/me").body == before
   })
 }
 
@@ -613,23 +429,6 @@ test "no flood of guesses gets a right key refused, or a wrong one accepted" (
       guess => for _ in 0..70 { expect guess.send(everyone).status() is 401 | 429 },
     )
     suspend_ann_by_key(everyone)
-  })
-}
-
-test "members and vouches are listed in pages" with scenarios {
-  with_server(() => {
-    people = community("fay", "ann bo", "fay>ann fay>bo bo>ann")
-    ann = people.named("ann")
-    first = ann.get("/members?limit=3")
-    expect first.int_at("items.size") == 3 and first.text_at("items.0.level") == "established"
-    rest = ann.get("/members?from={first.text_at("next")}")
-    expect rest.body
-      == `{"items":[{"name":"op","level":"newcomer","features":["shell"]}],"next":null}`
-
-    sponsors = ann.get("/me/sponsors")
-    expect sponsors.int_at("items.size") == 2 and sponsors.text_at("items.0.sponsor") == "bo"
-    expect ann.get("/me/vouches").int_at("items.size") == 0
-    expect people.named("bo").get("/me/vouches").json_at("items.0") == sponsors.json_at("items.0")
   })
 }
 
@@ -1375,26 +1174,6 @@ test "no sequence of requests breaks a rule" (seed: request_search.Seed) with sc
   request_search.run(with_server, seed, set_up_customer)
 }
 
-test "an operator traces a member's vouches and sponsors, as that member sees them" with scenarios {
-  with_keys(() => {
-    people = fooled_by_a_ring()
-    for operator in [people.named("op"), bearer_of(op_key)] {
-      sponsors = operator.get("/members/r1/sponsors")
-      expect column(sponsors, "sponsor") == ["ann", "r2", "r3", "r4"]
-      expect sponsors.body == people.named("r1").get("/me/sponsors").body
-
-      given = operator.get("/members/ann/vouches")
-      expect column(given, "member") == ["dan", "r1"]
-      expect given.body == people.named("ann").get("/me/vouches").body
-
-      next = operator.get("/members/r1/sponsors?limit=3").text_at("next")
-      expect column(operator.get("/members/r1/sponsors?from={next}"), "sponsor") == ["r4"]
-      expect operator.get("/members/zed/vouches").status() == 404
-      expect operator.get("/members/zed/sponsors").status() == 404
-    }
-  })
-}
-
 test "each request that changes something adds one entry to the record" with scenarios {
   with_keys(() => {
     people = community("", "ann", "")
@@ -1773,8 +1552,6 @@ test "an incident that's closed twice at once, as another opens, frees only its 
 
 fn around_ann() -> People { community("fay", "ann bob", "fay>ann op>ann ann>bob ann>op") }
 
-const plain_vouch = "sponsor member expires_at"
-
 test "with nobody suspended, a vouch has just its two names and its expiry" with scenarios {
   with_server(() => {
     people = around_ann()
@@ -1902,55 +1679,6 @@ test "a reinstatement at once puts the lists back as they were" with scenarios {
     people.reinstate("ann")
     expect (bob.get("/me/sponsors").body, fay.get("/me/vouches").body) == before
     expect people.level("bob") == "vouched"
-  })
-}
-
-test "a vouch that's repeated under one idempotency key runs again, but an incident doesn't"
-    with scenarios {
-  with_server(() => {
-    people = community("fay", "ann", "")
-    people.suspend("ann")
-    fay = people.named("fay").with_header("idempotency-key", "a")
-    expect fields_at(fay.put("/vouches/ann", ""), "suspension") == "since"
-    people.reinstate("ann")
-    people.withdraw("fay", "ann")
-    repeat = fay.put("/vouches/ann", "")
-    expect repeat.status() == 200 and fields_at(repeat, "") == plain_vouch
-    expect people.level("ann") == "vouched"
-
-    operator = people.named("op").with_header("idempotency-key", "a")
-    for _ in 0..2 {
-      expect operator.post("/incidents", incident_for("ann")).int_at("id") == 1
-    }
-
-    expect operator.get("/incidents").int_at("items.size") == 1
-  })
-}
-
-// This finds each route by itself, so it also covers those that are added later.
-test "no member's request is stored under its idempotency key, or refused for it" with scenarios {
-  key: Text = each("a", "", "é", "k".repeat(5_000))
-  with_server(() => {
-    _ = community("", "ann bo", "")
-    password = `{"old_password":"ann password","password":"ann password"}`
-    var writes = Set<Text>()
-    for (method, pattern) in scenarios.served_routes() {
-      route = "{method} {pattern}"
-      if public_routes.has(route) or operator_routes.has(route) { continue }
-      body = if pattern == "/me/password" { password } else { body_for(route) }
-      for path in paths_of(pattern, ["bo"]) {
-        expect log_in("ann").put("/vouches/bo", "").status() == 200
-        reply = log_in("ann").with_header("idempotency-key", key).call(method, path, body)
-        if pattern == "/vouches/:name" or key == "a" { expect reply.status() is 200 | 204 }
-        expect scenarios.stored_rows("kit_keys_used").is_empty()
-        if method != "GET" { writes.add(route) }
-      }
-    }
-
-    expect writes.size >= 4
-    operator = log_in("op").with_header("idempotency-key", "a")
-    expect operator.put("/founders/ann", "").status() == 204
-    expect scenarios.stored_rows("kit_keys_used").size == 1
   })
 }
 

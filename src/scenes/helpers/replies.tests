@@ -23,6 +23,9 @@ pub fn fields_at(reply: Reply, path: Str) -> Text {
   json.parse(reply.json_at(path)).root().entries().map(field => field.name).join(" ")
 }
 
+// The fields of a vouch that has no suspension beside it.
+pub const plain_vouch = "sponsor member expires_at"
+
 // `subject` is the sponsor whose vouch a notice is about, or the member whose account it's about.
 data Heard { kind: Text, subject: Text? }
 
