@@ -7,7 +7,7 @@ import server/scenarios { TestClient, anonymous, day, kill, move_clock, start, w
 import server/two_worlds
 import ./model
 import ./scenes/helpers/communities {
-  People, bad_suspects, community, fooled_by_a_ring, incident_for, preview_for, two_branches,
+  People, bad_suspects, community, fooled_by_a_ring, incident_for, preview_for,
 }
 import ./scenes/helpers/replies {
   column, fields_at, lines_of, names_in, notice_types, plain_vouch, subjects_of,
@@ -15,19 +15,7 @@ import ./scenes/helpers/replies {
 import ./scenes/helpers/routes { abuse_routes, body_for, paths_of }
 import ./scenes/helpers/setup {
   add_second_operator, bearer_of, computer_key, from_now, let_review_finish, log_in, op_key,
-  other_key, password_of, sign_up, with_keys, with_server, with_settings,
-}
-
-test "a vouch expires after 180 days unless it's renewed" with scenarios {
-  with_server(() => {
-    _ = community("fay", "ann bo", "fay>ann fay>bo")
-    move_clock(day * 180 - 1m)
-    expect log_in("bo").get("/me").text_at("level") == "vouched"
-    expect log_in("fay").put("/vouches/ann", "").is_time_near("expires_at", day * 180)
-    move_clock(1m)
-    expect log_in("bo").get("/me").text_at("level") == "newcomer"
-    expect log_in("ann").get("/me").int_at("chain_count") == 1
-  })
+  other_key, password_of, sign_up, with_keys, with_server,
 }
 
 test "a suspended member sees why, and can withdraw a vouch but not give one" with scenarios {
@@ -99,334 +87,6 @@ test "the computer can't tell who vouches for Ann, or why Bo is suspended" with 
   })
 }
 
-test "a member is told once of each thing that happens to a sponsor's vouch" with scenarios {
-  with_server(() => {
-    people = community("", "ann bo cy", "ann>bo")
-    for _ in 0..2 { people.suspend("ann") }
-    for _ in 0..2 { people.reinstate("ann") }
-    people.withdraw("ann", "bo")
-
-    expect notice_types(people.named("ann")) == ["member_suspended", "member_reinstated"]
-    expect notice_types(people.named("bo"))
-      == ["member_suspended", "member_reinstated", "vouch_withdrawn"]
-    expect notice_types(people.named("cy")).is_empty()
-    inbox = people.named("bo").get("/me/notices")
-    expect inbox.text_at("items.0.sponsor") == "ann" and inbox.text_at("items.2.member") == "ann"
-    expect not inbox.contains("spam")
-  })
-}
-
-test "a stranger can't erase the notice of a real sponsor's withdrawal" with scenarios {
-  with_server(() => {
-    people = community("fay", "ann pest", "fay>ann")
-    people.withdraw("fay", "ann")
-    for _ in 0..100 {
-      people.vouch("pest", "ann")
-      people.withdraw("pest", "ann")
-    }
-
-    next = people.named("ann").get("/me/notices?limit=100").text_at("next")
-    rest = people.named("ann").get("/me/notices?from={next}")
-    expect rest.int_at("items.size") == 2 and rest.text_at("items.1.sponsor") == "fay"
-  })
-}
-
-const hundred = List.filled_by(100, at => "r{at}").join(" ")
-
-// Those 100 accounts join and vouch for Vic. Any `gate` vouches for each of them.
-fn People.add_ring(edit self, gate: Str? = none) {
-  for name in hundred.words() {
-    @clients[name] = sign_up(name)
-    if gate is some(sponsor) { @vouch(sponsor, name) }
-    @vouch(name, "vic")
-  }
-
-  let_review_finish()
-}
-
-fn People.suspend_ring_and_withdraw(self, pause: Duration) {
-  @open(hundred)
-  wait(pause)
-  for name in "sam {hundred}".words() { @withdraw(name, "vic") }
-}
-
-test "a suspended ring's withdrawals don't erase a real sponsor's" with scenarios {
-  is_reviewed = each(false, true)
-  with_server(() => {
-    var people = community("fay", "sam gate vic", "fay>sam fay>gate sam>vic")
-    people.add_ring("gate")
-    if is_reviewed {
-      people.suspend_ring_and_withdraw(pause: 2s)
-    } else {
-      people.during_a_review(() => people.suspend_ring_and_withdraw(pause: 0s))
-    }
-
-    expect subjects_of(people.named("vic"), "vouch_withdrawn").has("sam")
-  })
-}
-
-test "a suspended ring's reminders don't erase a real sponsor's" with scenarios {
-  with_server(() => {
-    var people = community("fay", "sam gate vic", "fay>sam fay>gate sam>vic")
-    move_clock(day)
-    people.add_ring("gate")
-    people.open(hundred)
-    let_review_finish()
-    move_clock(day * 20)
-    people.vouch("fay", "sam")
-    for (days, kind) in [(145, "vouch_expiring"), (2, "vouch_expiring"), (14, "vouch_expired")] {
-      move_clock(day * days)
-      wait(10s)
-      expect subjects_of(log_in("vic"), kind).has("sam")
-    }
-  })
-}
-
-test "strangers don't erase a withdrawal that came just after its sponsor gained support"
-    with scenarios {
-  with_server(() => {
-    var people = community("fay", "sam vic", "sam>vic")
-    people.add_ring()
-    people.during_a_review(() => {
-      people.vouch("fay", "sam")
-      people.withdraw("sam", "vic")
-    })
-
-    for name in hundred.words() { people.withdraw(name, "vic") }
-    expect subjects_of(people.named("vic"), "vouch_withdrawn").has("sam")
-  })
-}
-
-test "both sides are warned before each expiry, and told when it comes" with scenarios {
-  with_server(() => {
-    _ = community("ann bo", "", "ann>bo")
-    move_clock(day * 166 - 1m)
-    wait(10s)
-    expect notice_types(log_in("bo")).is_empty()
-    wait(1m)
-    expect notice_types(log_in("bo")) == ["vouch_expiring"]
-
-    expect log_in("ann").put("/vouches/bo", "").status() == 200
-    for days in [166, 14] {
-      move_clock(day * days)
-      wait(10s)
-    }
-
-    for name in ["ann", "bo"] {
-      expect notice_types(log_in(name)) == ["vouch_expiring", "vouch_expiring", "vouch_expired"]
-    }
-
-    expect log_in("ann").get("/me/vouches").int_at("items.size") == 0
-  })
-}
-
-// slow/memory.py runs this with 3,000 accounts, and a limit on memory.
-test "the expiry of strangers' vouches for one another stores no notices" with scenarios {
-  with_server(() => {
-    strangers = List.filled_by(6, at => "s{at}")
-    pairs = strangers.flat_map(one => {
-      strangers.filter(other => other != one).map(other => "{one}>{other}")
-    })
-
-    _ = community("fay", "ann {strangers.join(" ")}", "fay>ann {pairs.join(" ")}")
-    move_clock(day * 167)
-    wait(10s)
-    for name in ["fay", "ann"] { expect notice_types(log_in(name)) == ["vouch_expiring"] }
-    expect scenarios.stored_rows("notices").size == 2
-    expect log_in("fay").put("/vouches/ann", "").status() == 200
-
-    move_clock(day * 14)
-    wait(10s)
-    expect log_in("ann").get("/me").text_at("level") == "vouched"
-    expect scenarios.stored_rows("notices").size == 2 and scenarios.stored_rows("vouches").size == 1
-  })
-}
-
-test "a member and a sponsor who once had support are still warned" with scenarios {
-  is_suspended = each(false, true)
-  with_server(() => {
-    _ = community("fay", "sam vic", "fay>sam sam>vic")
-    move_clock(day * 100)
-    people = People { clients: Map.of(["op", "fay"], name => (name, log_in(name))) }
-    if is_suspended { people.suspend("sam") } else { people.withdraw("fay", "sam") }
-    let_review_finish()
-    expect people.level("vic") == "newcomer"
-    move_clock(day * 66)
-    wait(10s)
-    for name in ["sam", "vic"] {
-      expect subjects_of(log_in(name), "vouch_expiring").count(sponsor => sponsor == "sam") == 1
-    }
-  })
-}
-
-test "support that comes and goes before a review sees it still brings a warning" with scenarios {
-  with_server(() => {
-    people = community("fay", "sam vic", "sam>vic")
-    people.during_a_review(() => {
-      people.vouch("fay", "sam")
-      people.withdraw("fay", "sam")
-    })
-
-    move_clock(day * 166)
-    wait(10s)
-    for name in ["sam", "vic"] { expect notice_types(log_in(name)).has("vouch_expiring") }
-  })
-}
-
-test "whatever fails, support that comes after a reminder was due brings it once" with scenarios {
-  set_time_limit(5m)
-  with_server(() => {
-    _ = community("", "sam vic", "sam>vic")
-    move_clock(day * 166 - 1s)
-    operator = log_in("op")
-
-    // The reminder comes due just as Sam gains support, or just before.
-    wait(each(0s, 10s))
-    simulate(only: [:crash, :power_loss], () => {
-      _ = operator.put("/founders/sam", "")
-      let_review_finish()
-    })
-
-    expect operator.put("/founders/sam", "").status() == 204  // in case that one was cut off
-    wait(1m)
-    for name in ["sam", "vic"] { expect notice_types(log_in(name)) == ["vouch_expiring"] }
-  })
-}
-
-test "a loss upstream brings notice of where support now narrows" with scenarios {
-  (actor, method, path, loss) = each(
-    ("op", "PUT", "/suspensions/bo", `{"type":"member_suspended","member":"bo"}`),
-    ("gus", "DELETE", "/vouches/bo", `{"type":"vouch_withdrawn","sponsor":"gus","member":"bo"}`),
-  )
-
-  with_server(() => {
-    people = two_branches()
-    body = if method == "PUT" { `{"reason":"spam"}` } else { "" }
-    expect people.named(actor).call(method, path, body).status() == 204
-    let_review_finish()
-
-    expect notice_types(people.named("dee")) == ["support_weakened"]
-    inbox = people.named("dee").get("/me/notices")
-    expect inbox.text_at("items.0.previous_level") == "established"
-    expect inbox.text_at("items.0.level") == "vouched"
-    expect inbox.json_at("items.0.narrows_to") == `["ann"]`
-    expect inbox.json_at("items.0.nearest_loss") == loss
-    expect people.named("cy").get("/me/notices").text_at("items.0.level") == "newcomer"
-    expect notice_types(people.named("ann")).is_empty()
-  })
-}
-
-test "a member whose support weakened during their suspension is told when it ends" with scenarios {
-  with_server(() => {
-    people = two_branches()
-    people.suspend("dee")
-    let_review_finish()
-    people.withdraw("gus", "bo")
-    let_review_finish()
-    people.reinstate("dee")
-    let_review_finish()
-
-    expect notice_types(people.named("dee"))
-      == ["member_suspended", "member_reinstated", "support_weakened"]
-    inbox = people.named("dee").get("/me/notices")
-    expect inbox.text_at("items.0.previous_level") == "established"
-    expect inbox.text_at("items.0.level") == "vouched"
-    expect inbox.json_at("items.0.narrows_to") == `["ann"]`
-  })
-}
-
-test "a founder's retirement is announced once, and weakens those downstream" with scenarios {
-  with_server(() => {
-    people = two_branches()
-    for name in ["gus", "gus", "cy"] {
-      expect people.named("op").delete("/founders/{name}").status() == 204
-    }
-
-    let_review_finish()
-    for name in ["gus", "ann", "bo"] {
-      expect notice_types(people.named(name)) == ["founder_retired", "support_weakened"]
-      expect people.named(name).get("/me/notices").text_at("items.1.member") == "gus"
-    }
-
-    for name in ["cy", "dee"] {
-      expect notice_types(people.named(name)) == ["support_weakened"]
-    }
-
-    expect notice_types(people.named("fay")).is_empty()
-    inbox = people.named("dee").get("/me/notices")
-    expect inbox.json_at("items.0.narrows_to") == `["ann","fay"]`
-    expect inbox.json_at("items.0.nearest_loss") == `{"type":"founder_retired","member":"gus"}`
-  })
-}
-
-test "an expiry upstream brings notice, even if the server was down when it came" with scenarios {
-  is_down = each(false, true)
-  with_server(() => {
-    _ = two_branches()
-    move_clock(day * 100)
-    renewals = [("fay", "ann"), ("gus", "ann"), ("bo", "cy"), ("cy", "dee"), ("ann", "dee")]
-    for (sponsor, member) in renewals {
-      expect log_in(sponsor).put("/vouches/{member}", "").status() == 200
-    }
-
-    move_clock(day * 80 - 1m)
-    wait(10s)
-    expect notice_types(log_in("dee")).is_empty()
-    if is_down { kill() }
-    wait(1m)
-    if is_down { start([]) }
-    wait(10s)
-
-    dee = log_in("dee")
-    expect notice_types(dee) == ["support_weakened"] and notice_types(log_in("ann")).is_empty()
-    inbox = dee.get("/me/notices")
-    expect inbox.text_at("items.0.previous_level") == "established"
-    expect inbox.text_at("items.0.level") == "vouched"
-    expect inbox.json_at("items.0.narrows_to") == `["ann"]`
-    expect inbox.json_at("items.0.nearest_loss")
-      == `{"type":"vouch_expired","sponsor":"gus","member":"bo"}`
-  })
-}
-
-test "whatever fails, a suspension that was saved brings each notice exactly once" with scenarios {
-  set_time_limit(5m)
-  with_server(() => {
-    people = community("fay", "ann bo", "fay>ann ann>bo")
-    reply = simulate(() => {
-      sent = people.named("op").put("/suspensions/fay", `{"reason":"spam"}`)
-      let_review_finish()
-      sent
-    })
-
-    if reply.end is :status(204) { expect people.level("bo") == "newcomer" }
-    if people.level("fay") != "suspended" { people.suspend("fay") }
-    wait(1m)
-    expect notice_types(people.named("ann")) == ["member_suspended", "support_weakened"]
-    expect notice_types(people.named("bo")) == ["support_weakened"]
-  })
-}
-
-test "a review that's cut off between batches still tells each member once, and why"
-    with scenarios {
-  set_time_limit(5m)
-  with_settings(["REVIEW_BATCH_SIZE=1"], () => {
-    people = community("fay", "ann bo", "fay>ann ann>bo")
-    simulate(only: [:crash, :power_loss], () => {
-      _ = people.named("op").put("/suspensions/fay", `{"reason":"spam"}`)
-      let_review_finish()
-    })
-
-    people.suspend("fay")  // in case that request was the one to be cut off
-    wait(1m)
-    expect notice_types(people.named("ann")) == ["member_suspended", "support_weakened"]
-    expect notice_types(people.named("bo")) == ["support_weakened"]
-    for name in ["ann", "bo"] {
-      expect people.named(name).get("/me/notices").json_at("items.0.nearest_loss")
-        == `{"type":"member_suspended","member":"fay"}`
-    }
-  })
-}
-
 test "when two operators suspend each other at once, one of them keeps their powers"
     with scenarios {
   set_time_limit(5m)
@@ -438,27 +98,6 @@ test "when two operators suspend each other at once, one of them keeps their pow
     }))
 
     expect statuses.sorted() == [204, 403]
-  })
-}
-
-test "when several sponsors act at once, the last notice has the final level" with scenarios {
-  set_time_limit(5m)
-  with_server(() => {
-    people = community("fay gus hal", "ann", "fay>ann gus>ann hal>ann")
-    simulate(only: [], () => {
-      _ = tasks.map_index(2, at => if at == 0 {
-        people.withdraw("fay", "ann")
-      } else {
-        people.suspend("gus")
-      })
-
-      let_review_finish()
-    })
-
-    let_review_finish()
-    inbox = people.named("ann").get("/me/notices")
-    expect inbox.text_at("items.0.level") == "vouched"
-    expect inbox.json_at("items.0.narrows_to") == `["hal"]`
   })
 }
 

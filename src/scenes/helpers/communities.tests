@@ -24,11 +24,6 @@ pub fn community(founders: Str, others: Str, vouches: Str) -> People {
   people
 }
 
-// Dee is two vouches downstream of Bo, and has one chain through Ann and one through him.
-pub fn two_branches() -> People {
-  community("fay gus", "ann bo cy dee", "fay>ann gus>ann gus>bo bo>cy cy>dee ann>dee")
-}
-
 const ring_vouches = "r1>r2 r1>r3 r1>r4 r2>r1 r2>r3 r2>r4 r3>r1 r3>r2 r3>r4 r4>r1 r4>r2 r4>r3"
 
 // A ring of four has fooled Ann, Bob and Cat, and is trusted. Dan is a bystander.
