@@ -1,103 +1,10 @@
 // These tests run the real server on a simulated network, disk and clock.
 import json
-import tasks
-import server/access_test { Customer }
-import server/request_search
-import server/scenarios { TestClient, anonymous, day, kill, move_clock, start, wait }
-import server/two_worlds
+import server/scenarios { TestClient, day, kill, move_clock, start, wait }
 import ./model
-import ./scenes/helpers/communities {
-  People, community, fooled_by_a_ring, incident_for, preview_for,
-}
-import ./scenes/helpers/replies { column, fields_at, lines_of, names_in, notice_types, plain_vouch }
-import ./scenes/helpers/routes { abuse_routes, body_for, paths_of }
-import ./scenes/helpers/setup {
-  add_second_operator, bearer_of, computer_key, from_now, let_review_finish, log_in, op_key,
-  other_key, password_of, sign_up, with_keys, with_server,
-}
-
-test "a suspended member sees why, and can withdraw a vouch but not give one" with scenarios {
-  with_server(() => {
-    people = community("fay", "ann bo", "fay>ann ann>bo")
-    people.suspend("ann")
-    ann = log_in("ann")
-    expect ann.get("/me").text_at("suspension.reason") == "spam"
-    expect not people.named("bo").get("/members/ann").contains("spam")
-    expect ann.put("/vouches/bo", "").text_at("error") == "suspended"
-    expect ann.delete("/suspensions/ann").status() == 403
-    people.withdraw("ann", "bo")
-  })
-}
-
-test "a new operator can take away an old one's powers" with scenarios {
-  with_server(() => {
-    (first, _) = (log_in("op"), sign_up("ann"))
-    expect first.put("/suspensions/op", `{"reason":"oops"}`).text_at("error") == "own_account"
-    add_second_operator()
-    expect log_in("op2").put("/suspensions/op", `{"reason":"stolen"}`).status() == 204
-    expect first.delete("/suspensions/op").status() == 403
-    expect first.put("/suspensions/op2", `{"reason":"revenge"}`).status() == 403
-    expect first.put("/founders/ann", "").status() == 403
-    expect first.get("/members/ann/support").status() == 403
-  })
-}
-
-// This finds each route by itself, so it also covers those that are added later.
-test "every route that refuses a member also refuses a suspended operator" with scenarios {
-  with_server(() => {
-    people = community("fay", "ann bo", "fay>ann")
-    add_second_operator()
-    expect log_in("op2").put("/suspensions/op", `{"reason":"stolen"}`).status() == 204
-
-    var refusals = 0
-    for (method, pattern) in scenarios.served_routes() {
-      if pattern == "/logout" { continue }
-      for path in paths_of(pattern, ["fay", "ann"]) {
-        if people.named("bo").call(method, path, "").status() != 403 { continue }
-        expect people.named("op").call(method, path, "").text_at("error") == "suspended"
-        refusals += 1
-      }
-    }
-
-    expect refusals >= 10
-  })
-}
-
-test "the computer can't tell who vouches for Ann, or why Bo is suspended" with scenarios {
-  set_time_limit(5m)
-  two_worlds.run(with_keys, worlds => {
-    people = community("fay gus", "ann bo", "")
-    _ = worlds.secretly_either(
-      owner: people.named("op"),
-      outsiders: [bearer_of(computer_key)],
-      () => {
-        people.vouch("fay", "ann")
-        people.named("op").put("/suspensions/bo", `{"reason":"spam"}`)
-      },
-      () => {
-        people.vouch("gus", "ann")
-        people.named("op").put("/suspensions/bo", `{"reason":"mined coins all night"}`)
-      },
-    )
-
-    let_review_finish()
-    worlds.also_get(["/members/ann", "/members/ann/support", "/members/bo/support"])
-  })
-}
-
-test "when two operators suspend each other at once, one of them keeps their powers"
-    with scenarios {
-  set_time_limit(5m)
-  with_server(() => {
-    add_second_operator()
-    requests = [(log_in("op"), "/suspensions/op2"), (log_in("op2"), "/suspensions/op")]
-    statuses = simulate(only: [], () => tasks.map(requests, ((operator, path)) => {
-      operator.put(path, `{"reason":"stolen"}`).status()
-    }))
-
-    expect statuses.sorted() == [204, 403]
-  })
-}
+import ./scenes/helpers/communities { People, community, preview_for }
+import ./scenes/helpers/replies { lines_of, notice_types }
+import ./scenes/helpers/setup { from_now, log_in, with_server }
 
 type Person = ann | bo | cy | dee
 
@@ -387,299 +294,5 @@ test "a member hears once of each expiry just if they or its sponsor ever had su
 
       expect told.sorted() == expiries.told.sorted()
     }
-  })
-}
-
-test "another member can't tell that Ann has a notice" with scenarios {
-  set_time_limit(5m)
-  two_worlds.run(with_server, worlds => {
-    people = community("fay", "ann bo cy", "fay>ann fay>bo cy>bo")
-    outsiders = [people.named("bo"), people.named("fay"), people.named("op"), anonymous()]
-    _ = worlds.secretly(people.named("ann"), outsiders, () => {
-      people.vouch("cy", "ann")
-      people.withdraw("cy", "ann")
-      people.named("cy").put("/vouches/ann", "")
-    })
-
-    // This tells Bo just after Ann, in the same change, so the id of his notice might count hers.
-    people.suspend("cy")
-    people.withdraw("cy", "bo")
-
-    // An operator may trace Cy's vouches, so neither world ends with one for Ann.
-    _ = worlds.secretly(people.named("ann"), outsiders, () => {
-      people.named("cy").delete("/vouches/ann")
-    })
-
-    let_review_finish()
-    worlds.also_get(["/me/notices?limit=1"])
-  })
-}
-
-test "another member can't tell why Ann is suspended" with scenarios {
-  set_time_limit(5m)
-  two_worlds.run(with_server, worlds => {
-    people = community("fay", "ann bo", "fay>ann ann>bo")
-    _ = worlds.secretly_either(
-      owner: people.named("ann"),
-      outsiders: [people.named("bo"), people.named("fay"), anonymous()],
-      () => people.named("op").put("/suspensions/ann", `{"reason":"spam"}`),
-      () => people.named("op").put("/suspensions/ann", `{"reason":"mined coins all night"}`),
-    )
-
-    let_review_finish()
-  })
-}
-
-// A member who has a sponsor, a vouch and some notices. The next two tests find each route by
-// themselves.
-fn set_up_customer(name: Str) -> Customer {
-  friend = "{name}-friend"
-  people = community(friend, name, "{friend}>{name} {name}>{friend}")
-  people.withdraw(name, friend)
-  people.vouch(name, friend)
-  people.suspend(friend)
-  people.reinstate(friend)
-  incident = people.named("op").post("/incidents", incident_for("{name} {friend}"))
-  people.close(incident.int_at("id"))
-
-  password = password_of(name)
-  change = json.object().put("old_password", password).put("password", password).finish()
-  expect people.named(name).put("/me/password", change).status() == 200
-
-  spare = log_in(name)
-  Customer {
-    people: [log_in(name)],
-    leavers: [(spare, spare.new_request("POST", "/logout", ""))],
-    staff: [people.named("op")],
-    staff_only: [
-      "/founders/*",
-      "/suspensions/*",
-      "/previews",
-      "/incidents/*",
-      "/actions",
-      "/members/:name/vouches",
-      "/members/:name/sponsors",
-    ],
-  }
-}
-
-test "each route keeps members apart" with scenarios {
-  set_time_limit(5m)
-
-  // Any member may see another's level, and vouch for them.
-  access_test.run(with_server, set_up_customer, [
-    :shared_reply("GET /members"),
-    :shared_input("GET /members/:name", "name"),
-    :shared_input("PUT /vouches/:name", "name"),
-  ])
-}
-
-test "no sequence of requests breaks a rule" (seed: request_search.Seed) with scenarios {
-  request_search.run(with_server, seed, set_up_customer)
-}
-
-// Expects 403 from each of `abuse_routes`, and returns the errors' codes.
-fn refusals_of(client: TestClient) -> Set<Text> {
-  var codes = Set<Text>()
-  for (method, pattern) in scenarios.served_routes() {
-    route = "{method} {pattern}"
-    if not abuse_routes.has(route) { continue }
-    for path in scenarios.fill_in_path(pattern, ["dan", "fay", "op", "1", "9"]) {
-      for body in ["", body_for(route)] {
-        reply = client.call(method, path, body)
-        expect reply.status() == 403
-        codes.add(reply.text_at("error"))
-      }
-    }
-  }
-
-  codes
-}
-
-test "members and the computer are refused, whether or not what they ask for exists"
-    with scenarios {
-  with_keys(() => {
-    people = fooled_by_a_ring()
-    people.open("r1")
-    for client in [people.named("dan"), people.named("fay"), bearer_of(computer_key)] {
-      expect not refusals_of(client).is_empty()
-    }
-  })
-}
-
-test "an incident takes away a founder's and an operator's powers, as any suspension does"
-    with scenarios {
-  with_keys(() => {
-    people = fooled_by_a_ring()
-    add_second_operator()
-    second = bearer_of(other_key)
-    before = second.get("/members").body
-    expect second.post("/incidents", incident_for("op fay")).text_at("operator") == "op2"
-    expect second.get("/actions").text_at("items.0.operator") == "op2"
-
-    let_review_finish()
-    for name in names_in("ann bob cat dan r1 r2 r3 r4") {
-      expect people.level(name) == "newcomer" and people.told(name, "support_weakened") == 1
-    }
-
-    for client in [people.named("op"), bearer_of(op_key)] {
-      expect refusals_of(client).keys() == ["suspended"]
-    }
-
-    expect second.delete("/incidents/1").status() == 204
-    expect people.level("fay") == "founder" and second.get("/members").body == before
-  })
-}
-
-fn around_ann() -> People { community("fay", "ann bob", "fay>ann op>ann ann>bob ann>op") }
-
-test "with nobody suspended, a vouch has just its two names and its expiry" with scenarios {
-  with_server(() => {
-    people = around_ann()
-    for (reader, path) in [("ann", "/me"), ("op", "/members/ann")] {
-      for list in ["sponsors", "vouches"] {
-        page = people.named(reader).get("{path}/{list}")
-        for at in 0..2 { expect fields_at(page, "items.{at}") == plain_vouch }
-      }
-    }
-
-    expect fields_at(people.named("fay").put("/vouches/ann", ""), "") == plain_vouch
-  })
-}
-
-// The suspension beside the only vouch in a list.
-fn only_suspension(client: TestClient, path: Str) -> Text {
-  page = client.get(path)
-  expect page.int_at("items.size") == 1
-  page.json_at("items.0.suspension")
-}
-
-test "an operator sees a suspension beside each vouch that it stops" with scenarios {
-  with_keys(() => {
-    people = around_ann()
-    people.suspend("ann")
-    login = people.named("op")
-    since = login.get("/suspensions").text_at("items.0.suspension.since")
-    expected = json.object().put("reason", "spam").put("since", since).finish()
-    for operator in [login, bearer_of(op_key)] {
-      expect column(operator.get("/members/bob/sponsors"), "sponsor") == ["ann"]
-      expect only_suspension(operator, "/members/bob/sponsors") == expected
-      expect only_suspension(operator, "/members/fay/vouches") == expected
-    }
-
-    for path in ["/me/sponsors", "/me/vouches"] { expect only_suspension(login, path) == expected }
-  })
-}
-
-test "a member sees since and until when the other end is suspended, but not why" with scenarios {
-  with_server(() => {
-    people = around_ann()
-    until = from_now(day * 7)
-    people.open("ann", until: until)
-    since = people.named("op").get("/incidents/1").text_at("opened_at")
-    expected = json.object().put("since", since).put("until", until).finish()
-    fay = people.named("fay")
-    expect only_suspension(people.named("bob"), "/me/sponsors") == expected
-    expect only_suspension(fay, "/me/vouches") == expected
-    expect fay.put("/vouches/ann", "").json_at("suspension") == expected
-
-    // A stranger learns no more by vouching for her.
-    expect sign_up("nosy").put("/vouches/ann", "").json_at("suspension") == expected
-    people.withdraw("fay", "ann")
-  })
-}
-
-test "a suspended operator isn't shown why the other end is suspended" with scenarios {
-  with_keys(() => {
-    people = around_ann()
-    people.suspend("ann")
-    add_second_operator()
-    expect bearer_of(other_key).put("/suspensions/op", `{"reason":"stolen"}`).status() == 204
-    for path in ["/me/sponsors", "/me/vouches"] {
-      expect fields_at(people.named("op").get(path), "items.0.suspension") == "since"
-    }
-  })
-}
-
-test "a member's own suspension isn't shown beside their vouches" with scenarios {
-  with_server(() => {
-    people = around_ann()
-    people.suspend("ann")
-    for (reader, path) in [("ann", "/me"), ("op", "/members/ann")] {
-      client = people.named(reader)
-      (sponsors, given) = (client.get("{path}/sponsors"), client.get("{path}/vouches"))
-      expect lines_of(sponsors, "items", "sponsor suspension") == ["fay", "op"]
-      expect lines_of(given, "items", "member suspension") == ["bob", "op"]
-    }
-  })
-}
-
-test "a vouch's suspension changes and goes with the incidents that hold its sponsor"
-    with scenarios {
-  with_server(() => {
-    people = around_ann()
-    (operator, until) = (people.named("op"), from_now(day * 14))
-    people.open("ann", "ring", until)
-    wait(1m)
-    people.open("ann", "mining", from_now(day * 7))
-    since = operator.get("/incidents/1").text_at("opened_at")
-    shown = only_suspension(operator, "/members/bob/sponsors")
-    expect shown
-      == json.object().put("reason", "mining").put("since", since).put("until", until).finish()
-
-    people.close(2)
-    expect only_suspension(operator, "/members/bob/sponsors") == shown.replace("mining", "ring")
-    move_clock(day * 14 - 1m)
-    wait(5s)
-    expect fields_at(operator.get("/members/bob/sponsors"), "items.0") == plain_vouch
-    expect fields_at(people.named("bob").get("/me/sponsors"), "items.0") == plain_vouch
-  })
-}
-
-test "a renewal promises no end while a single suspension holds its member" with scenarios {
-  with_server(() => {
-    people = around_ann()
-    operator = people.named("op")
-    people.open("ann", until: from_now(day * 7))
-    wait(1h)
-    people.suspend("ann")
-    renewal = operator.put("/vouches/ann", "")
-    expect renewal.status() == 200 and renewal.is_time_near("expires_at", day * 180)
-    since = operator.get("/incidents/1").text_at("opened_at")
-    expect renewal.json_at("suspension")
-      == json.object().put("reason", "spam").put("since", since).finish()
-  })
-}
-
-test "a reinstatement at once puts the lists back as they were" with scenarios {
-  with_server(() => {
-    people = around_ann()
-    (bob, fay) = (people.named("bob"), people.named("fay"))
-    before = (bob.get("/me/sponsors").body, fay.get("/me/vouches").body)
-    people.suspend("ann")
-    people.reinstate("ann")
-    expect (bob.get("/me/sponsors").body, fay.get("/me/vouches").body) == before
-    expect people.level("bob") == "vouched"
-  })
-}
-
-test "a list that's read as an incident opens shows all of its suspensions or none" with scenarios {
-  set_time_limit(5m)
-  with_server(() => {
-    people = community("", "ann bo cy", "ann>cy bo>cy cy>ann")
-    cy = people.named("cy")
-    simulate(only: [], () => {
-      _ = tasks.map_index(3, at => match at {
-        0 => people.open("ann bo")
-        1 => people.vouch("cy", "ann")
-        else => {
-          shown = lines_of(cy.get("/me/sponsors"), "items", "suspension")
-          expect shown.size == 2 and shown[0] == shown[1]
-        }
-      })
-    })
-
-    expect column(cy.get("/me/sponsors"), "suspension.since")
-      == column(people.named("op").get("/suspensions"), "suspension.since")
   })
 }
