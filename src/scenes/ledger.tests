@@ -1,14 +1,14 @@
-// These tests run the real server on a simulated network, disk and clock.
+// Takes generated actions on both the server and a slow model of it, and compares the two.
 import json
 import server/scenarios { TestClient, day, kill, move_clock, start, wait }
-import ./model
-import ./scenes/helpers/communities { People, community, preview_for }
-import ./scenes/helpers/replies { lines_of, notice_types }
-import ./scenes/helpers/setup { from_now, log_in, with_server }
+import ../model
+import ./helpers/communities { People, community, preview_for }
+import ./helpers/replies { lines_of, notice_types }
+import ./helpers/setup { from_now, log_in, with_server }
 
 type Person = ann | bo | cy | dee
 
-// An incident ends just before this many steps of 90 days have passed.
+// An incident ends just before this many times 90 days have passed.
 type Term = Int where 1 <= it <= 2
 type Pick = Int where 1 <= it <= 3
 
@@ -19,10 +19,12 @@ type Action =
   | set_suspended(Person, Bool)
   | open_incident(Person, Person, Term?)
   | close_incident(Pick)
+  | pass_7_days
   | pass_90_days
+  | pass_166_days
   | crash
 
-type Actions = List<Action> where it.size <= 10
+type Actions = List<Action> where it.size <= 14
 
 data ModelIncident { holds: Set<Person>, days_left: Int?, until: Text? }
 
@@ -32,6 +34,7 @@ data Ledger {
   singly_suspended: Set<Person> = Set(),
   incidents: List<ModelIncident> = [],
   vouches: Map<(Person, Person), Int> = Map(),
+  just_expired: List<(Person, Person)> = [],  // The vouches that the latest action outlasted.
   record: List<Text> = [],
   suspended_since: Map<Person, Text> = Map(),
 }
@@ -65,7 +68,7 @@ fn Ledger.close(edit self, id: Int, entry: Str) {
 // Also expects a preview to foresee what the incident does.
 fn open_in_both(people: People, edit ledger: Ledger, holds: Set<Person>, days: Int?) {
   (before, names) = (copy ledger, names_of(holds))
-  until = days.map(count => from_now(day * (count - 1)))
+  until = days.map(count => from_now(day * count - 1h))
   ledger.incidents.push(ModelIncident { holds, days_left: days, until })
   ledger.record.push("op incident_opened [{names.join(",")}] ring {ledger.incidents.size}")
   changed = Person.all.filter(person => before.level(person) != ledger.level(person))
@@ -104,9 +107,25 @@ fn expect_same_vouches(client: TestClient, ledger: Ledger, person: Person) {
     == vouched_for.map(other => ledger.as_other_end(other))
 }
 
+fn pass_days(edit people: People, edit ledger: Ledger, days: Int) {
+  move_clock(day * days)
+  for key in ledger.vouches.keys() { ledger.vouches[key] -= days }
+  ledger.just_expired = ledger.vouches.keys().filter(key => ledger.vouches[key] <= 0)
+  ledger.vouches.retain((_, days_left) => days_left > 0)
+  for at in 0..ledger.incidents.size {
+    days_left = ledger.incidents[at].days_left else continue
+    ledger.incidents[at].days_left = days_left - days
+    if days_left <= days { ledger.close(at + 1, "incident_closed") }
+  }
+
+  // Their sessions may have ended.
+  for name in people.clients.keys() { people.clients[name] = log_in(name) }
+}
+
 // Takes the action in both, and expects the server to accept it just when it's valid.
 fn act(edit people: People, edit ledger: Ledger, action: Action) {
   operator = people.named("op")
+  ledger.just_expired.clear()
   match action {
     :vouch(sponsor, member) => {
       status = people.named(sponsor.name).put("/vouches/{member}", "").status()
@@ -148,18 +167,9 @@ fn act(edit people: People, edit ledger: Ledger, action: Action) {
       expect operator.delete("/incidents/{id}").status() == if exists { 204 } else { 404 }
       if exists { ledger.close(id, "op incident_closed") }
     }
-    :pass_90_days => {
-      move_clock(day * 90)
-      for key in ledger.vouches.keys() { ledger.vouches[key] -= 90 }
-      ledger.vouches.retain((_, days) => days > 0)
-      for at in 0..ledger.incidents.size {
-        days = ledger.incidents[at].days_left else continue
-        ledger.incidents[at].days_left = days - 90
-        if days == 90 { ledger.close(at + 1, "incident_closed") }
-      }
-
-      for name in people.clients.keys() { people.clients[name] = log_in(name) }
-    }
+    :pass_7_days => pass_days(edit people, edit ledger, 7)
+    :pass_90_days => pass_days(edit people, edit ledger, 90)
+    :pass_166_days => pass_days(edit people, edit ledger, 166)
     :crash => {
       kill()
       start([])
@@ -218,16 +228,6 @@ test "the server's levels, bottlenecks, vouches and notices agree with the model
   })
 }
 
-type Event =
-  | vouch(Person, Person)
-  | withdraw(Person, Person)
-  | set_founder(Person, Bool)
-  | set_suspended(Person, Bool)
-  | pass_7_days
-  | pass_166_days
-
-type Events = List<Event> where it.size <= 8
-
 // What each member should have been told of expiries, as "reader type sponsor member".
 data Expiries {
   ever_supported: Set<Person> = Set(),
@@ -235,57 +235,49 @@ data Expiries {
   told: List<Text> = [],
 }
 
-fn Expiries.catch_up(edit self, edit ledger: Ledger) {
+// Which ends of the vouch hear of its expiry.
+fn Expiries.readers(self, sponsor: Person, member: Person) -> List<Person> {
+  [sponsor, member].filter(reader => @ever_supported.has(reader) or @ever_supported.has(sponsor))
+}
+
+// Adds what the latest action should have brought.
+fn Expiries.catch_up(edit self, ledger: Ledger) {
+  supported = Person.all.filter(person => ledger.level(person) is not "newcomer" | "suspended")
+  @ever_supported.extend(supported)
+  for (sponsor, member) in ledger.just_expired {
+    for reader in @readers(sponsor, member) {
+      @told.push("{reader} vouch_expired {sponsor} {member}")
+    }
+  }
+
   for (sponsor, member), days_left in ledger.vouches {
-    for reader in [sponsor, member] {
-      if days_left > 14 { _ = @warned.swap_remove((reader, sponsor, member)) }
-      if not @ever_supported.has(reader) and not @ever_supported.has(sponsor) { continue }
-      if days_left <= 0 {
-        @told.push("{reader} vouch_expired {sponsor} {member}")
-      } else if days_left <= 14 and not @warned.has((reader, sponsor, member)) {
+    for reader in @readers(sponsor, member) {
+      if days_left > 14 {
+        _ = @warned.swap_remove((reader, sponsor, member))
+      } else if not @warned.has((reader, sponsor, member)) {
         @warned.add((reader, sponsor, member))
         @told.push("{reader} vouch_expiring {sponsor} {member}")
       }
     }
   }
-
-  ledger.vouches.retain((_, days_left) => days_left > 0)
-}
-
-fn pass_days(edit people: People, edit ledger: Ledger, days: Int) {
-  move_clock(day * days)
-  for key in ledger.vouches.keys() { ledger.vouches[key] -= days }
-  for name in people.clients.keys() { people.clients[name] = log_in(name) }
 }
 
 test "a member hears once of each expiry just if they or its sponsor ever had support" (
-  events: Events,
+  actions: Actions,
 ) with scenarios {
   set_time_limit(5m)
   with_server(() => {
     var people = community("", "ann bo cy dee", ""), ledger = Ledger {}, expiries = Expiries {}
 
     // Nobody has support yet, and these vouches have just come due for their reminders.
-    opening: List<Event> = [:vouch(:ann, :bo), :vouch(:bo, :cy), :vouch(:dee, :cy), :pass_166_days]
-    for event in opening + events {
-      match event {
-        :vouch(sponsor, member) => act(edit people, edit ledger, :vouch(sponsor, member))
-        :withdraw(sponsor, member) => act(edit people, edit ledger, :withdraw(sponsor, member))
-        :set_founder(person, is_on) => act(edit people, edit ledger, :set_founder(person, is_on))
-        :set_suspended(person, is_on) =>
-          act(edit people, edit ledger, :set_suspended(person, is_on))
-        :pass_7_days => pass_days(edit people, edit ledger, 7)
-        :pass_166_days => pass_days(edit people, edit ledger, 166)
-      }
+    opening: List<Action> = [:vouch(:ann, :bo), :vouch(:bo, :cy), :vouch(:dee, :cy), :pass_166_days]
+    for action in opening + actions {
+      // If one jump of the date closed an incident and ended a vouch, either could come first.
+      if action is :open_incident(_, _, some(_)) { continue }
 
+      act(edit people, edit ledger, action)
       wait(5s)
-      if event is not :pass_7_days | :pass_166_days {
-        supported =
-          Person.all.filter(person => ledger.level(person) is not "newcomer" | "suspended")
-        expiries.ever_supported.extend(supported)
-      }
-
-      expiries.catch_up(edit ledger)
+      expiries.catch_up(ledger)
       told = Person.all.flat_map(person => {
         inbox = people.named(person.name).get("/me/notices?limit=100")
         lines = lines_of(inbox, "items", "type sponsor member")
