@@ -30,6 +30,17 @@ test "logging out ends one session, and a new password ends them all" with scena
   })
 }
 
+test "a wrong old password changes nothing" with scenarios {
+  with_server(() => {
+    fay = sign_up("fay")
+    reply = fay.put("/me/password", `{"old_password":"a wrong one","password":"a better one"}`)
+    expect reply.status() == 403 and reply.text_at("error") == "bad_password"
+    expect fay.get("/me").status() == 200
+    expect try_logging_in("fay", password_of("fay")).status() == 200
+    expect try_logging_in("fay", "a better one").status() == 401
+  })
+}
+
 test "nobody joins under a reserved name, and only whole names match" with scenarios {
   with_settings(["RESERVED_NAMES=git, backup"], () => {
     for name in "root admin nobody www-data daemon postmaster git backup".words() {

@@ -148,8 +148,7 @@ fn act(edit people: People, edit ledger: Ledger, action: Action) {
     }
     :set_suspended(person, true) => {
       reason = "reason{ledger.record.size}"
-      body = json.object().put("reason", reason).finish()
-      expect operator.put("/suspensions/{person}", body).status() == 204
+      people.suspend(person.name, reason)
       ledger.singly_suspended.add(person)
       ledger.record.push("op suspended [{person}] {reason}")
     }

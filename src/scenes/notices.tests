@@ -2,7 +2,7 @@
 import tasks
 import server/scenarios { day, kill, move_clock, start, wait }
 import ./helpers/communities { People, community }
-import ./helpers/replies { notice_types }
+import ./helpers/replies { lines_of, notice_types }
 import ./helpers/setup { let_review_finish, log_in, with_server, with_settings }
 
 test "a member is told once of each thing that happens to a sponsor's vouch" with scenarios {
@@ -47,6 +47,25 @@ test "a loss upstream brings notice of where support now narrows" with scenarios
     expect inbox.json_at("items.0.nearest_loss") == loss
     expect people.named("cy").get("/me/notices").text_at("items.0.level") == "newcomer"
     expect notice_types(people.named("ann")).is_empty()
+  })
+}
+
+test "losing a fourth chain brings no notice, but losing a third does" with scenarios {
+  with_server(() => {
+    people = community("fay", "a b c vic", "fay>a fay>b fay>c fay>vic a>vic b>vic c>vic")
+    vic = people.named("vic")
+    expect vic.get("/me").int_at("chain_count") == 4
+    people.withdraw("fay", "a")
+    let_review_finish()
+    expect vic.get("/me").int_at("chain_count") == 3 and notice_types(vic).is_empty()
+
+    people.withdraw("fay", "b")
+    let_review_finish()
+    inbox = vic.get("/me/notices")
+    expect lines_of(inbox, "items", "type previous_level level narrows_to")
+      == ["support_weakened trusted established [fay]"]
+    expect inbox.json_at("items.0.nearest_loss")
+      == `{"type":"vouch_withdrawn","sponsor":"fay","member":"b"}`
   })
 }
 

@@ -1,8 +1,12 @@
 // The record of operators' actions.
+import json
 import server/scenarios { start }
 import ./helpers/communities { community }
-import ./helpers/replies { column }
-import ./helpers/setup { add_second_operator, bearer_of, log_in, op_key, other_key, with_keys }
+import ./helpers/replies { column, notice_types }
+import ./helpers/setup {
+  add_second_operator, bearer_of, let_review_finish, log_in, op_key, other_key, with_keys,
+  with_server,
+}
 
 test "each request that changes something adds one entry to the record" with scenarios {
   with_keys(() => {
@@ -35,5 +39,26 @@ test "each request that changes something adds one entry to the record" with sce
 
     next = people.named("op").get("/actions?limit=4").text_at("next")
     expect column(people.named("op").get("/actions?from={next}"), "action") == ["founder_named"]
+  })
+}
+
+test "a repeated suspension is only recorded if an incident has come between" with scenarios {
+  with_server(() => {
+    people = community("fay", "ann", "")
+    ann = people.named("ann")
+    people.suspend("ann")
+    since = ann.get("/me").text_at("suspension.since")
+    let_review_finish()
+    people.open("ann")
+    for _ in 0..2 {
+      let_review_finish()
+      people.suspend("ann")
+    }
+
+    expect ann.get("/me").json_at("suspension")
+      == json.object().put("reason", "spam").put("since", since).finish()
+    expect column(people.named("op").get("/actions"), "action").reversed()
+      == ["founder_named", "suspended", "incident_opened", "suspended"]
+    expect notice_types(ann) == ["member_suspended"]
   })
 }

@@ -1,4 +1,5 @@
-// What a suspended member or operator may still do.
+// Single suspensions, and what a suspended member or operator may still do.
+import json
 import tasks
 import server/scenarios
 import ./helpers/communities { community }
@@ -14,6 +15,29 @@ test "a suspended member sees why, and can withdraw a vouch but not give one" wi
     expect ann.put("/vouches/bo", "").text_at("error") == "suspended"
     expect ann.delete("/suspensions/ann").status() == 403
     people.withdraw("ann", "bo")
+  })
+}
+
+test "a reason may have 1,000 bytes, however few characters that is" with scenarios {
+  with_server(() => {
+    people = community("fay", "ann", "")
+    too_long = json.object().put("reason", "é".repeat(501)).finish()
+    expect people.named("op").put("/suspensions/ann", too_long).status() == 400
+    expect people.level("ann") == "newcomer"
+    people.suspend("ann", "é".repeat(500))
+    expect people.named("ann").get("/me").text_at("suspension.reason") == "é".repeat(500)
+  })
+}
+
+test "a suspended member who is named a founder begins no chains until they're reinstated"
+    with scenarios {
+  with_server(() => {
+    people = community("fay", "ann bob", "ann>bob")
+    people.suspend("ann")
+    expect people.named("op").put("/founders/ann", "").status() == 204
+    expect people.level("ann") == "suspended" and people.level("bob") == "newcomer"
+    people.reinstate("ann")
+    expect people.level("ann") == "founder" and people.level("bob") == "vouched"
   })
 }
 

@@ -1,9 +1,9 @@
 // Giving, withdrawing and listing vouches.
 import server/scenarios
 import ./helpers/communities { community, fooled_by_a_ring, incident_for }
-import ./helpers/replies { column, fields_at, plain_vouch }
+import ./helpers/replies { column, fields_at, notice_types, plain_vouch }
 import ./helpers/routes { body_for, operator_routes, paths_of, public_routes }
-import ./helpers/setup { bearer_of, log_in, op_key, with_keys, with_server }
+import ./helpers/setup { bearer_of, let_review_finish, log_in, op_key, with_keys, with_server }
 
 test "impossible vouches and other people's business are refused" with scenarios {
   with_server(() => {
@@ -16,6 +16,24 @@ test "impossible vouches and other people's business are refused" with scenarios
     expect fay.get("/members/ann/support").status() == 403
     expect fay.get("/members/nobody").status() == 404
     expect operator.get("/members/ann/support").body == people.named("ann").get("/me").body
+  })
+}
+
+test "a member vouches for at most 100 others, and a withdrawal makes room" with scenarios {
+  with_server(() => {
+    members = List.filled_by(100, at => "m{at}")
+    people = community("fay", "late {members.join(" ")}", "")
+    for name in members { people.vouch("fay", name) }
+    fay = people.named("fay")
+    expect fay.put("/vouches/late", "").status() == 409 and people.level("late") == "newcomer"
+    people.vouch("fay", "m0")
+
+    expect fay.get("/me/vouches").int_at("items.size") == 50
+    for limit in [0, 101] { expect fay.get("/me/vouches?limit={limit}").status() == 400 }
+
+    people.withdraw("fay", "m0")
+    people.vouch("fay", "late")
+    expect people.level("late") == "vouched"
   })
 }
 
@@ -75,6 +93,19 @@ test "a vouch that's repeated under one idempotency key runs again, but an incid
     }
 
     expect operator.get("/incidents").int_at("items.size") == 1
+  })
+}
+
+test "a withdrawal that's repeated under one idempotency key finds nothing" with scenarios {
+  with_server(() => {
+    people = community("fay", "ann", "fay>ann")
+    fay = people.named("fay").with_header("idempotency-key", "a")
+    for status in [204, 404] {
+      expect fay.delete("/vouches/ann").status() == status
+      let_review_finish()
+    }
+
+    expect notice_types(people.named("ann")) == ["vouch_withdrawn", "support_weakened"]
   })
 }
 

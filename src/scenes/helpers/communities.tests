@@ -44,8 +44,9 @@ pub fn People.withdraw(self, sponsor: Str, member: Str) {
   expect @named(sponsor).delete("/vouches/{member}").status() == 204
 }
 
-pub fn People.suspend(self, name: Str) {
-  expect @named("op").put("/suspensions/{name}", `{"reason":"spam"}`).status() == 204
+pub fn People.suspend(self, name: Str, reason: Str = "spam") {
+  body = json.object().put("reason", reason).finish()
+  expect @named("op").put("/suspensions/{name}", body).status() == 204
 }
 
 pub fn People.reinstate(self, name: Str) {
@@ -57,6 +58,7 @@ pub fn incident_for(names: Str, reason: Str = "ring", until: Text? = none) -> Te
   if until is some(time) { body.put("until", time).finish() } else { body.finish() }
 }
 
+// Opens an incident for these members.
 pub fn People.open(self, names: Str, reason: Str = "ring", until: Text? = none) {
   expect @named("op").post("/incidents", incident_for(names, reason, until)).status() == 201
 }
@@ -95,12 +97,15 @@ pub fn People.level(self, name: Str) -> Text {
   @named("op").get("/members/{name}").text_at("level")
 }
 
+// Whom the incident still holds, as JSON.
 pub fn People.holds(self, id: Int) -> Text { @named("op").get("/incidents/{id}").json_at("holds") }
 
+// The record's entries, newest first.
 pub fn People.record(self) -> List<Text> {
   lines_of(@named("op").get("/actions"), "items", "operator action members reason incident")
 }
 
+// How many notices of this type the member has.
 pub fn People.told(self, name: Str, kind: Str) -> Int {
   notice_types(@named(name)).count(each => each == kind)
 }
