@@ -1,31 +1,19 @@
 import random
 import server/private_rows
-import ./news { AboutMember }
-import ./state { Account, Vouch }
+import ./fixtures/states { news_of, state_with, today }
+import ./news { Kind }
 
 test "however batches and new announcements mix, news of a member arrives once and in order" (
   seed: u64,
 ) {
-  var rng = random.new(seed), state = State {}, tx = saved_state.fake_tx("", Moment.epoch())
   sponsors = List.filled_by(25, at => "m{at}")
-  state.accounts.insert("ann", Account { id: "ann" })
-  for name in sponsors {
-    state.accounts.insert(name, Account { id: name })
-    state.vouches.insert((name, "ann"), Vouch { expires_at: tx.now + 1h })
-  }
-
+  var state = state_with(vouches: sponsors.map(name => (name, "ann")))
+  var rng = random.new(seed), tx = saved_state.fake_tx("", today)
   var made = List<News>()
   for _ in 0..4 {
     items = sponsors[rng.below(25)..].map(name => {
-      about = AboutMember { member: name }
-      (
-        name,
-        if rng.below(2) == 0 {
-          News.member_suspended(about)
-        } else {
-          News.member_reinstated(about)
-        },
-      )
+      kind = if rng.below(2) == 0 { Kind.member_suspended } else { Kind.member_reinstated }
+      (name, news_of(kind, name, "ann"))
     })
 
     make(edit state, edit tx, items)

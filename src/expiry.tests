@@ -1,24 +1,11 @@
 import server/saved_state
-import ./news { Weakening }
-import ./state { Account, Summary }
-
-const today = Moment.epoch()
-const expiring = Vouch { expires_at: today + 1h }
-
-fn with_members(names: [Text]) -> State {
-  var state = State {}
-  for name in names { state.accounts.insert(name, Account { id: name }) }
-  state
-}
+import ./fixtures/states { live, news_of, state_with, today }
+import ./state { Summary }
 
 test "a member with many sponsors who gains support is reminded of each, in several changes" {
-  sponsors = List.filled_by(2 * catch_up_batch_size + 1, at => "s{at}")
-  var state = with_members(sponsors + ["vic"]), tx = saved_state.fake_tx("", today)
-  for sponsor in sponsors {
-    state.vouches.insert((sponsor, "vic"), expiring)
-    remind_or_expire(edit state, edit tx, (sponsor, "vic"))
-  }
-
+  vouches: List<VouchKey> = List.filled_by(2 * catch_up_batch_size + 1, at => ("s{at}", "vic"))
+  var state = state_with(vouches: vouches), tx = saved_state.fake_tx("", today)
+  for key in vouches { remind_or_expire(edit state, edit tx, key) }
   expect state.notices.size() == 0
   history.note_support(edit state, "vic", today)
   for is_last in [false, false, true] {
@@ -27,22 +14,15 @@ test "a member with many sponsors who gains support is reminded of each, in seve
   }
 
   // A notice's id counts those that were sent to its inbox.
-  expect state.notices.all().keys().last() == ("vic", sponsors.size.hex(14))
+  expect state.notices.all().keys().last() == ("vic", vouches.size.hex(14))
   expect state.notices.size() == state.notices.count_under("vic")
 }
 
 test "data from before there were gains is reminded by the support that it shows" {
-  var state = with_members(["sam", "vic"]), tx = saved_state.fake_tx("", today)
+  var state = state_with(["sam", "vic"]), tx = saved_state.fake_tx("", today)
   shown_by = each("summary", "set-aside summary", "notice of its loss")
   if shown_by == "notice of its loss" {
-    loss = Weakening {
-      previous_level: :vouched,
-      level: :newcomer,
-      narrows_to: [],
-      nearest_loss: none,
-    }
-
-    notices.send(edit state, edit tx, "sam", :support_weakened(loss))
+    notices.send(edit state, edit tx, "sam", news_of(:support_weakened, "fay", "sam"))
   } else {
     is_set_aside = shown_by == "set-aside summary"
     summary = Summary { level: :vouched, narrows_to: [], bottleneck_count: 0, is_set_aside }
@@ -50,15 +30,15 @@ test "data from before there were gains is reminded by the support that it shows
   }
 
   before = state.notices.size()
-  state.vouches.insert(("sam", "vic"), expiring)
+  state.vouches.insert(("sam", "vic"), live)
   remind_or_expire(edit state, edit tx, ("sam", "vic"))
   expect state.notices.size() == before + 2 and state.notices.count_under("vic") == 1
 }
 
 test "a gain in support brings no reminder that's been sent, or that isn't due yet" {
   reminded: Audience? = each(some(Audience.both), none)
-  var state = with_members(["sam", "vic"]), tx = saved_state.fake_tx("", today)
-  state.vouches.insert(("sam", "vic"), Vouch { ..expiring, reminded })
+  var state = state_with(["sam", "vic"]), tx = saved_state.fake_tx("", today)
+  state.vouches.insert(("sam", "vic"), Vouch { ..live, reminded })
   history.note_support(edit state, "sam", today)
   catch_up(edit state, edit tx, "sam")
   expect state.notices.size() == 0

@@ -1,34 +1,12 @@
 import random
 import server/saved_state
+import ./fixtures/random_changes { as_model, change_at_random, is_suspended, size }
+import ./fixtures/states {
+  add_loss, add_members, expired, live, numbered_state, reinstate, suspend, today, withdraw,
+}
 import ./model
 import ./news { AboutMember, News, Reminder }
-import ./state { Account, Suspension, Vouch }
-
-const today = Moment.epoch()
-const live = Vouch { expires_at: today + 1ms }
-const expired = Vouch { expires_at: today }
-
-// The members are named by their numbers, and 0 is a founder.
-fn state_of(count: Int, vouches: [(Int, Int)]) -> State {
-  var state = State {}
-  for at in 0..count {
-    state.accounts.insert("{at}", Account { id: "{at}", is_founder: at == 0 })
-  }
-
-  for (sponsor, member) in vouches { state.vouches.put(("{sponsor}", "{member}"), live) }
-  state
-}
-
-fn record(edit state: State, loss: Loss) {
-  state.unreviewed_losses.insert(state.revision.zero_pad(9), loss)
-  state.revision += 1
-}
-
-fn withdraw(edit state: State, sponsor: Str, member: Str) {
-  if not state.vouches.has((sponsor, member)) { return }
-  state.vouches.remove((sponsor, member))
-  record(edit state, :vouch_withdrawn(AboutVouch { sponsor, member }))
-}
+import ./state { Vouch }
 
 // Returns what each member was told before the review ended or was cut off.
 fn run_review(
@@ -46,48 +24,8 @@ fn run_review(
   told
 }
 
-const size = 7
-
-fn change_at_random(edit state: State, edit rng: random.Rng) {
-  (name, other) = ("{rng.below(size)}", "{rng.below(size)}")
-  suspension = Suspension { since: today, holds: [:single("spam")] }
-  about = AboutMember { member: name }
-  match rng.below(16) {
-    0 => {
-      _ = state.accounts.update(name, account => { account.is_founder = not account.is_founder })
-      if state.accounts.get(name)?.is_founder == false {
-        record(edit state, :founder_retired(about))
-      }
-    }
-    1 => {
-      if state.accounts.get(name) is some(Account { suspension: none, .. }) {
-        record(edit state, :member_suspended(about))
-      }
-
-      _ = state.accounts.update(name, account => { account.suspension = suspension })
-    }
-    2..=4 => _ = state.accounts.update(name, account => { account.suspension = none })
-    5..=7 => withdraw(edit state, name, other)
-    8..=9 => state.vouches.put((name, other), expired)
-    else => state.vouches.put((name, other), live)
-  }
-}
-
-fn is_suspended(state: State, member: Int) -> Bool {
-  state.accounts.get("{member}") is some(Account { suspension: some(_), .. })
-}
-
-fn as_model(state: State) -> model.Community {
-  active = List.filled_by(size, at => at).filter(member => not is_suspended(state, member))
-  pairs = active.flat_map(sponsor => active.map(member => (sponsor, member)))
-  model.Community {
-    founders: active.filter(member => state.accounts.get("{member}")?.is_founder == true),
-    vouches: pairs.filter(pair => state.vouches.get(("{pair.0}", "{pair.1}")) == live),
-  }
-}
-
 test "levels match the model, and just those whose support weakened are told" (seed: u64) {
-  var rng = random.new(seed), state = state_of(size, [])
+  var rng = random.new(seed), state = numbered_state(size)
   _ = run_review(edit state)
 
   // The community as it was when each member last had a place in it.
@@ -125,7 +63,7 @@ fn is_idle(state: State, sponsor: Int, member: Int) -> Bool {
 }
 
 test "each notice names a loss, and never a vouch that supported nobody" (seed: u64) {
-  var rng = random.new(seed), state = state_of(size, [])
+  var rng = random.new(seed), state = numbered_state(size)
   _ = run_review(edit state)
   for _ in 0..20 {
     before = copy state
@@ -135,7 +73,7 @@ test "each notice names a loss, and never a vouch that supported nobody" (seed: 
     for _ in 0..size {
       (sponsor, member) = (rng.below(size), rng.below(size))
       if is_idle(before, sponsor, member) and is_idle(state, sponsor, member) {
-        record(edit noisy, :vouch_withdrawn(AboutVouch {
+        add_loss(edit noisy, :vouch_withdrawn(AboutVouch {
           sponsor: "{sponsor}",
           member: "{member}",
         }))
@@ -153,12 +91,12 @@ test "each notice names a loss, and never a vouch that supported nobody" (seed: 
 }
 
 test "after changes that alter nobody's support, a review looks at nobody" (seed: u64) {
-  var rng = random.new(seed), state = state_of(size, [])
+  var rng = random.new(seed), state = numbered_state(size)
   for _ in 0..rng.below(40) { change_at_random(edit state, edit rng) }
   _ = run_review(edit state)
 
   expected = as_model(state)
-  state.accounts.insert("new", Account { id: "new" })
+  add_members(edit state, ["new"])
   for _ in 0..size {
     (sponsor, member) = (rng.below(size), rng.below(size))
     key = ("{sponsor}", "{member}")
@@ -181,7 +119,7 @@ test "after changes that alter nobody's support, a review looks at nobody" (seed
 
 test "the end of a long line hears of a new bottleneck far away, but not of a gain" {
   line = List.filled_by(30, at => (at, at + 1))
-  var state = state_of(31, line + [(0, 2)])
+  var state = numbered_state(31, line + [(0, 2)])
   _ = run_review(edit state)
   state.vouches.remove(("0", "2"))
   expect run_review(edit state).get("30")?.narrows_to == List.filled_by(20, at => "{29 - at}")
@@ -190,7 +128,7 @@ test "the end of a long line hears of a new bottleneck far away, but not of a ga
 }
 
 test "an expiry is named before its job has run, and a stranger's withdrawal isn't blamed" {
-  var state = state_of(4, [(0, 1), (1, 2)])
+  var state = numbered_state(4, [(0, 1), (1, 2)])
   _ = run_review(edit state)
   state.vouches.put(("0", "1"), expired)
   state.unreviewed_losses.insert("a", :vouch_withdrawn(AboutVouch { sponsor: "3", member: "2" }))
@@ -203,13 +141,9 @@ test "an expiry is named before its job has run, and a stranger's withdrawal isn
 }
 
 test "a withdrawal by someone who was already suspended isn't blamed" {
-  var state = state_of(4, [(0, 1), (1, 2), (0, 3), (3, 2)])
+  var state = numbered_state(4, [(0, 1), (1, 2), (0, 3), (3, 2)])
   _ = run_review(edit state)
-  state.accounts.put("3", Account {
-    id: "3",
-    suspension: Suspension { since: today, holds: [:single("spam")] },
-  })
-
+  suspend(edit state, "3")
   _ = run_review(edit state)
   withdraw(edit state, "3", "2")
   withdraw(edit state, "0", "1")
@@ -218,7 +152,7 @@ test "a withdrawal by someone who was already suspended isn't blamed" {
 }
 
 test "the withdrawal of a vouch for a founder isn't blamed" {
-  var state = state_of(5, [(0, 1), (1, 2), (2, 3), (0, 3), (0, 4), (4, 0)])
+  var state = numbered_state(5, [(0, 1), (1, 2), (2, 3), (0, 3), (0, 4), (4, 0)])
   _ = run_review(edit state)
   withdraw(edit state, "4", "0")
   withdraw(edit state, "0", "1")
@@ -228,7 +162,7 @@ test "the withdrawal of a vouch for a founder isn't blamed" {
 
 // The founder's withdrawal leaves a line of three with no support.
 fn after_a_withdrawal() -> State {
-  var state = state_of(4, [(0, 1), (1, 2), (2, 3)])
+  var state = numbered_state(4, [(0, 1), (1, 2), (2, 3)])
   _ = run_review(edit state)
   withdraw(edit state, "0", "1")
   state
@@ -276,12 +210,6 @@ fn tell_vic(edit state: State, kind: Kind, sponsor: Str, at: Moment) -> (Text, T
   state.notices.all().under("vic").reversed().limit(1).keys()[0]
 }
 
-fn suspend(edit state: State, name: Str, since: Moment = today) {
-  suspension = Suspension { since, holds: [:single("spam")] }
-  _ = state.accounts.update(name, account => { account.suspension = suspension })
-  record(edit state, :member_suspended(AboutMember { member: name }))
-}
-
 const ring = List.filled_by(100, at => "r{at}")
 
 // Adds Vic, and a ring for which a founder called Gate may vouch.
@@ -308,9 +236,7 @@ fn meet_fate(edit state: State, fate: Fate) {
 
   if fate is not :just_suspended { _ = run_review(edit state) }
   if fate is :reinstated_but_cut_off {
-    for name in ring {
-      _ = state.accounts.update(name, account => { account.suspension = none })
-    }
+    for name in ring { reinstate(edit state, name) }
   }
 }
 
@@ -323,7 +249,7 @@ test "no accounts without support push out news of a sponsor who had some when i
   // The notices of those suspensions would be about real sponsors too.
   if kind is :suspended and fate is :just_suspended { return }
 
-  var rng = random.new(seed), state = with_ring(state_of(size, []), fate is not :never_had_any)
+  var rng = random.new(seed), state = with_ring(numbered_state(size), fate is not :never_had_any)
   for _ in 0..3 {
     _ = run_review(edit state, saved_at: today - 2h)
     for _ in 0..rng.below(16) { change_at_random(edit state, edit rng) }
@@ -341,7 +267,7 @@ test "no accounts without support push out news of a sponsor who had some when i
 
   meet_fate(edit state, fate)
   for name in ring + List.filled_by(150, at => "stranger{at}") {
-    if not state.accounts.has(name) { state.accounts.insert(name, Account { id: name }) }
+    add_members(edit state, [name])
     _ = tell_vic(edit state, kind, name, at: today + 1h)
   }
 
@@ -349,7 +275,7 @@ test "no accounts without support push out news of a sponsor who had some when i
 }
 
 test "strangers don't push out a reminder once its sponsor has support" {
-  var state = with_ring(state_of(2, []), has_support: false)
+  var state = with_ring(numbered_state(2), has_support: false)
   is_reinstated = each(false, true)
   if is_reinstated {
     state.vouches.put(("0", "1"), live)
@@ -360,18 +286,18 @@ test "strangers don't push out a reminder once its sponsor has support" {
   _ = run_review(edit state, saved_at: today - 2h)
   key = tell_vic(edit state, :expiring, "1", at: today - 1h)
   state.vouches.put(("0", "1"), live)
-  state.accounts.put("1", Account { id: "1" })
+  reinstate(edit state, "1")
   _ = run_review(edit state)
   for name in ring { _ = tell_vic(edit state, :expiring, name, at: today + 1h) }
   expect state.notices.has(key)
 }
 
 test "strangers who are reinstated along with a real sponsor don't push out the news of it" {
-  var state = with_ring(state_of(2, [(0, 1)]), has_support: false)
+  var state = with_ring(numbered_state(2, [(0, 1)]), has_support: false)
   _ = run_review(edit state)
   suspend(edit state, "1")
   _ = run_review(edit state)
-  state.accounts.put("1", Account { id: "1" })
+  reinstate(edit state, "1")
   key = tell_vic(edit state, :reinstated, "1", at: today + 1h)
   for name in ring { _ = tell_vic(edit state, :reinstated, name, at: today + 1h) }
   expect state.notices.has(key)

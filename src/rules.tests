@@ -3,6 +3,7 @@
 import settings
 import ./actions { Closing, Grounds, Opening }
 import ./caller_ids { key_id_for }
+import ./fixtures/states { news_of, state_with, today }
 import ./reserved_names { ReservedNames }
 
 with settings.Given = settings.give(ReservedNames { names: Set.of(["git", "sid"]) })
@@ -19,9 +20,7 @@ const ring = Incident { operator: "ann", opened_at: today, reason: "ring", membe
 // Returns whether the rules let `user_id` make this edit to a State in which Ann vouches for Bo,
 // and so does Sid, who is suspended. It also has the members m0 to m100.
 fn is_allowed(user_id: Str, role: Int = 0, make_edit: fn(edit State)) -> Bool {
-  var before = State {}
-  for name in ["ann", "bo"] { before.accounts.insert(name, Account { id: name }) }
-  for i in 0..=100 { before.accounts.insert("m{i}", Account { id: "m{i}" }) }
+  var before = state_with(List.filled_by(101, at => "m{at}") + ["ann", "bo"])
   before.accounts.insert("sid", Account { id: "sid", suspension: for_spam })
   before.incidents.insert(1, ring)
   before.incidents.insert(2, Incident { ..ring, until: today })
@@ -168,7 +167,7 @@ test "a member vouches for at most 100 others" {
 
 test "a notice belongs to the member whose inbox it's in" {
   (inbox, owner) = (each("ann", "nobody"), each("ann", "bo"))
-  notice = Notice { at: today, news: :member_suspended(news.AboutMember { member: "sid" }) }
+  notice = Notice { at: today, news: news_of(:member_suspended, "sid", inbox) }
   is_saved = is_allowed("", state => state.notices.insert((inbox, "1"), Private(owner, notice)))
   expect is_saved == (inbox == owner)
 }

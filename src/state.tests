@@ -1,4 +1,4 @@
-const today = Moment.epoch()
+import ./fixtures/states { today }
 
 expect Vouch { expires_at: today + 1ms }.is_live(today)
 expect not Vouch { expires_at: today }.is_live(today)

@@ -1,23 +1,11 @@
 import random
+import ./fixtures/states { state_with, today }
 import ./model
-import ./state { Account, Vouch }
-
-const today = Moment.epoch()
-
-fn network_with(founders: [Text], vouches: [(Text, Text)]) -> Network {
-  var state = State {}
-  for name in founders {
-    state.accounts.insert(name, Account { id: name, is_founder: true })
-  }
-
-  for key in vouches { state.vouches.put(key, Vouch { expires_at: today + 1ms }) }
-  Network(state, today)
-}
 
 // Each member is a letter, and "ab" is a's vouch for b.
 fn network_of(founders: Str, vouches: Str) -> Network {
   pairs = vouches.words().map(vouch => (copy vouch[..1], copy vouch[1..]))
-  network_with(founders.words().map(name => copy name), pairs)
+  Network(state_with(founders: founders.words().map(name => copy name), vouches: pairs), today)
 }
 
 test "support narrows at each person whom every chain needs" {
@@ -43,10 +31,12 @@ test "levels, counts and bottlenecks match the model" (seed: u64) {
   (founders, size) = (List.filled_by(1 + rng.below(3), at => at), 4 + rng.below(7))
   vouches = List.filled_by(rng.below(size * 3), _ => (Int(rng.below(size)), Int(rng.below(size))))
   expected = model.Community { founders, vouches }
-  network = network_with(
-    founders.map(founder => "{founder}"),
-    vouches.map(vouch => ("{vouch.0}", "{vouch.1}")),
+  state = state_with(
+    founders: founders.map(founder => "{founder}"),
+    vouches: vouches.map(vouch => ("{vouch.0}", "{vouch.1}")),
   )
+
+  network = Network(state, today)
   for member in 0..size {
     expect network.level("{member}").name == expected.level(member)
     expect network.bottlenecks("{member}") == expected.bottlenecks(member).map(each => "{each}")
