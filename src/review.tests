@@ -2,14 +2,13 @@ import random
 import server/saved_state
 import ./fixtures/random_changes { as_model, change_at_random, is_suspended, size }
 import ./fixtures/states {
-  add_loss, add_members, expired, live, numbered_state, reinstate, suspend, today, withdraw,
+  add_loss, add_members, expired, live, numbered_state, suspend, today, withdraw,
 }
 import ./model
-import ./news { AboutMember, News, Reminder }
 import ./state { Vouch }
 
 // Returns what each member was told before the review ended or was cut off.
-fn run_review(
+pub fn run_review(
   edit state: State,
   max_steps: Size = 1_000,
   saved_at: Moment = today,
@@ -189,116 +188,4 @@ test "support that returns before a cut-off review is run again isn't a weakenin
   // The network is as it was at first, but that review still had to mend the summaries.
   withdraw(edit state, "0", "1")
   expect run_review(edit state).size == 3
-}
-
-type Kind = expiring | expired | withdrawn | suspended | reinstated | retired
-
-// Sends Vic this kind of news of the sponsor, and returns the notice's key.
-fn tell_vic(edit state: State, kind: Kind, sponsor: Str, at: Moment) -> (Text, Text) {
-  (vouch, person) = (AboutVouch { sponsor, member: "vic" }, AboutMember { member: sponsor })
-  news: News = match kind {
-    :expiring => :vouch_expiring(Reminder { sponsor, member: "vic", expires_at: today })
-    :expired => :vouch_expired(vouch)
-    :withdrawn => :vouch_withdrawn(vouch)
-    :suspended => :member_suspended(person)
-    :reinstated => :member_reinstated(person)
-    :retired => :founder_retired(person)
-  }
-
-  var tx = saved_state.fake_tx("", at)
-  notices.send(edit state, edit tx, "vic", news)
-  state.notices.all().under("vic").reversed().limit(1).keys()[0]
-}
-
-const ring = List.filled_by(100, at => "r{at}")
-
-// Adds Vic, and a ring for which a founder called Gate may vouch.
-fn with_ring(take state: State, has_support: Bool) -> State {
-  for name in ring + ["vic", "gate"] {
-    state.accounts.insert(name, Account { id: name, is_founder: name == "gate" })
-  }
-
-  if has_support {
-    for name in ring { state.vouches.put(("gate", name), live) }
-  }
-
-  state
-}
-
-// How a ring comes to have no support.
-type Fate = never_had_any | cut_off | suspended | just_suspended | reinstated_but_cut_off
-
-fn meet_fate(edit state: State, fate: Fate) {
-  for name in ring {
-    if fate is :suspended | :just_suspended | :reinstated_but_cut_off { suspend(edit state, name) }
-    if fate is :cut_off | :reinstated_but_cut_off { withdraw(edit state, "gate", name) }
-  }
-
-  if fate is not :just_suspended { _ = run_review(edit state) }
-  if fate is :reinstated_but_cut_off {
-    for name in ring { reinstate(edit state, name) }
-  }
-}
-
-// A review may run at any point, or at none, between a change and the notice.
-test "no accounts without support push out news of a sponsor who had some when it was sent" (
-  seed: u64,
-  kind: Kind,
-  fate: Fate,
-) {
-  // The notices of those suspensions would be about real sponsors too.
-  if kind is :suspended and fate is :just_suspended { return }
-
-  var rng = random.new(seed), state = with_ring(numbered_state(size), fate is not :never_had_any)
-  for _ in 0..3 {
-    _ = run_review(edit state, saved_at: today - 2h)
-    for _ in 0..rng.below(16) { change_at_random(edit state, edit rng) }
-  }
-
-  expected = as_model(state)
-  real = List.filled_by(size, at => at).filter(member => expected.level(member) != "newcomer")
-  sponsor = "{rng.choice(real) else return}"
-  if kind is :suspended { suspend(edit state, sponsor, since: today - 1h) }
-  key = tell_vic(edit state, kind, sponsor, at: today - 1h)
-  for _ in 0..2 {
-    for _ in 0..rng.below(16) { change_at_random(edit state, edit rng) }
-    _ = run_review(edit state)
-  }
-
-  meet_fate(edit state, fate)
-  for name in ring + List.filled_by(150, at => "stranger{at}") {
-    add_members(edit state, [name])
-    _ = tell_vic(edit state, kind, name, at: today + 1h)
-  }
-
-  expect state.notices.has(key) and state.notices.count_under("vic") <= 201
-}
-
-test "strangers don't push out a reminder once its sponsor has support" {
-  var state = with_ring(numbered_state(2), has_support: false)
-  is_reinstated = each(false, true)
-  if is_reinstated {
-    state.vouches.put(("0", "1"), live)
-    _ = run_review(edit state, saved_at: today - 3h)
-    suspend(edit state, "1", since: today - 2h)
-  }
-
-  _ = run_review(edit state, saved_at: today - 2h)
-  key = tell_vic(edit state, :expiring, "1", at: today - 1h)
-  state.vouches.put(("0", "1"), live)
-  reinstate(edit state, "1")
-  _ = run_review(edit state)
-  for name in ring { _ = tell_vic(edit state, :expiring, name, at: today + 1h) }
-  expect state.notices.has(key)
-}
-
-test "strangers who are reinstated along with a real sponsor don't push out the news of it" {
-  var state = with_ring(numbered_state(2, [(0, 1)]), has_support: false)
-  _ = run_review(edit state)
-  suspend(edit state, "1")
-  _ = run_review(edit state)
-  reinstate(edit state, "1")
-  key = tell_vic(edit state, :reinstated, "1", at: today + 1h)
-  for name in ring { _ = tell_vic(edit state, :reinstated, name, at: today + 1h) }
-  expect state.notices.has(key)
 }
