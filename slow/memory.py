@@ -15,7 +15,8 @@ from concurrent.futures import ThreadPoolExecutor
 
 sys.path.insert(0, os.path.abspath("test"))
 from helpers import server
-from helpers.server import OPERATOR_KEY, call, connect, join, join_all, name, run
+from helpers.server import (
+    OPERATOR_KEY, call, connect, give_vouches, join, join_all, log_in, name, run)
 
 STRANGERS, LIFETIME, WARNING = 3000, 400, 200  # The times are in seconds.
 
@@ -40,10 +41,6 @@ def report(stage):
     print(stage, *(f"{kind} {int(size) // 1024} MB" for kind, size in sizes), flush=True)
 
 
-def log_in(number):
-    return call("POST", "/login", body={"name": name(number), "password": "a long password"})["token"]
-
-
 def notice_types(token):
     return [notice["type"] for notice in call("GET", "/me/notices", token)["items"]]
 
@@ -53,25 +50,18 @@ def resume_at(moment):
     server.server.kill()
     time.sleep(max(moment - time.time(), 0))
     server.restart()
-    while True:
-        before = server.cpu_ticks()
-        time.sleep(3)
-        if server.cpu_ticks() - before < 3:
-            return
+    server.wait_until_idle(seconds=3, ticks=2)
+
+
+def next_hundred(number):
+    return [(number + step) % STRANGERS for step in range(1, 101)]
 
 
 def check_reminders():
     tokens = join_all(STRANGERS + 2)
     fay, ann = STRANGERS, STRANGERS + 1
     call("PUT", f"/founders/{name(fay)}", OPERATOR_KEY, status=204)
-
-    def vouch_for_next(number):
-        connection = connect()
-        for member in range(number + 1, number + 101):
-            call("PUT", f"/vouches/{name(member % STRANGERS)}", tokens[number], connection=connection)
-
-    with ThreadPoolExecutor(16) as pool:
-        list(pool.map(vouch_for_next, range(STRANGERS)))
+    give_vouches(tokens[:STRANGERS], next_hundred)
     call("PUT", f"/vouches/{name(ann)}", tokens[fay])
     given = time.time()
     report("with the vouches:")

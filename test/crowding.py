@@ -8,18 +8,11 @@ import sys
 import time
 from concurrent.futures import ThreadPoolExecutor
 
-from helpers.server import COMPUTER_KEY, OPERATOR, call, connect, cpu_ticks, join_all, name, run
+from helpers.server import (
+    COMPUTER_KEY, OPERATOR, call, connect, cpu_ticks, give_vouches, join_all, join_as, name, run,
+    wait_until_idle)
 
 LINE = 1500  # Each of these members vouches for the next, which makes a review costly.
-
-
-def wait_until_idle():
-    for _ in range(1000):
-        before = cpu_ticks()
-        time.sleep(0.3)
-        if cpu_ticks() == before:
-            return before
-    raise AssertionError("the server is never idle")
 
 
 def cost_of(*requests):
@@ -62,16 +55,14 @@ def check_flood_of_reads(member, pest):
 def check():
     operator = call("POST", "/login", body=OPERATOR)["token"]
     *line, pest = join_all(LINE + 1)
-    for number, token in enumerate(line[:-1]):
-        call("PUT", f"/vouches/{name(number + 1)}", token)
+    give_vouches(line[:-1], lambda number: [number + 1])
     call("PUT", f"/founders/{name(0)}", operator, status=204)
     check_needless_reviews(line[0], pest)
     call("PUT", f"/suspensions/{name(LINE)}", operator, {"reason": "floods"}, status=204)
     check_flood_of_reads(line[0], pest)
 
     # The computer's key has two reads of its own, whatever an account is called.
-    body = {"name": "computer", "password": "a long password"}
-    namesake = call("POST", "/join", body=body, status=201)["token"]
+    namesake = join_as("computer")
     check_flood_of_reads(COMPUTER_KEY, namesake)
     check_flood_of_reads(namesake, COMPUTER_KEY)
 

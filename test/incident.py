@@ -8,29 +8,17 @@ import time
 from concurrent.futures import ThreadPoolExecutor
 from datetime import datetime, timedelta, timezone
 
-from helpers.server import COMPUTER_KEY, OPERATOR_KEY, call, connect, join_all, name, restart, run
+from helpers.server import (
+    COMPUTER_KEY, OPERATOR_KEY, call, give_vouches, join_all, join_as, name, restart, run, timed)
 
 SIZE, VOUCHES_EACH = map(int, sys.argv[1:] or [2000, 20])
 RING = range(SIZE - 400, SIZE - 200)  # They cut off the last 200, and the rest keep long chains.
 NAMES = [name(number) for number in RING]
-
-
-def timed(method, path, body, status, token=OPERATOR_KEY):
-    began = time.monotonic()
-    reply = call(method, path, token, body, status)
-    seconds = time.monotonic() - began
-    print(f"{method} {path[:20]}: {seconds:.3f} s", flush=True)
-    return reply, seconds
+LARGEST = {"members": NAMES, "reason": "x" * 1000}
 
 
 def vouched_by(number):
     return range(number + 1, min(number + 1 + (100 if number in RING else VOUCHES_EACH), SIZE))
-
-
-def give_vouches(number, token):
-    connection = connect()
-    for member in vouched_by(number):
-        call("PUT", f"/vouches/{name(member)}", token, connection=connection)
 
 
 def all_items(path, token):
@@ -50,9 +38,10 @@ def levels():
 
 
 def preview_beside_other_requests():
-    call("POST", "/join", body={"name": "pest", "password": "a long password"}, status=201)
+    join_as("pest")
     with ThreadPoolExecutor(1) as pool:
-        preview, rounds = pool.submit(timed, "POST", "/previews", {"members": NAMES}, 200), 0
+        preview = pool.submit(timed, "POST", "/previews", OPERATOR_KEY, {"members": NAMES})
+        rounds = 0
         while not preview.done():
             call("PUT", "/suspensions/pest", OPERATOR_KEY, {"reason": f"{rounds}"}, 204)
             assert level_of("pest") == "suspended"
@@ -81,7 +70,8 @@ def check_notices(tokens, kind):
 def check_closing_on_time():
     """By now the inboxes are full, which makes each notice cost the most."""
     until = datetime.now(timezone.utc) + timedelta(seconds=3)
-    timed("POST", "/incidents", {"members": NAMES, "reason": "x", "until": until.isoformat()}, 201)
+    incident = {"members": NAMES, "reason": "x", "until": until.isoformat()}
+    timed("POST", "/incidents", OPERATOR_KEY, incident, 201)
     while call("GET", "/incidents/2", OPERATOR_KEY)["holds"]:
         assert datetime.now(timezone.utc) < until + timedelta(seconds=5)
         time.sleep(0.05)
@@ -92,9 +82,9 @@ def check_closing_on_time():
 
 def check_full_pages():
     for _ in range(100):
-        call("POST", "/incidents", OPERATOR_KEY, {"members": NAMES, "reason": "x" * 1000}, 201)
+        call("POST", "/incidents", OPERATOR_KEY, LARGEST, 201)
     for path in ["/incidents", "/actions", "/suspensions"]:
-        page, _ = timed("GET", f"{path}?limit=100", None, 200)
+        page, _ = timed("GET", f"{path}?limit=100", OPERATOR_KEY)
         assert len(page["items"]) == 100
 
 
@@ -106,23 +96,22 @@ def check_full_lists_of_vouches(tokens):
             (f"/members/{name(number)}/{kind}", OPERATOR_KEY, whole),
             (f"/me/{kind}", tokens[number], {"since": whole["since"]}),
         ]:
-            page, seconds = timed("GET", f"{path}?limit=100", None, 200, token)
+            page, seconds = timed("GET", f"{path}?limit=100", token)
             assert [vouch["suspension"] for vouch in page["items"]] == [expected] * 100
             assert seconds < 2
 
-    renewal, _ = timed("PUT", f"/vouches/{NAMES[0]}", None, 200, tokens[RING[0] - 1])
+    renewal, _ = timed("PUT", f"/vouches/{NAMES[0]}", tokens[RING[0] - 1])
     assert renewal["suspension"] == {"since": whole["since"]}
 
 
 def check():
     tokens = join_all(SIZE)
-    with ThreadPoolExecutor(16) as pool:
-        list(pool.map(give_vouches, range(SIZE), tokens))
-    timed("PUT", f"/founders/{name(0)}", None, 204)
+    give_vouches(tokens, vouched_by)
+    timed("PUT", f"/founders/{name(0)}", OPERATOR_KEY, status=204)
     foreseen = preview_beside_other_requests()
 
     before = levels()
-    opened, _ = timed("POST", "/incidents", {"members": NAMES, "reason": "x" * 1000}, 201)
+    opened, _ = timed("POST", "/incidents", OPERATOR_KEY, LARGEST, 201)
     restart()
     assert opened["holds"] == NAMES and call("GET", "/incidents/1", OPERATOR_KEY) == opened
     check_notices(tokens, "member_suspended")
@@ -130,7 +119,7 @@ def check():
     assert changes == foreseen and len(changes) == 400
     assert [each["name"] for each in all_items("/suspensions", OPERATOR_KEY)] == NAMES + ["pest"]
 
-    timed("DELETE", "/incidents/1", None, 204)
+    timed("DELETE", "/incidents/1", OPERATOR_KEY, status=204)
     restart()
     check_notices(tokens, "member_reinstated")
     check_closing_on_time()

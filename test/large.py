@@ -6,26 +6,16 @@ For other sizes, set PROGRAM and PORT and run `large.py MEMBERS VOUCHES_EACH` in
 """
 import sys
 import time
-from concurrent.futures import ThreadPoolExecutor
 
 from helpers.server import (
-    COMPUTER_KEY, OPERATOR, OPERATOR_KEY, call, connect, join, join_all, name, restart, run,
-    wait_for_notice)
+    COMPUTER_KEY, OPERATOR, OPERATOR_KEY, call, give_vouches, join, join_all, name, restart, run,
+    timed, wait_for_notice)
 
 SIZE, VOUCHES_EACH = map(int, sys.argv[1:] or [300, 100])
 
 
-def timed(method, path, *rest):
-    began = time.monotonic()
-    reply = call(method, path, *rest)
-    print(f"{method} {path[:40]}: {time.monotonic() - began:.3f} s", flush=True)
-    return reply
-
-
-def vouch_for_next(number, token):
-    connection = connect()
-    for member in range(number + 1, min(number + 1 + VOUCHES_EACH, SIZE)):
-        call("PUT", f"/vouches/{name(member)}", token, connection=connection)
+def vouched_by(number):
+    return range(number + 1, min(number + 1 + VOUCHES_EACH, SIZE))
 
 
 def wait_for_review(operator, witness):
@@ -41,8 +31,7 @@ def wait_for_review(operator, witness):
 def check():
     operator = call("POST", "/login", body=OPERATOR)["token"]
     tokens = join_all(SIZE)
-    with ThreadPoolExecutor(16) as pool:
-        list(pool.map(vouch_for_next, range(SIZE), tokens))
+    give_vouches(tokens, vouched_by)
 
     if VOUCHES_EACH == 100:
         call("PUT", "/vouches/op", tokens[0], status=409)
@@ -50,16 +39,16 @@ def check():
     last = tokens[-1]
     timed("PUT", f"/founders/{name(0)}", operator, None, 204)
     timed("PUT", f"/vouches/{name(1)}", tokens[0])
-    support = timed("GET", "/me", last)
+    support, _ = timed("GET", "/me", last)
     assert support["chain_count"] == VOUCHES_EACH and support["narrows_to"][-1] == name(0)
-    assert timed("GET", f"/members/{name(SIZE - 1)}", last)["level"] == support["level"]
-    assert timed("GET", f"/members/{name(SIZE - 1)}/support", OPERATOR_KEY) == support
+    assert timed("GET", f"/members/{name(SIZE - 1)}", last)[0]["level"] == support["level"]
+    assert timed("GET", f"/members/{name(SIZE - 1)}/support", OPERATOR_KEY)[0] == support
 
     cursor = ""
     for _ in range(SIZE // 100 - 1):
         cursor = call("GET", f"/members?limit=100&from={cursor}", last)["next"]
-    page = timed("GET", f"/members?limit=100&from={cursor}", last)
-    assert timed("GET", f"/members?limit=100&from={cursor}", COMPUTER_KEY) == page
+    page, _ = timed("GET", f"/members?limit=100&from={cursor}", last)
+    assert timed("GET", f"/members?limit=100&from={cursor}", COMPUTER_KEY)[0] == page
 
     wait_for_review(operator, SIZE)
     timed("PUT", f"/suspensions/{name(0)}", operator, {"reason": "x" * 1000}, 204)
