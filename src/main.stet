@@ -5,8 +5,8 @@
 //   suspended sponsor still counts. The claims in profiles.stet and trust.stet tie each answer to
 //   what community.stet says the rows mean. They rest on evidence.stet's check of each search.
 // - An account is deleted, someone changes another's vouch, a member suspends someone or names a
-//   founder, or a suspended member vouches or uses an operator's powers. rules.stet refuses
-//   those, whichever route or job tries.
+//   founder, or a suspended member vouches or uses an operator's powers. rules.stet refuses those,
+//   whichever route or job tries.
 // - Someone joins under a reserved name. rules.stet refuses that too.
 // - A founder or a suspension changes off the record or under another's name, or an entry is
 //   changed or dropped. rules.stet refuses those too.
@@ -14,8 +14,8 @@
 //   rules.stet refuses those too.
 // - A preview differs from its incident, or a closing frees someone whom something else holds. The
 //   claims in previews.stet and incidents.stet rule those out.
-// - Support weakens without notice. `State.add_to_change` asks for a review after every change that
-//   could weaken it.
+// - Support weakens without notice. `State.add_to_change`, in rules.stet, asks for a review after
+//   every change that could weaken it.
 // - Someone reads another's notices or chains. access.stet refuses that, and the claims below leave
 //   no other way to them.
 // - A vouch hides or misdates the suspension at its other end, or tells another member its reason.
@@ -26,8 +26,8 @@
 // - A key is accepted at the start, and then doesn't sign in. `Keyring.add` refuses any that a
 //   request couldn't carry.
 // - A key does more than it should. A route refuses every key unless it's added under one of
-//   access.stet's `open_to_` options, and main.tests lists those routes. rules.stet treats an
-//   operator's key as that operator, and lets no key vouch.
+//   access.stet's `open_to_` options, and scenes/helpers/routes.tests lists those routes.
+//   rules.stet treats an operator's key as that operator, and lets no key vouch.
 // - A stranger's flood erases a notice about a real sponsor. shelves.stet only makes room on the
 //   new notice's own shelf, and among those whose sponsors have turned out alike.
 // - Strangers' reminders fill the memory, or someone who ever had support isn't warned of an
